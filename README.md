@@ -1,0 +1,3 @@
+# cupplan
+
+Plans each day's hole positions on surveyed golf greens.

@@ -1,0 +1,148 @@
+// Why the nearest place on a side is one of its ends, or the foot of the perpendicular.
+part of geometry
+
+spec fn side_squared(side: Side) -> Int {
+  length_squared(side.start.x - side.end.x, side.start.y - side.end.y)
+}
+
+spec fn dot(side: Side, point: Point) -> Int {
+  (side.end.x - side.start.x) * (point.x - side.start.x)
+    + (side.end.y - side.start.y) * (point.y - side.start.y)
+}
+
+spec fn cross(side: Side, point: Point) -> Int {
+  (side.end.x - side.start.x) * (point.y - side.start.y)
+    - (side.end.y - side.start.y) * (point.x - side.start.x)
+}
+
+proof fn try_place(side: Side, along: Fraction, point: Point, limit: Int) {
+  claim if is_nearer_at(side, along, point, limit) { comes_within(side, point, limit) }
+}
+
+proof fn start_is_nearest(side: Side, point: Point, limit: Int) {
+  require dot(side, point) <= 0
+  claim comes_within(side, point, limit)
+    == (length_squared(point.x - side.start.x, point.y - side.start.y) < limit * limit)
+
+  try_place(side, Fraction { part: 0, whole: 1 }, point, limit)
+  x = point.x - side.start.x
+  y = point.y - side.start.y
+  prove every along: Fraction {
+    if is_nearer_at(side, along, point, limit) { length_squared(x, y) < limit * limit }
+  } by {
+    moving_away(
+      x,
+      y,
+      side.end.x - side.start.x,
+      side.end.y - side.start.y,
+      along.part,
+      along.whole,
+      limit,
+    )
+  }
+}
+
+proof fn end_is_nearest(side: Side, point: Point, limit: Int) {
+  require dot(side, point) >= side_squared(side)
+  claim comes_within(side, point, limit)
+    == (length_squared(point.x - side.end.x, point.y - side.end.y) < limit * limit)
+
+  try_place(side, Fraction { part: 1, whole: 1 }, point, limit)
+  x = point.x - side.end.x
+  y = point.y - side.end.y
+  prove every along: Fraction {
+    if is_nearer_at(side, along, point, limit) { length_squared(x, y) < limit * limit }
+  } by {
+    moving_away(
+      x,
+      y,
+      side.start.x - side.end.x,
+      side.start.y - side.end.y,
+      along.whole - along.part,
+      along.whole,
+      limit,
+    )
+  }
+}
+
+proof fn foot_is_nearest(side: Side, point: Point, limit: Int) {
+  require 0 < dot(side, point) < side_squared(side)
+  claim comes_within(side, point, limit)
+    == (cross(side, point) * cross(side, point) < limit * limit * side_squared(side))
+
+  try_place(side, Fraction { part: dot(side, point), whole: side_squared(side) }, point, limit)
+  x = point.x - side.start.x
+  y = point.y - side.start.y
+  dx = side.end.x - side.start.x
+  dy = side.end.y - side.start.y
+  reaching_the_foot(x, y, dx, dy, dot(side, point), side_squared(side), limit)
+  prove every along: Fraction {
+    if is_nearer_at(side, along, point, limit) {
+      cross(side, point) * cross(side, point) < limit * limit * side_squared(side)
+    }
+  } by {
+    moving_past(x, y, dx, dy, along.part, along.whole, limit)
+  }
+}
+
+// From a place that's (x, y) short of a point, heading away by (dx, dy) gets no nearer to it.
+proof fn moving_away(x: Int, y: Int, dx: Int, dy: Int, part: Int, whole: Int, limit: Int) {
+  require 0 <= part <= whole, dx * x + dy * y <= 0
+  require length_squared(x * whole - dx * part, y * whole - dy * part)
+    < limit * limit * whole * whole
+  claim length_squared(x, y) < limit * limit
+
+  mul_nonnegative(part, whole)
+  mul_nonnegative(part * whole, -(dx * x + dy * y))
+  square_is_nonnegative(dx * part)
+  square_is_nonnegative(dy * part)
+  square_is_nonnegative(whole)
+  prove length_squared(x, y) * (whole * whole) < limit * limit * (whole * whole)
+  cancel_factor(length_squared(x, y), limit * limit, whole * whole)
+}
+
+// No heading gets nearer to the point than its line does.
+proof fn moving_past(x: Int, y: Int, dx: Int, dy: Int, part: Int, whole: Int, limit: Int) {
+  require length_squared(dx, dy) > 0
+  require length_squared(x * whole - dx * part, y * whole - dy * part)
+    < limit * limit * whole * whole
+  claim (dx * y - dy * x) * (dx * y - dy * x) < limit * limit * length_squared(dx, dy)
+
+  length = length_squared(dx, dy)
+  gap = length_squared(x * whole - dx * part, y * whole - dy * part)
+  across = dx * y - dy * x
+  ahead = (dx * x + dy * y) * whole - length * part
+  prove gap * length == across * across * (whole * whole) + ahead * ahead
+  square_is_nonnegative(ahead)
+  square_is_nonnegative(whole)
+  mul_monotonic(gap + 1, limit * limit * whole * whole, length)
+  cancel_factor(across * across, limit * limit * length, whole * whole)
+}
+
+// At the foot of the perpendicular, the heading is as near to the point as its line is.
+proof fn reaching_the_foot(x: Int, y: Int, dx: Int, dy: Int, part: Int, whole: Int, limit: Int) {
+  require part == dx * x + dy * y, whole == length_squared(dx, dy), whole > 0
+  claim if (dx * y - dy * x) * (dx * y - dy * x) < limit * limit * whole {
+    length_squared(x * whole - dx * part, y * whole - dy * part) < limit * limit * whole * whole
+  }
+
+  across = dx * y - dy * x
+  prove x * whole - dx * part == -dy * across
+  prove y * whole - dy * part == dx * across
+  scaling(x * whole - dx * part, y * whole - dy * part, dx, dy, across, whole)
+  if across * across < limit * limit * whole {
+    mul_monotonic(across * across + 1, limit * limit * whole, whole)
+  }
+}
+
+proof fn scaling(x: Int, y: Int, dx: Int, dy: Int, factor: Int, length: Int) {
+  require x == -dy * factor, y == dx * factor, length == length_squared(dx, dy)
+  claim length_squared(x, y) == factor * factor * length
+}
+
+proof fn square_is_nonnegative(n: Int) { claim n * n >= 0 }
+
+proof fn cancel_factor(a: Int, b: Int, factor: Int) {
+  require factor >= 0, a * factor < b * factor
+  claim a < b
+}
