@@ -1,0 +1,84 @@
+part of survey
+
+proof fn near_along_both_axes(survey: Survey, point: Point, radius: Int) {
+  require radius >= 0
+  claim every column: Int, row: Int {
+    if is_near(survey, column, row, point, radius) {
+      gap_to_strip(point.x - survey.origin.x, column, survey.spacing) < radius
+        and gap_to_strip(point.y - survey.origin.y, row, survey.spacing) < radius
+    }
+  }
+}
+
+// The square that holds a ball is at least as near to the cup as the ball is.
+proof fn holds_the_ball(
+  survey: Survey,
+  cup: Point,
+  ball: Point,
+  radius: Int,
+  column: Int,
+  row: Int,
+) {
+  require length_squared(ball.x - cup.x, ball.y - cup.y) < radius * radius
+  require gap_to_strip(ball.x - survey.origin.x, column, survey.spacing) == 0
+  require gap_to_strip(ball.y - survey.origin.y, row, survey.spacing) == 0
+  claim is_near(survey, column, row, cup, radius)
+
+  square_grows(gap_to_strip(cup.x - survey.origin.x, column, survey.spacing), ball.x - cup.x)
+  square_grows(gap_to_strip(cup.y - survey.origin.y, row, survey.spacing), ball.y - cup.y)
+}
+
+proof fn corners_are_steepest(square: Square, spacing: Int, x: Int, y: Int, limit: Int) {
+  require 0 <= x <= spacing, 0 <= y <= spacing
+  require square.rise_squared() * 1_000_000 <= (limit * spacing) * (limit * spacing)
+  claim is_gentle_at(square, spacing, x, y, limit)
+
+  front = square.front_right - square.front_left
+  back = square.back_right - square.back_left
+  left = square.back_left - square.front_left
+  right = square.back_right - square.front_right
+  step_x = surface(square, spacing, x + 1, y) - surface(square, spacing, x, y)
+  step_y = surface(square, spacing, x, y + 1) - surface(square, spacing, x, y)
+  along_x = max(front.abs(), back.abs())
+  along_y = max(left.abs(), right.abs())
+  blend_is_bounded(step_x, front, back, y, spacing, along_x)
+  blend_is_bounded(step_y, left, right, x, spacing, along_y)
+  prove square.rise_squared() == along_x * along_x + along_y * along_y
+  steps_are_bounded(
+    step_x,
+    step_y,
+    along_x,
+    along_y,
+    spacing,
+    (limit * spacing) * (limit * spacing),
+  )
+}
+
+proof fn blend_is_bounded(blend: Int, a: Int, b: Int, part: Int, whole: Int, most: Int) {
+  require blend == a * (whole - part) + b * part
+  require 0 <= part <= whole, a.abs() <= most, b.abs() <= most
+  claim blend.abs() <= most * whole
+
+  mul_monotonic(a, most, whole - part)
+  mul_monotonic(-most, a, whole - part)
+  mul_monotonic(b, most, part)
+  mul_monotonic(-most, b, part)
+}
+
+proof fn steps_are_bounded(x: Int, y: Int, most_x: Int, most_y: Int, scale: Int, allowed: Int) {
+  require x.abs() <= most_x * scale, y.abs() <= most_y * scale
+  require length_squared(most_x, most_y) * 1_000_000 <= allowed
+  claim length_squared(x, y) * 1_000_000 <= allowed * (scale * scale)
+
+  square_grows(x, most_x * scale)
+  square_grows(y, most_y * scale)
+  square_grows(0, scale)
+  mul_monotonic(length_squared(most_x, most_y) * 1_000_000, allowed, scale * scale)
+}
+
+proof fn square_grows(small: Int, large: Int) {
+  require small.abs() <= large.abs()
+  claim small * small <= large * large
+
+  product_grows(small.abs(), small.abs(), large.abs(), large.abs())
+}

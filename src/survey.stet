@@ -1,0 +1,212 @@
+// A grid of surveyed heights, and the slopes that follow from it.
+//
+// Inside each square of the grid, the ground is the bilinear surface through its four corners. If a
+// corner wasn't surveyed, or the square is outside the grid, nothing is known about it.
+import ./geometry { Distance, Point, length_squared }
+
+part proofs/survey
+
+// In tenths of a millimetre, from -1,000 m to 9,000 m. That refuses the -9999 and 9999 that other
+// programs write for "no data", which would otherwise look like level ground.
+pub type Height = Int where -10_000_000 <= it <= 90_000_000
+
+// In hundredths of a percent.
+pub type Slope = Int where 0 <= it <= 10_000
+pub type PositiveDistance = Distance where it > 0
+
+// `heights[row][column]` is at `origin` plus (column, row) times `spacing`.
+pub data Survey { origin: Point, spacing: PositiveDistance, heights: List<List<Height?>> }
+
+// The heights at a square's corners. Right is toward greater x, and back toward greater y.
+pub data Square { front_left: Height, front_right: Height, back_left: Height, back_right: Height }
+
+pub fn Survey.square(self, column: Int, row: Int) -> Square? {
+  if row < 0 or row >= @heights.size - 1 { return none }
+  front = @heights[row]
+  back = @heights[row + 1]
+  if column < 0 or column >= min(front.size, back.size) - 1 { return none }
+
+  Square {
+    front_left: try front[column],
+    front_right: try front[column + 1],
+    back_left: try back[column],
+    back_right: try back[column + 1],
+  }
+}
+
+// The square of the most that the ground rises over one spacing, anywhere in the square. A bilinear
+// surface is steepest at a corner, where its steepest side along x meets its steepest along y.
+pub fn Square.rise_squared(self) -> Size {
+  along_x = max((@front_right - @front_left).abs(), (@back_right - @back_left).abs())
+  along_y = max((@back_left - @front_left).abs(), (@back_right - @front_right).abs())
+  along_x * along_x + along_y * along_y
+}
+
+// How far `offset` is outside the strip of squares with this index.
+pub spec fn gap_to_strip(offset: Int, index: Int, spacing: Int) -> Int {
+  max(max(index * spacing - offset, offset - (index + 1) * spacing), 0)
+}
+
+// Whether any part of a square is nearer than `radius` to the point.
+pub spec fn is_near(survey: Survey, column: Int, row: Int, point: Point, radius: Int) -> Bool {
+  x = gap_to_strip(point.x - survey.origin.x, column, survey.spacing)
+  y = gap_to_strip(point.y - survey.origin.y, row, survey.spacing)
+  length_squared(x, y) < radius * radius
+}
+
+fn Survey.reaches(self, column: Int, row: Int, point: Point, radius: Distance) -> Bool {
+  claim result == is_near(self, column, row, point, radius)
+
+  left = @origin.x + column * @spacing - point.x
+  front = @origin.y + row * @spacing - point.y
+  x = max(max(left, -left - @spacing), 0)
+  y = max(max(front, -front - @spacing), 0)
+  x * x + y * y < radius * radius
+}
+
+// The columns or rows, from `first` up to but not including `end`, that may be near a point.
+data Strips { first: Int, end: Int }
+
+fn strips_near(offset: Int, radius: Distance, spacing: PositiveDistance) -> Strips {
+  claim every index: Int {
+    if gap_to_strip(offset, index, spacing) < radius { result.first <= index < result.end }
+  }
+
+  Strips {
+    first: (offset - radius).floor_div(spacing),
+    end: (offset + radius).floor_div(spacing) + 1,
+  }
+}
+
+pub spec fn is_surveyed(survey: Survey, point: Point, radius: Int) -> Bool {
+  every column: Int, row: Int {
+    if is_near(survey, column, row, point, radius) { survey.square(column, row) is not none }
+  }
+}
+
+// Whether all the ground within `radius` of the point was surveyed.
+pub fn Survey.covers(self, point: Point, radius: Distance) -> Bool {
+  claim result == is_surveyed(self, point, radius)
+
+  columns = strips_near(point.x - @origin.x, radius, @spacing)
+  rows = strips_near(point.y - @origin.y, radius, @spacing)
+  proof near_along_both_axes(self, point, radius)
+  for row in rows.first..rows.end {
+    invariant every c: Int, r: Int {
+      if r < row and is_near(self, c, r, point, radius) { @square(c, r) is not none }
+    }
+
+    for column in columns.first..columns.end {
+      invariant every c: Int {
+        if c < column and is_near(self, c, row, point, radius) { @square(c, row) is not none }
+      }
+
+      if @square(column, row) is none and @reaches(column, row, point, radius) { return false }
+    }
+  }
+
+  true
+}
+
+// A square's `rise_squared` if it's surveyed and near the point, and otherwise 0.
+spec fn rise_near(survey: Survey, column: Int, row: Int, point: Point, radius: Int) -> Int {
+  square = survey.square(column, row) else return 0
+  if is_near(survey, column, row, point, radius) { square.rise_squared() } else { 0 }
+}
+
+// The greatest `rise_squared` of the surveyed squares within `radius` of the point.
+fn Survey.steepest_near(self, point: Point, radius: Distance) -> Size {
+  claim every column: Int, row: Int { rise_near(self, column, row, point, radius) <= result }
+
+  claim result == 0
+    or any column: Int, row: Int { rise_near(self, column, row, point, radius) == result }
+
+  columns = strips_near(point.x - @origin.x, radius, @spacing)
+  rows = strips_near(point.y - @origin.y, radius, @spacing)
+  proof near_along_both_axes(self, point, radius)
+  var steepest: Size = 0
+  for row in max(rows.first, 0)..min(rows.end, @heights.size) {
+    invariant every c: Int, r: Int {
+      if r < row { rise_near(self, c, r, point, radius) <= steepest }
+    }
+
+    invariant steepest == 0
+      or any c: Int, r: Int { rise_near(self, c, r, point, radius) == steepest }
+
+    for column in max(columns.first, 0)..min(columns.end, @heights[row].size) {
+      invariant every c: Int, r: Int {
+        if r < row or (r == row and c < column) { rise_near(self, c, r, point, radius) <= steepest }
+      }
+
+      invariant steepest == 0
+        or any c: Int, r: Int { rise_near(self, c, r, point, radius) == steepest }
+
+      square = @square(column, row) else continue
+      rise = square.rise_squared()
+      if rise > steepest and @reaches(column, row, point, radius) { steepest = rise }
+    }
+  }
+
+  steepest
+}
+
+// The slope is rise / (10 * spacing), and the limit is `limit` / 10,000.
+pub spec fn is_gentle(survey: Survey, point: Point, radius: Int, limit: Int) -> Bool {
+  every column: Int, row: Int {
+    if is_near(survey, column, row, point, radius) and survey.square(column, row) is some(square) {
+      square.rise_squared() * 1_000_000 <= (limit * survey.spacing) * (limit * survey.spacing)
+    }
+  }
+}
+
+// Whether some surveyed square within `radius` of the point is steeper than the limit. This says
+// nothing about the ground that wasn't surveyed, so ask `covers` too.
+pub fn Survey.is_too_steep(self, point: Point, radius: Distance, limit: Slope) -> Bool {
+  claim result == not is_gentle(self, point, radius, limit)
+
+  allowed = i128(limit * @spacing)
+  i128(@steepest_near(point, radius)) * 1_000_000 > allowed * allowed
+}
+
+// The steepest slope near the point, for showing to people.
+pub fn Survey.percent_near(self, point: Point, radius: Distance) -> F64 {
+  F64(@steepest_near(point, radius)).sqrt() * 10.0 / F64(@spacing)
+}
+
+// The estimated height at (x, y) from a square's front left corner, times the spacing squared.
+pub spec fn surface(square: Square, spacing: Int, x: Int, y: Int) -> Int {
+  (square.front_left * (spacing - x) + square.front_right * x) * (spacing - y)
+    + (square.back_left * (spacing - x) + square.back_right * x) * y
+}
+
+// Whether the surface is within the limit at (x, y), going by a millimetre's step along each axis.
+pub spec fn is_gentle_at(square: Square, spacing: Int, x: Int, y: Int, limit: Int) -> Bool {
+  step_x = surface(square, spacing, x + 1, y) - surface(square, spacing, x, y)
+  step_y = surface(square, spacing, x, y + 1) - surface(square, spacing, x, y)
+  length_squared(step_x, step_y) * 1_000_000
+    <= (limit * spacing) * (limit * spacing) * (spacing * spacing)
+}
+
+// What the rules about squares are for: wherever a ball lies within `radius` of a cup that meets
+// them, it's on surveyed ground that's no steeper than the limit.
+pub proof fn ball_lies_on_gentle_ground(
+  survey: Survey,
+  cup: Point,
+  ball: Point,
+  radius: Int,
+  limit: Int,
+) {
+  require is_surveyed(survey, cup, radius), is_gentle(survey, cup, radius, limit)
+  require length_squared(ball.x - cup.x, ball.y - cup.y) < radius * radius
+
+  spec x = ball.x - survey.origin.x
+  spec y = ball.y - survey.origin.y
+  spec spacing = survey.spacing
+  claim survey.square(x.floor_div(spacing), y.floor_div(spacing)) is some(square)
+    and is_gentle_at(square, spacing, x.floor_mod(spacing), y.floor_mod(spacing), limit)
+
+  holds_the_ball(survey, cup, ball, radius, x.floor_div(spacing), y.floor_div(spacing))
+  if survey.square(x.floor_div(spacing), y.floor_div(spacing)) is some(square) {
+    corners_are_steepest(square, spacing, x.floor_mod(spacing), y.floor_mod(spacing), limit)
+  }
+}
