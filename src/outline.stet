@@ -51,6 +51,10 @@ fn crosses_itself(sides: [Side]) -> Bool {
 
 // Whether the point is inside the outline, and not on it.
 pub fn Outline.contains(self, point: Point) -> Bool {
+  claim if result { @low.x < point.x < @high.x and @low.y < point.y < @high.y }
+
+  if not (@low.x < point.x < @high.x and @low.y < point.y < @high.y) { return false }
+
   // A ray from a point inside, toward greater x, crosses the outline an odd number of times.
   var is_inside = false
   for side in @sides {

@@ -1,0 +1,84 @@
+// The spots on a green where a cup might go, and the rules about the ground that each one breaks.
+import ./geometry { Coordinate, Distance, Point }
+import ./outline { Outline, keeps_clear }
+import ./survey { PositiveDistance, Slope, Survey, is_gentle, is_surveyed }
+
+// Spots are 10 cm apart, which is about a cup's width, and as fine as a tape is read on a green.
+pub const spot_step = 100
+
+pub data Green { outline: Outline, survey: Survey }
+
+// What the greenkeeper asks of every new cup.
+pub data Limits {
+  max_slope: Slope,
+  slope_radius: PositiveDistance,
+  edge: Distance,
+  spacing: Distance,
+  recovery_days: Size,
+}
+
+pub data Spot { at: Point, is_near_edge: Bool, is_unsurveyed: Bool, is_steep: Bool }
+
+pub fn Spot.is_usable(self) -> Bool { not (@is_near_edge or @is_unsurveyed or @is_steep) }
+
+pub spec fn is_spot(green: Green, point: Point) -> Bool {
+  point.x % 100 == 0 and point.y % 100 == 0 and green.outline.contains(point)
+}
+
+// Whether a cup may go at the point, if no other hole is in the way.
+pub spec fn suits(green: Green, limits: Limits, point: Point) -> Bool {
+  is_spot(green, point)
+    and keeps_clear(green.outline, point, limits.edge)
+    and is_surveyed(green.survey, point, limits.slope_radius)
+    and is_gentle(green.survey, point, limits.slope_radius, limits.max_slope)
+}
+
+fn inspect(green: Green, limits: Limits, at: Point) -> Spot {
+  claim result.at == at
+  claim if is_spot(green, at) { result.is_usable() == suits(green, limits, at) }
+
+  Spot {
+    at,
+    is_near_edge: not green.outline.is_clear_of(at, limits.edge),
+    is_unsurveyed: not green.survey.covers(at, limits.slope_radius),
+    is_steep: green.survey.is_too_steep(at, limits.slope_radius, limits.max_slope),
+  }
+}
+
+fn points_inside(green: Green) -> List<Point> {
+  claim every point: Point { result.has(point) == is_spot(green, point) }
+
+  low = green.outline.low
+  high = green.outline.high
+  var points = List<Point>()
+  for row in low.y.ceil_div(spot_step)..high.y.floor_div(spot_step) + 1 {
+    invariant every point: Point {
+      points.has(point) == (is_spot(green, point) and point.y < row * 100)
+    }
+
+    for column in low.x.ceil_div(spot_step)..high.x.floor_div(spot_step) + 1 {
+      invariant every point: Point {
+        points.has(point)
+          == (is_spot(green, point)
+            and (point.y < row * 100 or (point.y == row * 100 and point.x < column * 100)))
+      }
+
+      at = Point { x: column * spot_step, y: row * spot_step }
+      if green.outline.contains(at) { points.push(at) }
+    }
+  }
+
+  points
+}
+
+// Every spot inside the outline, from the least y to the greatest, and then by x.
+pub fn spots_on(green: Green, limits: Limits) -> List<Spot> {
+  claim every spot in result { spot.is_usable() == suits(green, limits, spot.at) }
+  claim every point: Point {
+    if is_spot(green, point) {
+      any spot in result { spot.at == point }
+    }
+  }
+
+  points_inside(green).map(at => inspect(green, limits, at))
+}
