@@ -1,0 +1,101 @@
+// Chooses a green's cups, one day after another.
+import time { DayNumber }
+import ./geometry { Point }
+import ./recovery { Cup, avoids, clash, is_far_from, recovering }
+import ./spots { Green, Limits, spots_on, suits }
+
+pub type Outcome = cut(Point) | already_recorded | no_spot
+pub data Entry { day: DayNumber, outcome: Outcome }
+
+pub fn Entry.cup(self) -> Cup? {
+  if @outcome is :cut(at) { Cup { day: @day, at } } else { none }
+}
+
+// Whether a cup avoids the recorded cups, and those in some entries of a plan.
+pub spec fn is_free(cup: Cup, recorded: [Cup], planned: [Entry], limits: Limits) -> Bool {
+  avoids(cup, recorded, limits) and every entry in planned {
+    if entry.outcome is :cut(at) { not clash(cup, Cup { day: entry.day, at }, limits) }
+  }
+}
+
+// Whether an entry says what the greenkeeper's rules call for, after the `earlier` ones.
+pub spec fn is_right(
+  entry: Entry,
+  green: Green,
+  limits: Limits,
+  recorded: [Cup],
+  earlier: [Entry],
+) -> Bool {
+  has_cup = any cup in recorded { cup.day == entry.day }
+  match entry.outcome {
+    :already_recorded => has_cup
+    :cut(at) => not has_cup
+      and suits(green, limits, at)
+      and is_free(Cup { day: entry.day, at }, recorded, earlier, limits)
+    :no_spot => not has_cup and every at: Point {
+      not (suits(green, limits, at)
+        and is_free(Cup { day: entry.day, at }, recorded, earlier, limits))
+    }
+  }
+}
+
+// Returns an entry for each day from `first` through `last`. `recorded` may be in any order.
+pub fn plan(
+  green: Green,
+  limits: Limits,
+  recorded: [Cup],
+  first: DayNumber,
+  last: DayNumber,
+) -> List<Entry> {
+  require first <= last
+  claim result.size == last - first + 1
+  claim every index, entry in result {
+    entry.day == first + index and is_right(entry, green, limits, recorded, result[..index])
+  }
+
+  usable = usable_points(green, limits)
+  var entries = List<Entry>()
+  for day in first..last + 1 {
+    invariant entries.size == day - first
+    invariant every index, entry in entries {
+      entry.day == first + index and is_right(entry, green, limits, recorded, entries[..index])
+    }
+
+    outcome: Outcome = if recorded.any(cup => cup.day == day) {
+      :already_recorded
+    } else {
+      choose(usable, holes_to_avoid(recorded, entries, day, limits), limits)
+    }
+
+    entry = Entry { day, outcome }
+    prove is_right(entry, green, limits, recorded, entries)
+    entries.push(entry)
+  }
+
+  entries
+}
+
+fn usable_points(green: Green, limits: Limits) -> List<Point> {
+  claim every at: Point { result.has(at) == suits(green, limits, at) }
+
+  spots_on(green, limits).filter(spot => spot.is_usable()).map(spot => spot.at)
+}
+
+fn holes_to_avoid(recorded: [Cup], planned: [Entry], day: DayNumber, limits: Limits) -> List<Cup> {
+  claim every at: Point {
+    is_far_from(at, result, limits.spacing) == is_free(Cup { day, at }, recorded, planned, limits)
+  }
+
+  recovering(recorded + planned.filter_map(entry => entry.cup()), day, limits)
+}
+
+fn choose(usable: [Point], holes: [Cup], limits: Limits) -> Outcome {
+  claim match result {
+    :cut(at) => usable.has(at) and is_far_from(at, holes, limits.spacing)
+    :no_spot => every at in usable { not is_far_from(at, holes, limits.spacing) }
+    :already_recorded => false
+  }
+
+  at = usable.first_where(at => is_far_from(at, holes, limits.spacing)) else return :no_spot
+  :cut(at)
+}
