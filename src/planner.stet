@@ -3,6 +3,7 @@ import time { DayNumber }
 import ./geometry { Point }
 import ./recovery { Cup, avoids, clash, is_far_from, recovering }
 import ./spots { Green, Limits, spots_on, suits }
+import ./wear { Wear }
 
 pub type Outcome = cut(Point) | already_recorded | no_spot
 pub data Entry { day: DayNumber, outcome: Outcome }
@@ -53,23 +54,26 @@ pub fn plan(
     entry.day == first + index and is_right(entry, green, limits, recorded, result[..index])
   }
 
-  usable = usable_points(green, limits)
-  var entries = List<Entry>()
+  var entries = List<Entry>(), wear = Wear(usable_points(green, limits), recorded, first)
   for day in first..last + 1 {
     invariant entries.size == day - first
+    invariant every at: Point { wear.points.has(at) == suits(green, limits, at) }
     invariant every index, entry in entries {
       entry.day == first + index and is_right(entry, green, limits, recorded, entries[..index])
     }
 
-    outcome: Outcome = if recorded.any(cup => cup.day == day) {
+    var in_play = recorded.filter(cup => cup.day == day).map(cup => cup.at)
+    outcome: Outcome = if not in_play.is_empty() {
       :already_recorded
     } else {
-      choose(usable, holes_to_avoid(recorded, entries, day, limits), limits)
+      choose(wear, holes_to_avoid(recorded, entries, day, limits), limits)
     }
 
     entry = Entry { day, outcome }
     prove is_right(entry, green, limits, recorded, entries)
     entries.push(entry)
+    if outcome is :cut(at) { in_play.push(at) }
+    wear.pass_day(in_play)
   }
 
   entries
@@ -89,13 +93,22 @@ fn holes_to_avoid(recorded: [Cup], planned: [Entry], day: DayNumber, limits: Lim
   recovering(recorded + planned.filter_map(entry => entry.cup()), day, limits)
 }
 
-fn choose(usable: [Point], holes: [Cup], limits: Limits) -> Outcome {
+// Picks the least worn point that's clear of the holes, or the first of several that tie.
+fn choose(wear: Wear, holes: [Cup], limits: Limits) -> Outcome {
   claim match result {
-    :cut(at) => usable.has(at) and is_far_from(at, holes, limits.spacing)
-    :no_spot => every at in usable { not is_far_from(at, holes, limits.spacing) }
+    :cut(at) => wear.points.has(at) and is_far_from(at, holes, limits.spacing)
+    :no_spot => every at in wear.points { not is_far_from(at, holes, limits.spacing) }
     :already_recorded => false
   }
 
-  at = usable.first_where(at => is_far_from(at, holes, limits.spacing)) else return :no_spot
-  :cut(at)
+  var best: Outcome = :no_spot, least = 0.0
+  for index, at in wear.points {
+    score = wear.scores[index]
+    if (best is :no_spot or score < least) and is_far_from(at, holes, limits.spacing) {
+      best = :cut(at)
+      least = score
+    }
+  }
+
+  best
 }

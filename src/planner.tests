@@ -31,3 +31,27 @@ test "turf is left to recover in time for a booked cup" {
 test "a day that has a cup gets no second one" {
   expect outcomes([Cup { day: 1, at: at(0, 0) }], 2) == [:already_recorded, :cut(middle)]
 }
+
+test "a cup goes far from the last one, even when no rule asks for that" {
+  limits = Limits { ..usual, spacing: 0, recovery_days: 0 }
+  entries = plan(level_green(10), limits, [Cup { day: 0, at: at(3000, 3000) }], 1, 1)
+  expect entries[0].outcome == :cut(at(8000, 8000))
+}
+
+test "a patch that was used heavily is passed over after it has recovered" {
+  recorded = List.filled_by(20, index => Cup { day: -30 - index, at: at(2000 + 100 * index, 2000) })
+  for entry in plan(level_green(10), usual, recorded, 1, 5) {
+    expect entry.outcome is :cut(cup) and is_far_from(cup, recorded, 3000)
+  }
+}
+
+test "a season's cups are shared among all parts of the green" {
+  // The usable ground is 12 m square. Each ninth of it would get 20 cups in an even share.
+  var counts = List.filled(9, 0)
+  for entry in plan(level_green(16), usual, [], 1, 180) {
+    :cut(cup) = entry.outcome else panic("there's room every day")
+    counts[(cup.x - 2000) / 4001 + (cup.y - 2000) / 4001 * 3] += 1
+  }
+
+  expect counts.all(count => 12 <= count <= 28)
+}

@@ -1,0 +1,23 @@
+import ./samples { at }
+
+fn is_close(a: F64, b: F64) -> Bool { (a - b).abs() < 1e-12 }
+
+test "wear halves in 30 days, and falls to a quarter at 1 m" {
+  wear = Wear([at(0, 0), at(600, 800)], [Cup { day: 70, at: at(0, 0) }], 100)
+  expect is_close(wear.scores[0], 0.5) and is_close(wear.scores[1], 0.125)
+}
+
+test "cups that are yet to come, or over a year old, leave no wear" {
+  expect Wear([at(0, 0)], [Cup { day: each(-366, 0, 1), at: at(0, 0) }], 0).scores == [0.0]
+}
+
+test "passing the days one by one gives the same wear as starting after them" {
+  points = [at(0, 0), at(2500, 0)]
+  cups = [Cup { day: -9, at: at(0, 700) }, Cup { day: 1, at: at(2000, 0) }]
+  var wear = Wear(points, cups, 0)
+  for day in 0..4 {
+    wear.pass_day(cups.filter(cup => cup.day == day).map(cup => cup.at))
+  }
+
+  for index, score in Wear(points, cups, 4).scores { expect is_close(wear.scores[index], score) }
+}
