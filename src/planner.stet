@@ -1,11 +1,12 @@
 // Chooses a green's cups, one day after another.
 import time { DayNumber }
-import ./geometry { Point }
+import ./geometry { Distance, Point }
+import ./obstacles { Obstacle, obstacles_to }
 import ./recovery { Cup, avoids, clash, is_far_from, recovering }
-import ./spots { Green, Limits, spots_on, suits }
+import ./spots { Green, Limits, Spot, spots_on, suits }
 import ./wear { Wear }
 
-pub type Outcome = cut(Point) | already_recorded | no_spot
+pub type Outcome = cut(Point) | already_recorded | no_spot(List<Obstacle>)
 pub data Entry { day: DayNumber, outcome: Outcome }
 
 pub fn Entry.cup(self) -> Cup? {
@@ -33,7 +34,7 @@ pub spec fn is_right(
     :cut(at) => not has_cup
       and suits(green, limits, at)
       and is_free(Cup { day: entry.day, at }, recorded, earlier, limits)
-    :no_spot => not has_cup and every at: Point {
+    :no_spot(_) => not has_cup and every at: Point {
       not (suits(green, limits, at)
         and is_free(Cup { day: entry.day, at }, recorded, earlier, limits))
     }
@@ -54,7 +55,8 @@ pub fn plan(
     entry.day == first + index and is_right(entry, green, limits, recorded, result[..index])
   }
 
-  var entries = List<Entry>(), wear = Wear(usable_points(green, limits), recorded, first)
+  spots = spots_on(green, limits)
+  var entries = List<Entry>(), wear = Wear(usable_points(spots), recorded, first)
   for day in first..last + 1 {
     invariant entries.size == day - first
     invariant every at: Point { wear.points.has(at) == suits(green, limits, at) }
@@ -66,7 +68,11 @@ pub fn plan(
     outcome: Outcome = if not in_play.is_empty() {
       :already_recorded
     } else {
-      choose(wear, holes_to_avoid(recorded, entries, day, limits), limits)
+      holes = holes_to_avoid(recorded, entries, day, limits)
+      match least_worn(wear, holes, limits.spacing) {
+        some(at) => :cut(at)
+        none => :no_spot(obstacles_to(spots, holes, limits.spacing))
+      }
     }
 
     entry = Entry { day, outcome }
@@ -79,10 +85,12 @@ pub fn plan(
   entries
 }
 
-fn usable_points(green: Green, limits: Limits) -> List<Point> {
-  claim every at: Point { result.has(at) == suits(green, limits, at) }
+fn usable_points(spots: [Spot]) -> List<Point> {
+  claim every at: Point {
+    result.has(at) == any spot in spots { spot.at == at and spot.is_usable() }
+  }
 
-  spots_on(green, limits).filter(spot => spot.is_usable()).map(spot => spot.at)
+  spots.filter(spot => spot.is_usable()).map(spot => spot.at)
 }
 
 fn holes_to_avoid(recorded: [Cup], planned: [Entry], day: DayNumber, limits: Limits) -> List<Cup> {
@@ -94,18 +102,17 @@ fn holes_to_avoid(recorded: [Cup], planned: [Entry], day: DayNumber, limits: Lim
 }
 
 // Picks the least worn point that's clear of the holes, or the first of several that tie.
-fn choose(wear: Wear, holes: [Cup], limits: Limits) -> Outcome {
+fn least_worn(wear: Wear, holes: [Cup], spacing: Distance) -> Point? {
   claim match result {
-    :cut(at) => wear.points.has(at) and is_far_from(at, holes, limits.spacing)
-    :no_spot => every at in wear.points { not is_far_from(at, holes, limits.spacing) }
-    :already_recorded => false
+    some(at) => wear.points.has(at) and is_far_from(at, holes, spacing)
+    none => every at in wear.points { not is_far_from(at, holes, spacing) }
   }
 
-  var best: Outcome = :no_spot, least = 0.0
+  var best: Point? = none, least = 0.0
   for index, at in wear.points {
     score = wear.scores[index]
-    if (best is :no_spot or score < least) and is_far_from(at, holes, limits.spacing) {
-      best = :cut(at)
+    if (best is none or score < least) and is_far_from(at, holes, spacing) {
+      best = at
       least = score
     }
   }
