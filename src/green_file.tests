@@ -1,0 +1,64 @@
+import ./samples { at }
+import ./spots { Limits, spots_on }
+
+const sample = """
+  # The practice green
+  outline
+  0 0
+  2.5 0
+
+  0 1.001
+  origin -0.5 0
+  spacing 1.5
+  heights 3 2  # columns, then rows
+  5.00\t5.01 5.0234
+  -1 0 ?
+  """
+
+fn mistake_with(old_text: Str, new_text: Str) -> Text {
+  _ = read_green(sample.replace(old_text, new_text)) catch e {
+    return "{e.line else 0}: {e.message}"
+  }
+
+  "no mistake"
+}
+
+test "a green is read exactly, even as Windows saves it" {
+  green = read_green(each(Text(sample), "\u{feff}" + sample.replace("\n", "\r\n")))
+  expect green.outline.sides.map(side => side.start) == [at(0, 0), at(2500, 0), at(0, 1001)]
+  expect green.survey.origin == at(-500, 0) and green.survey.spacing == 1500
+  expect green.survey.heights == [[50_000, 50_100, 50_234], [-10_000, 0, none]]
+}
+
+test "a lost or extra height is refused" {
+  expect mistake_with("0 ?", "0") == "11: expected 3 heights, but found 2"
+  expect mistake_with("0 ?", "0 ? 1") == "11: expected 3 heights, but found 4"
+  expect mistake_with("-1 0 ?", "") == "9: expected 2 rows of heights, but found 1"
+  expect mistake_with("3 2", "3 1") == "9: expected 1 row of heights, but found 2"
+}
+
+test "no other mark for missing data passes as a height" {
+  word = each("-9999", "9999", "NaN", "inf", "-", ".", "5,01", "5.00001")
+  expect mistake_with("?", word).starts_with("11: expected a height from -1000 to 9000 m")
+}
+
+test "other mistakes are reported with their lines" {
+  expect mistake_with(sample, "") == `0: the file ends before its line "outline"`
+  expect mistake_with("outline", "") == `3: expected "outline", but found "0 0"`
+  expect mistake_with("2.5 0", "2.5,0") == `4: expected "X Y" or "origin X Y", but found "2.5,0"`
+  expect mistake_with("2.5 0", "100000.001 0").starts_with("4: expected a coordinate")
+  expect mistake_with("1.001", "1.0001").starts_with("6: expected a coordinate")
+  expect mistake_with("1.001", "0") == "2: the outline needs three corners that aren't in a line"
+  expect mistake_with("-0.5 0", "1") == `7: expected "origin X Y", but found "origin 1"`
+  expect mistake_with("1.5", "0").starts_with("8: expected a spacing")
+  expect mistake_with("3 2", "3 0") == `9: expected a whole number above 0, but found "0"`
+}
+
+test "a damaged file is refused, or can be inspected" (position: u16, byte: Ascii?) {
+  var damaged = copy sample.bytes
+  index = Int(position) % damaged.size
+  if byte is some(new_byte) { damaged[index] = new_byte } else { damaged.truncate(index) }
+  green = read_green(damaged.utf8_lossy()) catch _ { return }
+  limits = Limits { max_slope: 300, slope_radius: 100, edge: 0, spacing: 0, recovery_days: 0 }
+  _ = spots_on(green, limits)
+}
