@@ -1,0 +1,94 @@
+// Words a plan for the greenkeeper.
+import time { Date, DayNumber }
+import unicode
+import ./fields { Metres }
+import ./obstacles { Obstacle, Rule }
+import ./planner { Entry }
+import ./spots { Green, Limits }
+
+// Its units are those of a Slope.
+pub type Percent = Decimal(2)
+
+// All of a course's plans cover the same days.
+pub data GreenPlan { name: Text, green: Green, entries: List<Entry> }
+
+// A table with a row for each green on each day.
+pub fn sheet(plans: [GreenPlan], limits: Limits) -> Text {
+  var rows: List<List<Text>> = [["date", "green", "x (m)", "y (m)", "slope"]]
+  each_by_day(plans, (plan, entry) => {
+    cells: List<Text> = match entry.outcome {
+      :cut(at) => {
+        slope = plan.green.survey.percent_near(at, limits.slope_radius)
+        [position(at.x), position(at.y), "{slope.to_fixed(2)}%"]
+      }
+      :already_recorded => ["-", "-", "-", "already in cups.csv"]
+      :no_spot(obstacles) => ["-", "-", "-", "no spot qualifies: {names_of(obstacles)}"]
+    }
+
+    rows.push([date(entry.day), plan.name] + cells)
+  })
+
+  unicode.format_table(rows, [:left, :left, :right, :right, :right])
+}
+
+fn each_by_day(plans: [GreenPlan], visit: fn(GreenPlan, Entry)) {
+  first = plans.first() else return
+  for index in 0..first.entries.size {
+    for plan in plans { visit(plan, plan.entries[index]) }
+  }
+}
+
+// With no obstacles, the outline has no spot inside it, which is the edge's doing.
+fn names_of(obstacles: [Obstacle]) -> Text {
+  if obstacles.is_empty() { return Rule.edge.name }
+  obstacles.map(obstacle => obstacle.rules.map(rule => rule.name).join(" + ")).join(", ")
+}
+
+// The lines that say why some days have no spot. Days in a row with the same reasons share theirs.
+pub fn explanations(plan: GreenPlan, limits: Limits) -> List<Text> {
+  var lines = List<Text>()
+  for run in plan.entries.chunks_by(entry => entry.outcome) {
+    :no_spot(obstacles) = run[0].outcome else continue
+    through = if run.size > 1 { " to {date(run[run.size - 1].day)}" } else { "" }
+    lines.push("green {plan.name}, {date(run[0].day)}{through}: no spot qualifies")
+    if obstacles.is_empty() {
+      lines.push("  edge: the outline is too small to hold any spot")
+    }
+
+    for obstacle in obstacles {
+      rules = obstacle.rules.map(rule => describe(rule, limits)).join(" and ")
+      lines.push("  {obstacle.spot_count.with_noun("spot fails", "spots fail")} only on {rules}")
+    }
+  }
+
+  lines
+}
+
+fn describe(rule: Rule, limits: Limits) -> Text {
+  radius = distance(limits.slope_radius)
+  percent = Percent.units(limits.max_slope).text().without_trailing_zeros()
+  days = limits.recovery_days.with_noun("day", "days")
+  detail = match rule {
+    :recovery => "under {distance(limits.spacing)} from another cup within {days}"
+    :slope => "over {percent}% within {radius}"
+    :unsurveyed => "ground of unknown height within {radius}"
+    :edge => "under {distance(limits.edge)} from the outline"
+  }
+
+  "{rule.name} ({detail})"
+}
+
+// Spots are at whole tenths of a metre, so this shows exactly the position that was checked.
+fn position(millimetres: Int) -> Text {
+  require millimetres % 100 == 0
+
+  Tenths.units(millimetres / 100).text()
+}
+
+type Tenths = Decimal(1)
+
+fn distance(millimetres: Int) -> Text {
+  "{Metres.units(millimetres).text().without_trailing_zeros()} m"
+}
+
+fn date(day: DayNumber) -> Text { "{Date.from_day_number(day)}" }

@@ -1,0 +1,41 @@
+import ./planner { Outcome }
+import ./samples { at, square_green, usual }
+
+fn plan_of(name: Str, outcomes: [Outcome]) -> GreenPlan {
+  entries = List.filled_by(outcomes.size, day => Entry { day, outcome: outcomes[day] })
+  GreenPlan { name, green: square_green(20, (x, _) => 125 * x), entries }
+}
+
+const crowded: Outcome = :no_spot([
+  Obstacle { rules: [:recovery], spot_count: 1 },
+  Obstacle { rules: [:slope, :edge], spot_count: 1200 },
+])
+
+test "the sheet lists each day's greens together" {
+  plans = [
+    plan_of("1", [:cut(at(12_300, 4000)), crowded]),
+    plan_of("2", [:already_recorded, :cut(at(-100, 0))]),
+  ]
+  expect sheet(plans, usual) == """
+    date        green  x (m)  y (m)  slope
+    1970-01-01  1       12.3    4.0  1.25%
+    1970-01-01  2          -      -      -  already in cups.csv
+    1970-01-02  1          -      -      -  no spot qualifies: recovery, slope + edge
+    1970-01-02  2       -0.1    0.0  1.25%
+
+    """
+}
+
+test "an explanation gives each rule's limit, once for a run of days" {
+  unsurveyed: Outcome = :no_spot([Obstacle { rules: [:unsurveyed], spot_count: 2 }])
+  plan = plan_of("7", [crowded, crowded, :cut(at(0, 0)), unsurveyed, :no_spot([])])
+  expect explanations(plan, usual).join("\n") == """
+    green 7, 1970-01-01 to 1970-01-02: no spot qualifies
+      1 spot fails only on recovery (under 1.5 m from another cup within 7 days)
+      1,200 spots fail only on slope (over 3% within 1 m) and edge (under 2 m from the outline)
+    green 7, 1970-01-04: no spot qualifies
+      2 spots fail only on unsurveyed (ground of unknown height within 1 m)
+    green 7, 1970-01-05: no spot qualifies
+      edge: the outline is too small to hold any spot
+    """
+}
