@@ -59,6 +59,13 @@ test "a damaged file is refused, or can be inspected" (position: u16, byte: Asci
   index = Int(position) % damaged.size
   if byte is some(new_byte) { damaged[index] = new_byte } else { damaged.truncate(index) }
   green = read_green(damaged.utf8_lossy()) catch _ { return }
-  limits = Limits { max_slope: 300, slope_radius: 100, edge: 0, spacing: 0, recovery_days: 0 }
+  limits = Limits {
+    max_slope: 300,
+    slope_radius: 100,
+    edge: 0,
+    recovery_distance: 0,
+    recovery_days: 0,
+  }
+
   _ = spots_on(green, limits)
 }

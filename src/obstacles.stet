@@ -17,9 +17,9 @@ type RuleSet = Int where 0 <= it < 16
 
 fn Rule.bit(self) -> RuleSet { 1 << Int(self) }
 
-fn rules_broken(spot: Spot, holes: [Cup], spacing: Distance) -> RuleSet {
+fn rules_broken(spot: Spot, holes: [Cup], distance: Distance) -> RuleSet {
   var broken = 0
-  if not is_far_from(spot.at, holes, spacing) { broken += Rule.recovery.bit() }
+  if not is_far_from(spot.at, holes, distance) { broken += Rule.recovery.bit() }
   if spot.is_steep { broken += Rule.slope.bit() }
   if spot.is_unsurveyed { broken += Rule.unsurveyed.bit() }
   if spot.is_near_edge { broken += Rule.edge.bit() }
@@ -27,9 +27,9 @@ fn rules_broken(spot: Spot, holes: [Cup], spacing: Distance) -> RuleSet {
 }
 
 // None of the spots may qualify. The result is empty only if there are no spots at all.
-pub fn obstacles_to(spots: [Spot], holes: [Cup], spacing: Distance) -> List<Obstacle> {
+pub fn obstacles_to(spots: [Spot], holes: [Cup], distance: Distance) -> List<Obstacle> {
   var counts = [0; 16]
-  for spot in spots { counts[rules_broken(spot, holes, spacing)] += 1 }
+  for spot in spots { counts[rules_broken(spot, holes, distance)] += 1 }
   if counts[0] > 0 { panic("a spot qualifies") }
 
   var found = List<Obstacle>()

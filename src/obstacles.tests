@@ -2,7 +2,8 @@ import ./samples { at, level_green, square_green, usual }
 import ./spots { Green, Limits, spots_on }
 
 fn blamed(green: Green, limits: Limits = usual, holes: [Cup] = []) -> List<List<Rule>> {
-  obstacles_to(spots_on(green, limits), holes, limits.spacing).map(obstacle => obstacle.rules)
+  obstacles_to(spots_on(green, limits), holes, limits.recovery_distance)
+    .map(obstacle => obstacle.rules)
 }
 
 test "a rule that stops every spot is named alone" {
@@ -11,7 +12,7 @@ test "a rule that stops every spot is named alone" {
   expect blamed(level_green(3)) == [[:edge]]
 
   holes = [Cup { day: 0, at: at(3000, 3000) }]
-  expect blamed(level_green(6), Limits { ..usual, spacing: 5000 }, holes) == [[:recovery]]
+  expect blamed(level_green(6), Limits { ..usual, recovery_distance: 5000 }, holes) == [[:recovery]]
 }
 
 test "rules that each stop a part of the green are all named" {

@@ -69,9 +69,9 @@ pub fn plan(
       :already_recorded
     } else {
       holes = holes_to_avoid(recorded, entries, day, limits)
-      match least_worn(wear, holes, limits.spacing) {
+      match least_worn(wear, holes, limits.recovery_distance) {
         some(at) => :cut(at)
-        none => :no_spot(obstacles_to(spots, holes, limits.spacing))
+        none => :no_spot(obstacles_to(spots, holes, limits.recovery_distance))
       }
     }
 
@@ -95,23 +95,24 @@ fn usable_points(spots: [Spot]) -> List<Point> {
 
 fn holes_to_avoid(recorded: [Cup], planned: [Entry], day: DayNumber, limits: Limits) -> List<Cup> {
   claim every at: Point {
-    is_far_from(at, result, limits.spacing) == is_free(Cup { day, at }, recorded, planned, limits)
+    is_far_from(at, result, limits.recovery_distance)
+      == is_free(Cup { day, at }, recorded, planned, limits)
   }
 
   recovering(recorded + planned.filter_map(entry => entry.cup()), day, limits)
 }
 
 // Picks the least worn point that's clear of the holes, or the first of several that tie.
-fn least_worn(wear: Wear, holes: [Cup], spacing: Distance) -> Point? {
+fn least_worn(wear: Wear, holes: [Cup], distance: Distance) -> Point? {
   claim match result {
-    some(at) => wear.points.has(at) and is_far_from(at, holes, spacing)
-    none => every at in wear.points { not is_far_from(at, holes, spacing) }
+    some(at) => wear.points.has(at) and is_far_from(at, holes, distance)
+    none => every at in wear.points { not is_far_from(at, holes, distance) }
   }
 
   var best: Point? = none, least = 0.0
   for index, at in wear.points {
     score = wear.scores[index]
-    if (best is none or score < least) and is_far_from(at, holes, spacing) {
+    if (best is none or score < least) and is_far_from(at, holes, distance) {
       best = at
       least = score
     }

@@ -25,7 +25,7 @@ test "a recorded cup rests as long, in whatever order the cups are listed" {
   expect outcomes(recorded.reversed(), 2) == [resting, :cut(middle)]
 }
 
-test "exactly the spacing is enough" {
+test "exactly the distance is enough" {
   expect outcomes([Cup { day: 0, at: at(2900, 3200) }], 1) == [:cut(middle)]
   expect outcomes([Cup { day: 0, at: at(2900, 3199) }], 1)[0] is :no_spot(_)
 }
@@ -40,7 +40,7 @@ test "a day that has a cup gets no second one" {
 }
 
 test "a cup goes far from the last one, even when no rule asks for that" {
-  limits = Limits { ..usual, spacing: 0, recovery_days: 0 }
+  limits = Limits { ..usual, recovery_distance: 0, recovery_days: 0 }
   entries = plan(level_green(10), limits, [Cup { day: 0, at: at(3000, 3000) }], 1, 1)
   expect entries[0].outcome == :cut(at(8000, 8000))
 }

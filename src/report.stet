@@ -69,7 +69,7 @@ fn describe(rule: Rule, limits: Limits) -> Text {
   percent = Percent.units(limits.max_slope).text().without_trailing_zeros()
   days = limits.recovery_days.with_noun("day", "days")
   detail = match rule {
-    :recovery => "under {distance(limits.spacing)} from another cup within {days}"
+    :recovery => "under {distance(limits.recovery_distance)} from another cup within {days}"
     :slope => "over {percent}% within {radius}"
     :unsurveyed => "ground of unknown height within {radius}"
     :edge => "under {distance(limits.edge)} from the outline"

@@ -22,6 +22,6 @@ pub const usual = Limits {
   max_slope: 300,
   slope_radius: 1000,
   edge: 2000,
-  spacing: 1500,
+  recovery_distance: 1500,
   recovery_days: 7,
 }

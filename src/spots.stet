@@ -13,7 +13,7 @@ pub data Limits {
   max_slope: Slope,
   slope_radius: PositiveDistance,
   edge: Distance,
-  spacing: Distance,
+  recovery_distance: Distance,
   recovery_days: Size,
 }
 
