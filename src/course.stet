@@ -1,0 +1,42 @@
+// Reads a course's folder, which has NAME.green for each green, and cups.csv.
+import io
+import ./cups_file { Row, read_cups }
+import ./fields { Mistake }
+import ./green_file { read_green }
+import ./spots { Green }
+
+pub data NamedGreen { name: Text, green: Green, rows: List<Row> }
+
+// Input that can't be used, with what to tell the greenkeeper.
+pub data Refusal { message: Text }
+
+// Returns the numbered greens in order, and then the others by name.
+pub fn read_course(folder: Path) -> List<NamedGreen> {
+  names = green_names(folder)
+  if names.is_empty() {
+    fail Refusal { message: "the course's folder has no .green files" }
+  }
+
+  record = io.read_text("{folder}/cups.csv")
+  rows = read_cups(record, names) catch mistake { fail refusal("cups.csv", mistake) }
+  names.map(name => {
+    text = io.read_text("{folder}/{name}.green")
+    green = read_green(text) catch mistake { fail refusal("{name}.green", mistake) }
+    NamedGreen { name, green, rows: rows.filter(row => row.green == name) }
+  })
+}
+
+fn green_names(folder: Path) -> List<Text> {
+  var names = List<Text>()
+  for file in io.list_names(folder) {
+    // Hidden files are left by editors and by macOS.
+    if not file.starts_with(".") and file.strip_suffix(".green") is some(name) { names.push(name) }
+  }
+
+  names.sorted_by(name => name.to_int() else Int.max_value())
+}
+
+fn refusal(file: Str, mistake: Mistake) -> Refusal {
+  line = if mistake.line is some(number) { ", line {number}" } else { "" }
+  Refusal { message: "{file}{line}: {mistake.message}" }
+}

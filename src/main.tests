@@ -1,0 +1,127 @@
+// These tests run the real main on a simulated machine.
+import server/scenarios { CommandResult, run_command, write_file }
+
+// A square of 4 m that climbs by 2%. Only its middle is 2 m from the edge.
+const small_green = """
+  outline
+  0 0
+  4 0
+  4 4
+  0 4
+  origin 0 0
+  spacing 4
+  heights 2 2
+  0 0.08
+  0 0.08
+  """
+
+const rules = "--max-slope 2 --edge 2 --recovery-distance 1.5 --recovery-days 2"
+const one_day = "{rules} --from 2027-05-01 --days 1"
+
+fn with_course(scene: fn()) {
+  files: [(Str, [u8]); 2] = [("c/1.green", small_green), ("c/cups.csv", "date,green,x,y\n")]
+  scenarios.run(main, autostart: false, files: files, scene)
+}
+
+fn refused(message: Str) -> CommandResult {
+  CommandResult { exit_code: 2, stderr: "cupplan: {message}\n" }
+}
+
+test "greens are planned in the order that they're played" with scenarios {
+  with_course(() => {
+    for name in ["practice", "10", "2"] { write_file("c/{name}.green", small_green) }
+    write_file("c/._1.green", "junk")
+    stdout = """
+      date        green     x (m)  y (m)  slope
+      2027-05-01  1           2.0    2.0  2.00%
+      2027-05-01  2           2.0    2.0  2.00%
+      2027-05-01  10          2.0    2.0  2.00%
+      2027-05-01  practice    2.0    2.0  2.00%
+
+      """
+    expect run_command("c {one_day}") == CommandResult { stdout }
+  })
+}
+
+test "a green with no spot is explained, and the others are still planned" with scenarios {
+  with_course(() => {
+    write_file("c/2.green", small_green)
+    write_file("c/cups.csv", "date,green,x,y\n2027-04-29,1,2,2\n")
+    stdout = """
+      date        green  x (m)  y (m)  slope
+      2027-05-01  1          -      -      -  no spot qualifies: recovery, unsurveyed + edge
+      2027-05-01  2        2.0    2.0  2.00%
+
+      """
+    stderr = """
+      green 1, 2027-05-01: no spot qualifies
+        1 spot fails only on recovery (under 1.5 m from another cup within 2 days)
+        824 spots fail only on unsurveyed (ground of unknown height within 1 m) and edge (under 2 m from the outline)
+
+      """
+    expect run_command("c {one_day}") == CommandResult { exit_code: 1, stdout, stderr }
+  })
+}
+
+test "each limit reaches the planner at its full precision" with scenarios {
+  with_course(() => {
+    expect run_command("c {one_day.replace("slope 2", "slope 1.99")}").stdout
+      .contains("qualifies: slope")
+    expect run_command("c {one_day.replace("edge 2", "edge 2.001")}").stdout
+      .contains("qualifies: edge")
+    expect run_command("c {one_day} --slope-radius 2").exit_code == 0
+    expect run_command("c {one_day} --slope-radius 2.001").stdout.contains("qualifies: unsurveyed")
+
+    write_file("c/cups.csv", "date,green,x,y\n2027-04-29,1,0.5,2\n")
+    expect run_command("c {one_day}").exit_code == 0
+    expect run_command("c {one_day.replace("1.5", "1.501")}").stdout.contains("qualifies: recovery")
+  })
+}
+
+test "a plan starts today by the local clock, and runs for a week" with scenarios {
+  with_course(() => {
+    (zone_rule, offset) = each(("EAST-12", 12h), ("WEST12", -12h))
+    lines = run_command("TZ={zone_rule} c {rules}").stdout
+    expect lines.lines().size == 8
+    expect lines.lines()[1].starts_with("{time.date(Clock.now() + offset)}")
+  })
+}
+
+test "a mistake in a file stops the whole plan" with scenarios {
+  with_course(() => {
+    write_file("c/2.green", small_green.replace("heights 2", "heights 3"))
+    expect run_command("c {one_day}") == refused("2.green, line 9: expected 3 heights, but found 2")
+
+    write_file("c/cups.csv", "date,green,x,y\n2027-04-29,3,2,2\n")
+    expect run_command("c {one_day}")
+      == refused(`cups.csv, line 2: there's no file "3.green" for this cup's green`)
+  })
+}
+
+test "a missing file is never taken for an empty one" with scenarios {
+  with_course(() => {
+    write_file("a/1.green", small_green)
+    expect run_command("a {one_day}") == refused(`"a/cups.csv": no such file or folder`)
+
+    write_file("b/cups.csv", "date,green,x,y\n")
+    expect run_command("b {one_day}") == refused("the course's folder has no .green files")
+  })
+}
+
+test "a limit that's missing, repeated or out of range is refused" with scenarios {
+  with_course(() => {
+    arguments = each(
+      one_day.replace("--edge 2", ""),
+      one_day.replace("--edge 2", "--edge=-1"),
+      one_day.replace("--edge 2", "--edge 2 --edge 1"),
+      one_day.replace("slope 2", "slope 2.001"),
+      one_day.replace("days 2", "days=-1"),
+      "{one_day} --slope-radius 0",
+      "{rules} --days 0",
+      "{rules} --days 9223372036854775807",
+      "{rules} --from 9999-12-31 --days 2",
+    )
+    result = run_command("c {arguments}")
+    expect result.exit_code == 2 and result.stdout == ""
+  })
+}
