@@ -7,7 +7,7 @@ import zone
 import ./course { Refusal, read_course }
 import ./fields { Metres }
 import ./planner { plan }
-import ./report { GreenPlan, Percent, explanations, sheet }
+import ./report { GreenPlan, Percent, explanations, record_rows, sheet }
 import ./spots { Limits }
 
 type SlopeOption = Percent where 0 <= it <= 100, "has to be from 0 to 100"
@@ -25,6 +25,7 @@ data Options {
   recovery_days: Size,                // for how many days after its date a hole is recovering
   from: Date?,                        // the first day to plan, if it isn't today
   days: PlanDays = 7,                 // how many days to plan
+  csv: Bool,                          // print rows to add to cups.csv, in place of the table
 }
 
 Options is cli.Cli {
@@ -83,9 +84,8 @@ fn main() -> u8 {
     }
   }
 
-  io.write_stdout(sheet(plans, options.limits())) catch e {
-    return stop(3, "the output is incomplete: {e}")
-  }
+  output = if options.csv { record_rows(plans) } else { sheet(plans, options.limits()) }
+  io.write_stdout(output) catch e { return stop(3, "the output is incomplete: {e}") }
 
   lines = plans.flat_map(green_plan => explanations(green_plan, options.limits()))
   for line in lines { io.print_error(line) }

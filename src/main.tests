@@ -125,3 +125,18 @@ test "a limit that's missing, repeated or out of range is refused" with scenario
     expect result.exit_code == 2 and result.stdout == ""
   })
 }
+
+test "rows from --csv can be added to the record, and the next plan honours them" with scenarios {
+  with_course(() => {
+    write_file("c/a, b.green", small_green)
+    rows = "2027-05-01,1,2.0,2.0\n2027-05-01,\"a, b\",2.0,2.0\n"
+    expect run_command("c {one_day} --csv") == CommandResult { stdout: rows }
+
+    write_file("c/cups.csv", "date,green,x,y\n{rows}")
+    expect run_command("c {one_day} --csv") == CommandResult {}
+
+    later = run_command("c {rules} --from 2027-05-01 --days 4 --csv")
+    expect later.exit_code == 1 and later.stdout == rows.replace("05-01", "05-04")
+    expect later.stderr.starts_with("green 1, 2027-05-02 to 2027-05-03: no spot qualifies\n")
+  })
+}

@@ -1,4 +1,5 @@
 // Words a plan for the greenkeeper.
+import csv
 import time { Date, DayNumber }
 import unicode
 import ./fields { Metres }
@@ -29,6 +30,18 @@ pub fn sheet(plans: [GreenPlan], limits: Limits) -> Text {
   })
 
   unicode.format_table(rows, [:left, :left, :right, :right, :right])
+}
+
+// The new cups, as rows to add to the end of cups.csv.
+pub fn record_rows(plans: [GreenPlan]) -> Text {
+  var writer = csv.Writer.for_programs(',', line_ending: :lf)
+  each_by_day(plans, (plan, entry) => {
+    if entry.outcome is :cut(at) {
+      writer.write_row([date(entry.day), plan.name, position(at.x), position(at.y)])
+    }
+  })
+
+  writer.take_text()
 }
 
 fn each_by_day(plans: [GreenPlan], visit: fn(GreenPlan, Entry)) {
