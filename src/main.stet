@@ -65,6 +65,8 @@ fn plan_course(options: Options) -> List<GreenPlan> {
     else fail Refusal { message: "the plan would run past the year 9999" }
 
   read_course(options.course.path()).map(named => {
+    for line in named.warnings(first.day_number() - options.recovery_days) { io.print_error(line) }
+
     cups = named.rows.map(row => row.cup)
     entries = plan(named.green, options.limits(), cups, first.day_number(), last.day_number())
     GreenPlan { name: named.name, green: named.green, entries }

@@ -140,3 +140,13 @@ test "rows from --csv can be added to the record, and the next plan honours them
     expect later.stderr.starts_with("green 1, 2027-05-02 to 2027-05-03: no spot qualifies\n")
   })
 }
+
+test "a recovering cup that's off its green gets a warning, and is still avoided" with scenarios {
+  with_course(() => {
+    write_file("c/cups.csv", "date,green,x,y\n2027-04-28,1,20,2\n2027-04-29,1,4.1,2\n")
+    stderr = "warning: cups.csv, line 3: this cup isn't inside green 1's outline\n"
+    expect run_command("c {one_day} --csv")
+      == CommandResult { stdout: "2027-05-01,1,2.0,2.0\n", stderr }
+    expect run_command("c {one_day.replace("1.5", "2.2")}").stdout.contains("qualifies: recovery")
+  })
+}
