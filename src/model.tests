@@ -1,0 +1,191 @@
+// Compares whole plans with a slow model, which calls none of the planner's rules. It covers what
+// the proofs leave out: which spots are inside the outline, the choice by wear, and the obstacles.
+import random
+import ./geometry { Point }
+import ./obstacles { Rule }
+import ./outline { Outline }
+import ./planner { plan }
+import ./recovery { Cup }
+import ./samples { at }
+import ./spots { Green, Limits }
+import ./survey { Height, Survey }
+
+// A star-shaped green about (0, 0). Its numbers are coarse, so that spots often sit on a limit.
+data World { corners: List<Point>, survey: Survey, limits: Limits, cups: List<Cup> }
+
+const directions = [(1, 0), (1, 1), (0, 1), (-1, 1), (-1, 0), (-1, -1), (0, -1), (1, -1)]
+
+fn world_from(seed: u64) -> World {
+  var rng = random.new(seed), corners = List<Point>()
+  for (x, y) in directions {
+    reach = 200 + 50 * rng.below(12)
+    corners.push(at(x * reach, y * reach))
+  }
+
+  heights: List<List<Height?>> = List.filled_by(7, _ => List.filled_by(7, _ => {
+    if rng.below(25) == 0 { none } else { 25 * rng.below(4) }
+  }))
+
+  limits = Limits {
+    max_slope: 100 * (1 + rng.below(5)),
+    slope_radius: 50 * (1 + rng.below(5)),
+    edge: 50 * rng.below(7),
+    recovery_distance: 100 * rng.below(8),
+    recovery_days: rng.below(5),
+  }
+
+  cups = List.filled_by(rng.below(5), _ => Cup {
+    day: rng.below(20) - 10,
+    at: at(100 * rng.below(13) - 600, 100 * rng.below(13) - 600),
+  })
+
+  World { corners, survey: Survey { origin: at(-700, -800), spacing: 250, heights }, limits, cups }
+}
+
+fn area(a: Point, b: Point, c: Point) -> Int {
+  a.x * (b.y - c.y) + b.x * (c.y - a.y) + c.x * (a.y - b.y)
+}
+
+fn apart(a: Point, b: Point) -> F64 { F64((a.x - b.x).pow(2) + (a.y - b.y).pow(2)).sqrt() }
+
+// Floats round, so a value that's on a limit mustn't count as under it.
+fn is_under(value: F64, limit: F64) -> Bool { value < limit - 1e-9 }
+
+fn World.sides(self) -> List<(Point, Point)> {
+  List.filled_by(8, index => (@corners[index], @corners[(index + 1) % 8]))
+}
+
+fn World.holds(self, spot: Point) -> Bool {
+  middle = at(0, 0)
+  @sides().any(
+    ((a, b)) => area(middle, a, spot) >= 0 and area(b, middle, spot) >= 0 and area(a, b, spot) > 0
+  )
+}
+
+fn distance_to_side(spot: Point, a: Point, b: Point) -> F64 {
+  (to_a, to_b, length) = (apart(spot, a), apart(spot, b), apart(a, b))
+  is_beside = (to_a * to_a - to_b * to_b).abs() < length * length
+  if is_beside { F64(area(a, b, spot).abs()) / length } else { min(to_a, to_b) }
+}
+
+// The steepest of a square's four corners, in hundredths of a percent.
+fn World.slope_of(self, column: Int, row: Int) -> F64? {
+  if not (0 <= column < 6 and 0 <= row < 6) { return none }
+
+  var steepest = 0.0
+  for (x, y) in [(0, 0), (0, 1), (1, 0), (1, 1)] {
+    here = try @survey.heights[row + y][column + x]
+    beside = try @survey.heights[row + y][column + 1 - x]
+    behind = try @survey.heights[row + 1 - y][column + x]
+    metres = apart(at(beside, behind), at(here, here)) / 10_000.0
+    steepest = max(steepest, metres / 0.25 * 10_000.0)
+  }
+
+  steepest
+}
+
+fn World.ground_rules_broken(self, spot: Point) -> List<Rule> {
+  var slopes = List<F64?>()
+  for row in -2..8 {
+    for column in -2..8 {
+      (left, front) = (-700 + 250 * column, -800 + 250 * row)
+      nearest = at(spot.x.clamp(left, left + 250), spot.y.clamp(front, front + 250))
+      if is_under(apart(spot, nearest), F64(@limits.slope_radius)) {
+        slopes.push(@slope_of(column, row))
+      }
+    }
+  }
+
+  var broken = List<Rule>()
+  if slopes.any(slope => slope is some(known) and is_under(F64(@limits.max_slope), known)) {
+    broken.push(:slope)
+  }
+
+  if slopes.any(slope => slope is none) { broken.push(:unsurveyed) }
+  if @sides().any(((a, b)) => is_under(distance_to_side(spot, a, b), F64(@limits.edge))) {
+    broken.push(:edge)
+  }
+
+  broken
+}
+
+fn World.is_recovering(self, spot: Point, day: Int) -> Bool {
+  @cups.any(
+    cup => cup.day - @limits.recovery_days <= day <= cup.day + @limits.recovery_days
+      and is_under(apart(spot, cup.at), F64(@limits.recovery_distance))
+  )
+}
+
+fn World.wear(self, spot: Point, day: Int) -> F64 {
+  var total = 0.0
+  for cup in @cups.filter(cup => cup.day < day) {
+    metres = apart(spot, cup.at) / 1000.0
+    total += F64.pow(2.0, F64(cup.day - day) / 30.0) / (1.0 + metres * metres).powi(2)
+  }
+
+  total
+}
+
+data Verdict { spot: Point, broken: List<Rule> }
+
+fn World.ground_verdicts(self) -> List<Verdict> {
+  var verdicts = List<Verdict>()
+  for x in -800..=800 by 100 {
+    for y in -800..=800 by 100 {
+      spot = at(x, y)
+      if @holds(spot) {
+        verdicts.push(Verdict { spot, broken: @ground_rules_broken(spot) })
+      }
+    }
+  }
+
+  verdicts
+}
+
+test "plans agree with a slow model" {
+  var cut_count = 0, blamed = Set<Rule>()
+  for seed in 0..400 {
+    var world = world_from(u64(seed))
+    ground = world.ground_verdicts()
+    green = Green { outline: Outline(world.corners), survey: world.survey }
+    for entry in plan(green, world.limits, world.cups, 0, 6) {
+      day = entry.day
+      var verdicts = copy ground
+      for edit verdict in verdicts {
+        if world.is_recovering(verdict.spot, day) { verdict.broken.insert(0, :recovery) }
+      }
+
+      open = verdicts.filter(verdict => verdict.broken.is_empty()).map(verdict => verdict.spot)
+      expect (entry.outcome is :already_recorded) == world.cups.any(cup => cup.day == day)
+      match entry.outcome {
+        :already_recorded => {}
+        :cut(chosen) => {
+          expect open.has(chosen)
+          expect not open.any(spot => is_under(world.wear(spot, day), world.wear(chosen, day)))
+          world.cups.push(Cup { day, at: chosen })
+          cut_count += 1
+        }
+        :no_spot(obstacles) => {
+          expect open.is_empty()
+          expect Map.of(obstacles, each => (each.rules, each.spot_count)) == least_broken(verdicts)
+          for obstacle in obstacles { blamed.extend(obstacle.rules) }
+        }
+      }
+    }
+  }
+
+  // The worlds have to be varied enough to try every answer.
+  expect cut_count > 500 and blamed.size == 4
+}
+
+// How many spots break each set of rules, for the sets that hold no smaller one.
+fn least_broken(verdicts: [Verdict]) -> Map<List<Rule>, Int> {
+  var counts = Map<List<Rule>, Int>()
+  for verdict in verdicts { counts.increment(verdict.broken) }
+
+  sets = counts.keys()
+  counts.retain(
+    (set, _) => not sets.any(other => other != set and other.all(rule => set.has(rule)))
+  )
+  counts
+}
