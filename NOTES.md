@@ -19,3 +19,17 @@
    No rule is ever loosened to fill a day.
 6. A mistake in my files stops the plan. No past cup or survey point is silently dropped or moved.
 7. The cups move around the whole usable green, and don't keep to one patch.
+
+## Other rules that a user would notice
+- A position that's exactly on a limit meets it. One that's on the outline is never used.
+- Coordinates and distances take up to 3 decimals, heights 4 and the slope limit 2. Finer numbers are
+  refused, and not rounded.
+- Coordinates are within 100 km of the origin, so national grid references need an offset taken off.
+- Heights are from -1,000 to 9,000 m, so a -9999 or 9999 for "no data" is refused. Write `?`.
+- An outline is refused if it crosses itself, or is over 250 m across, which suggests the wrong unit.
+- A cup whose green has no file stops the plan. A recovering cup outside its outline gets a warning,
+  and is still avoided.
+- Greens are listed by number, and then by name. Hidden files, and those that don't end in `.green`,
+  aren't taken for greens.
+- Cups from over 365 days before the plan add no wear. They still count for recovery.
+- Of equally worn spots, the one with the least y wins, and then the least x.
