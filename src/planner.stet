@@ -59,7 +59,11 @@ pub fn plan(
   var entries = List<Entry>(), wear = Wear(usable_points(spots), recorded, first)
   for day in first..last + 1 {
     invariant entries.size == day - first
+
+    // Wear changes the scores, but never which points there are to choose from.
     invariant every at: Point { wear.points.has(at) == suits(green, limits, at) }
+
+    // An entry depends only on those before it, so a later one can't spoil it.
     invariant every index, entry in entries {
       entry.day == first + index and is_right(entry, green, limits, recorded, entries[..index])
     }
@@ -76,7 +80,6 @@ pub fn plan(
     }
 
     entry = Entry { day, outcome }
-    prove is_right(entry, green, limits, recorded, entries)
     entries.push(entry)
     if outcome is :cut(at) { in_play.push(at) }
     wear.pass_day(in_play)

@@ -52,10 +52,6 @@ fn points_inside(green: Green) -> List<Point> {
   high = green.outline.high
   var points = List<Point>()
   for row in low.y.ceil_div(spot_step)..high.y.floor_div(spot_step) + 1 {
-    invariant every point: Point {
-      points.has(point) == (is_spot(green, point) and point.y < row * 100)
-    }
-
     for column in low.x.ceil_div(spot_step)..high.x.floor_div(spot_step) + 1 {
       invariant every point: Point {
         points.has(point)

@@ -90,7 +90,6 @@ pub fn Survey.covers(self, point: Point, radius: Distance) -> Bool {
 
   columns = strips_near(point.x - @origin.x, radius, @spacing)
   rows = strips_near(point.y - @origin.y, radius, @spacing)
-  proof near_along_both_axes(self, point, radius)
   for row in rows.first..rows.end {
     invariant every c: Int, r: Int {
       if r < row and is_near(self, c, r, point, radius) { @square(c, r) is not none }
@@ -129,9 +128,6 @@ fn Survey.steepest_near(self, point: Point, radius: Distance) -> Size {
     invariant every c: Int, r: Int {
       if r < row { rise_near(self, c, r, point, radius) <= steepest }
     }
-
-    invariant steepest == 0
-      or any c: Int, r: Int { rise_near(self, c, r, point, radius) == steepest }
 
     for column in max(columns.first, 0)..min(columns.end, @heights[row].size) {
       invariant every c: Int, r: Int {

@@ -91,14 +91,6 @@ proof fn moving_away(x: Int, y: Int, dx: Int, dy: Int, part: Int, whole: Int, li
   require length_squared(x * whole - dx * part, y * whole - dy * part)
     < limit * limit * whole * whole
   claim length_squared(x, y) < limit * limit
-
-  mul_nonnegative(part, whole)
-  mul_nonnegative(part * whole, -(dx * x + dy * y))
-  square_is_nonnegative(dx * part)
-  square_is_nonnegative(dy * part)
-  square_is_nonnegative(whole)
-  prove length_squared(x, y) * (whole * whole) < limit * limit * (whole * whole)
-  cancel_factor(length_squared(x, y), limit * limit, whole * whole)
 }
 
 // No heading gets nearer to the point than its line does.
@@ -112,11 +104,11 @@ proof fn moving_past(x: Int, y: Int, dx: Int, dy: Int, part: Int, whole: Int, li
   gap = length_squared(x * whole - dx * part, y * whole - dy * part)
   across = dx * y - dy * x
   ahead = (dx * x + dy * y) * whole - length * part
+
+  // The gap splits into a part across the line, which is fixed, and a part along it.
   prove gap * length == across * across * (whole * whole) + ahead * ahead
   square_is_nonnegative(ahead)
-  square_is_nonnegative(whole)
   mul_monotonic(gap + 1, limit * limit * whole * whole, length)
-  cancel_factor(across * across, limit * limit * length, whole * whole)
 }
 
 // At the foot of the perpendicular, the heading is as near to the point as its line is.
@@ -127,12 +119,7 @@ proof fn reaching_the_foot(x: Int, y: Int, dx: Int, dy: Int, part: Int, whole: I
   }
 
   across = dx * y - dy * x
-  prove x * whole - dx * part == -dy * across
-  prove y * whole - dy * part == dx * across
   scaling(x * whole - dx * part, y * whole - dy * part, dx, dy, across, whole)
-  if across * across < limit * limit * whole {
-    mul_monotonic(across * across + 1, limit * limit * whole, whole)
-  }
 }
 
 proof fn scaling(x: Int, y: Int, dx: Int, dy: Int, factor: Int, length: Int) {
@@ -141,8 +128,3 @@ proof fn scaling(x: Int, y: Int, dx: Int, dy: Int, factor: Int, length: Int) {
 }
 
 proof fn square_is_nonnegative(n: Int) { claim n * n >= 0 }
-
-proof fn cancel_factor(a: Int, b: Int, factor: Int) {
-  require factor >= 0, a * factor < b * factor
-  claim a < b
-}

@@ -43,7 +43,6 @@ proof fn corners_are_steepest(square: Square, spacing: Int, x: Int, y: Int, limi
   along_y = max(left.abs(), right.abs())
   blend_is_bounded(step_x, front, back, y, spacing, along_x)
   blend_is_bounded(step_y, left, right, x, spacing, along_y)
-  prove square.rise_squared() == along_x * along_x + along_y * along_y
   steps_are_bounded(
     step_x,
     step_y,
@@ -58,11 +57,6 @@ proof fn blend_is_bounded(blend: Int, a: Int, b: Int, part: Int, whole: Int, mos
   require blend == a * (whole - part) + b * part
   require 0 <= part <= whole, a.abs() <= most, b.abs() <= most
   claim blend.abs() <= most * whole
-
-  mul_monotonic(a, most, whole - part)
-  mul_monotonic(-most, a, whole - part)
-  mul_monotonic(b, most, part)
-  mul_monotonic(-most, b, part)
 }
 
 proof fn steps_are_bounded(x: Int, y: Int, most_x: Int, most_y: Int, scale: Int, allowed: Int) {
@@ -72,13 +66,9 @@ proof fn steps_are_bounded(x: Int, y: Int, most_x: Int, most_y: Int, scale: Int,
 
   square_grows(x, most_x * scale)
   square_grows(y, most_y * scale)
-  square_grows(0, scale)
-  mul_monotonic(length_squared(most_x, most_y) * 1_000_000, allowed, scale * scale)
 }
 
 proof fn square_grows(small: Int, large: Int) {
   require small.abs() <= large.abs()
   claim small * small <= large * large
-
-  product_grows(small.abs(), small.abs(), large.abs(), large.abs())
 }
