@@ -150,3 +150,43 @@ test "a recovering cup that's off its green gets a warning, and is still avoided
     expect run_command("c {one_day.replace("1.5", "2.2")}").stdout.contains("qualifies: recovery")
   })
 }
+
+test "a cup counts for its own green alone, however alike the names are" with scenarios {
+  with_course(() => {
+    names: List<Text> = ["01", "1", "10", "21", "1A", "1a"]
+    for name in names { write_file("c/{name}.green", small_green) }
+    for used in names {
+      write_file("c/cups.csv", "date,green,x,y\n2027-04-30,{used},2,2\n")
+      expect run_command("c {one_day} --csv").stdout
+        == names.filter(name => name != used).map(name => "2027-05-01,{name},2.0,2.0\n").join("")
+    }
+  })
+}
+
+test "a long recovery reaches cups from long before the plan, and long after it" with scenarios {
+  with_course(() => {
+    (date, days_apart) = each(
+      ("2027-04-16", 15),
+      ("2027-03-01", 61),
+      ("2017-05-01", 3652),
+      ("2027-05-02", 1),
+      ("2037-05-01", 3653),
+    )
+    write_file("c/cups.csv", "date,green,x,y\n{date},1,2,2\n")
+    resting = run_command("c {one_day.replace("-days 2", "-days {days_apart}")}")
+    expect resting.exit_code == 1 and resting.stdout.contains("qualifies: recovery")
+    expect run_command("c {one_day.replace("-days 2", "-days {days_apart - 1}")} --csv")
+      == CommandResult { stdout: "2027-05-01,1,2.0,2.0\n" }
+  })
+}
+
+test "the slope that's shown is the steepest within the slope radius" with scenarios {
+  with_course(() => {
+    // The ground is level to 0.5 m from the middle, climbs by 1% to 1.5 m, and then by 2%.
+    row = "0 0 0 0 0.01 0.03\n"
+    survey = "origin -0.5 0\nspacing 1\nheights 6 5\n{row.repeat(5)}"
+    write_file("c/1.green", small_green.cut_text("origin").0 + survey)
+    (radius, slope) = each(("0.5", "0.00%"), ("0.501", "1.00%"), ("1.501", "2.00%"))
+    expect run_command("c {one_day} --slope-radius {radius}").stdout.ends_with("2.0  {slope}\n")
+  })
+}
