@@ -30,6 +30,6 @@
 - A cup whose green has no file stops the plan. A recovering cup outside its outline gets a warning,
   and is still avoided.
 - Greens are listed by number, and then by name. Hidden files, and those that don't end in `.green`,
-  aren't taken for greens.
+  aren't taken for greens. A name that begins or ends with a space is refused.
 - Cups from over 365 days before the plan add no wear. They still count for recovery.
 - Of equally worn spots, the one with the least y wins, and then the least x.

@@ -17,6 +17,11 @@ pub fn read_course(folder: Path) -> List<NamedGreen> {
     fail Refusal { message: "the course's folder has no .green files" }
   }
 
+  // The cells of cups.csv are trimmed, so such a green's cups would go to another green, or none.
+  if names.first_where(name => name.trim() != name) is some(name) {
+    fail Refusal { message: "\"{name}.green\": a green's name can't begin or end with a space" }
+  }
+
   record = io.read_text("{folder}/cups.csv")
   rows = read_cups(record, names) catch mistake { fail refusal("cups.csv", mistake) }
   names.map(name => {

@@ -190,3 +190,12 @@ test "the slope that's shown is the steepest within the slope radius" with scena
     expect run_command("c {one_day} --slope-radius {radius}").stdout.ends_with("2.0  {slope}\n")
   })
 }
+
+test "a green whose name cups.csv can't hold is refused, or its cups would move" with scenarios {
+  with_course(() => {
+    name = each("1 ", " 1")
+    write_file("c/{name}.green", small_green)
+    expect run_command("c {one_day} --csv")
+      == refused("\"{name}.green\": a green's name can't begin or end with a space")
+  })
+}
