@@ -26,6 +26,7 @@
   refused, and not rounded.
 - Coordinates are within 100 km of the origin, so national grid references need an offset taken off.
 - Heights are from -1,000 to 9,000 m, so a -9999 or 9999 for "no data" is refused. Write `?`.
+- Lines end with LF or CR LF. A CR in the middle of a line is refused.
 - An outline is refused if it crosses itself, or is over 250 m across, which suggests the wrong unit.
 - A cup whose green has no file stops the plan. A recovering cup outside its outline gets a warning,
   and is still avoided.

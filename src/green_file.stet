@@ -23,6 +23,11 @@ type Reader { lines: List<Line>, done: Size = 0 }
 fn Reader.new(text: Str) -> Reader {
   var lines = List<Line>()
   for index, line in text.lines() {
+    // An editor may show a new line there, and after a comment, that line would be lost.
+    if line.trim_end().has('\r') {
+      fail Mistake { line: index + 1, message: "a CR isn't followed by an LF" }
+    }
+
     words = line.cut('#').0.words().list()
     if not words.is_empty() { lines.push(Line { number: index + 1, words }) }
   }

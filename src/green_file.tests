@@ -37,6 +37,10 @@ test "a lost or extra height is refused" {
   expect mistake_with("3 2", "3 1") == "9: expected 1 row of heights, but found 2"
 }
 
+test "a comment can't swallow a line that an editor shows after it" {
+  expect mistake_with("2.5 0\n", "2.5 0  # the front\r2.5 1\n") == "4: a CR isn't followed by an LF"
+}
+
 test "no other mark for missing data passes as a height" {
   word = each("-9999", "9999", "NaN", "inf", "-", ".", "5,01", "5.00001")
   expect mistake_with("?", word).starts_with("11: expected a height from -1000 to 9000 m")
