@@ -1,5 +1,6 @@
 // These tests run the real main on a simulated machine.
 import server/scenarios { CommandResult, run_command, write_file }
+import ./course_model { course_from }
 
 // A square of 4 m that climbs by 2%. Only its middle is 2 m from the edge.
 const small_green = """
@@ -197,5 +198,33 @@ test "a green whose name cups.csv can't hold is refused, or its cups would move"
     write_file("c/{name}.green", small_green)
     expect run_command("c {one_day} --csv")
       == refused("\"{name}.green\": a green's name can't begin or end with a space")
+  })
+}
+
+test "all that the command prints agrees with a slow model" with scenarios {
+  with_course(() => {
+    var printed = ""
+    for seed in 0..100 {
+      course = course_from(u64(seed))
+      for name, text in course.files() { write_file("{seed}/{name}", text) }
+
+      rows = run_command("{seed} {course.options()} --csv")
+      sheet = run_command("{seed} {course.options()}")
+      expected = course.expected(rows.stdout)
+      expect rows == CommandResult {
+        exit_code: expected.exit_code,
+        stdout: expected.rows,
+        stderr: expected.messages,
+      }
+
+      expect sheet.stdout.lines().map(line => line.words().list().join(" ")) == expected.sheet
+      expect sheet.exit_code == expected.exit_code and sheet.stderr == expected.messages
+      printed.add(sheet.stdout + sheet.stderr)
+    }
+
+    // The courses have to be varied enough to try every answer.
+    for words in ["%\n", "already", "warning", ": recovery", ": slope", ": unsurveyed", ": edge"] {
+      expect printed.count(words) >= 20
+    }
   })
 }

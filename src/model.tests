@@ -1,5 +1,5 @@
-// Compares whole plans with a slow model, which calls none of the planner's rules. It covers what
-// the proofs leave out: which spots are inside the outline, the choice by wear, and the obstacles.
+// Compares whole plans with a slow model, which calls none of the planner's rules. It checks the
+// choice by wear, which isn't proved, and that the terms in the claims mean what they should.
 import random
 import ./geometry { Point }
 import ./obstacles { Rule }
@@ -11,11 +11,11 @@ import ./spots { Green, Limits }
 import ./survey { Height, Survey }
 
 // A star-shaped green about (0, 0). Its numbers are coarse, so that spots often sit on a limit.
-data World { corners: List<Point>, survey: Survey, limits: Limits, cups: List<Cup> }
+pub data World { corners: List<Point>, survey: Survey, limits: Limits, cups: List<Cup> }
 
 const directions = [(1, 0), (1, 1), (0, 1), (-1, 1), (-1, 0), (-1, -1), (0, -1), (1, -1)]
 
-fn world_from(seed: u64) -> World {
+pub fn world_from(seed: u64) -> World {
   var rng = random.new(seed), corners = List<Point>()
   for (x, y) in directions {
     reach = 200 + 50 * rng.below(12)
@@ -55,7 +55,7 @@ fn World.sides(self) -> List<(Point, Point)> {
   List.filled_by(8, index => (@corners[index], @corners[(index + 1) % 8]))
 }
 
-fn World.holds(self, spot: Point) -> Bool {
+pub fn World.holds(self, spot: Point) -> Bool {
   middle = at(0, 0)
   @sides().any(
     ((a, b)) => area(middle, a, spot) >= 0 and area(b, middle, spot) >= 0 and area(a, b, spot) > 0
@@ -84,7 +84,7 @@ fn World.slope_of(self, column: Int, row: Int) -> F64? {
   steepest
 }
 
-fn World.ground_rules_broken(self, spot: Point) -> List<Rule> {
+pub fn World.slopes_near(self, spot: Point) -> List<F64?> {
   var slopes = List<F64?>()
   for row in -2..8 {
     for column in -2..8 {
@@ -96,6 +96,11 @@ fn World.ground_rules_broken(self, spot: Point) -> List<Rule> {
     }
   }
 
+  slopes
+}
+
+fn World.ground_rules_broken(self, spot: Point) -> List<Rule> {
+  slopes = @slopes_near(spot)
   var broken = List<Rule>()
   if slopes.any(slope => slope is some(known) and is_under(F64(@limits.max_slope), known)) {
     broken.push(:slope)
@@ -116,9 +121,10 @@ fn World.is_recovering(self, spot: Point, day: Int) -> Bool {
   )
 }
 
+// Every plan here starts on day 0.
 fn World.wear(self, spot: Point, day: Int) -> F64 {
   var total = 0.0
-  for cup in @cups.filter(cup => cup.day < day) {
+  for cup in @cups.filter(cup => -365 <= cup.day < day) {
     metres = apart(spot, cup.at) / 1000.0
     total += F64.pow(2.0, F64(cup.day - day) / 30.0) / (1.0 + metres * metres).powi(2)
   }
@@ -126,9 +132,9 @@ fn World.wear(self, spot: Point, day: Int) -> F64 {
   total
 }
 
-data Verdict { spot: Point, broken: List<Rule> }
+pub data Verdict { spot: Point, broken: List<Rule> }
 
-fn World.ground_verdicts(self) -> List<Verdict> {
+pub fn World.ground_verdicts(self) -> List<Verdict> {
   var verdicts = List<Verdict>()
   for x in -800..=800 by 100 {
     for y in -800..=800 by 100 {
@@ -142,6 +148,24 @@ fn World.ground_verdicts(self) -> List<Verdict> {
   verdicts
 }
 
+pub fn World.verdicts_on(self, ground: [Verdict], day: Int) -> List<Verdict> {
+  var verdicts = copy ground
+  for edit verdict in verdicts {
+    if @is_recovering(verdict.spot, day) { verdict.broken.insert(0, :recovery) }
+  }
+
+  verdicts
+}
+
+pub fn open_spots(verdicts: [Verdict]) -> List<Point> {
+  verdicts.filter(verdict => verdict.broken.is_empty()).map(verdict => verdict.spot)
+}
+
+pub fn World.is_least_worn(self, chosen: Point, open: [Point], day: Int) -> Bool {
+  least = @wear(chosen, day)
+  open.has(chosen) and not open.any(spot => @wear(spot, day) < least * (1.0 - 1e-12))
+}
+
 test "plans agree with a slow model" {
   var cut_count = 0, blamed = Set<Rule>()
   for seed in 0..400 {
@@ -150,18 +174,13 @@ test "plans agree with a slow model" {
     green = Green { outline: Outline(world.corners), survey: world.survey }
     for entry in plan(green, world.limits, world.cups, 0, 6) {
       day = entry.day
-      var verdicts = copy ground
-      for edit verdict in verdicts {
-        if world.is_recovering(verdict.spot, day) { verdict.broken.insert(0, :recovery) }
-      }
-
-      open = verdicts.filter(verdict => verdict.broken.is_empty()).map(verdict => verdict.spot)
+      verdicts = world.verdicts_on(ground, day)
+      open = open_spots(verdicts)
       expect (entry.outcome is :already_recorded) == world.cups.any(cup => cup.day == day)
       match entry.outcome {
         :already_recorded => {}
         :cut(chosen) => {
-          expect open.has(chosen)
-          expect not open.any(spot => is_under(world.wear(spot, day), world.wear(chosen, day)))
+          expect world.is_least_worn(chosen, open, day)
           world.cups.push(Cup { day, at: chosen })
           cut_count += 1
         }
@@ -179,7 +198,7 @@ test "plans agree with a slow model" {
 }
 
 // How many spots break each set of rules, for the sets that hold no smaller one.
-fn least_broken(verdicts: [Verdict]) -> Map<List<Rule>, Int> {
+pub fn least_broken(verdicts: [Verdict]) -> Map<List<Rule>, Int> {
   var counts = Map<List<Rule>, Int>()
   for verdict in verdicts { counts.increment(verdict.broken) }
 

@@ -25,3 +25,20 @@ pub const usual = Limits {
   recovery_distance: 1500,
   recovery_days: 7,
 }
+
+pub fn metres(millimetres: Int) -> Text { "{F64(millimetres) / 1000.0}" }
+
+// What a green's file says for this outline and survey.
+pub fn green_text(corners: [Point], survey: Survey) -> Text {
+  var text = "outline\n"
+  for corner in corners { text.add("{metres(corner.x)} {metres(corner.y)}\n") }
+  text.add("origin {metres(survey.origin.x)} {metres(survey.origin.y)}\n")
+  text.add("spacing {metres(survey.spacing)}\n")
+  text.add("heights {survey.heights[0].size} {survey.heights.size}\n")
+  for row in survey.heights {
+    words = row.map(height => height.map(known => (F64(known) / 10_000.0).to_fixed(4)) else "?")
+    text.add("{words.join(" ")}\n")
+  }
+
+  text
+}

@@ -1,0 +1,166 @@
+// Makes up whole courses, and says what the command has to print for them. The answers come from
+// the slow model and the values that the files were written from, and never from reading the files.
+import random
+import time { Date }
+import ./geometry { Point }
+import ./model { World, least_broken, open_spots, world_from }
+import ./obstacles { Rule }
+import ./recovery { Cup }
+import ./samples { at, green_text, metres }
+import ./spots { Limits }
+
+data Booking { green: Text, cup: Cup }
+
+// Every world has the course's limits, and the cups that the record has for it.
+pub type Course { limits: Limits, days: Int, greens: Map<Text, World>, record: List<Booking> }
+
+// Names that are easily mixed up, in the order that they're listed.
+const names: List<Text> = ["01", "1", "2", "10", "21", "1A", "1a"]
+
+pub fn course_from(seed: u64) -> Course {
+  var rng = random.new(seed), greens = Map<Text, World>(), record = List<Booking>()
+  recovery_days = [0, 1, 3, 15, 61, 400, 4000][rng.below(7)]
+  limits = Limits { ..world_from(seed).limits, recovery_days }
+  for name in names {
+    if name != "1" and rng.below(3) > 0 { continue }
+
+    // Cups are dated around the plan, and around the days on which they start or stop counting.
+    cups = List.filled_by(rng.below(6), _ => Cup {
+      day: [0, -recovery_days, recovery_days, -90, -365][rng.below(5)] + rng.below(9) - 3,
+      at: at(rng.below(1201) - 600, rng.below(1201) - 600),
+    })
+
+    for cup in cups { record.push(Booking { green: name, cup }) }
+    greens[name] = World { ..world_from(u64(rng.below(1_000_000))), limits, cups }
+  }
+
+  rng.shuffle(edit record)
+  Course { limits, days: 1 + rng.below(5), greens, record }
+}
+
+// Day 0 is 27 February 2028, so that plans run over a leap day.
+fn date(day: Int) -> Text { "{Date.from_day_number(21_241 + day)}" }
+
+fn percent(hundredths: Int) -> Text { "{F64(hundredths) / 100.0}" }
+
+pub fn Course.files(self) -> Map<Text, Text> {
+  var files = Map<Text, Text>(), record = "date,green,x,y\n"
+  for name, world in @greens {
+    files["{name}.green"] = green_text(world.corners, world.survey)
+  }
+
+  for Booking { green, cup } in @record {
+    record.add("{date(cup.day)},{green},{metres(cup.at.x)},{metres(cup.at.y)}\n")
+  }
+
+  files["cups.csv"] = record
+  files
+}
+
+pub fn Course.options(self) -> Text {
+  "--max-slope {percent(@limits.max_slope)} --slope-radius {metres(@limits.slope_radius)}"
+    + " --edge {metres(@limits.edge)} --recovery-distance {metres(@limits.recovery_distance)}"
+    + " --recovery-days {@limits.recovery_days} --from {date(0)} --days {@days}"
+}
+
+// `sheet` has one space between its words, and `rows` is what --csv prints.
+pub data Expected { exit_code: Int, sheet: List<Text>, rows: Text, messages: Text }
+
+// A green's day. `reasons` is empty unless it has no spot.
+data Answer { day: Int, cells: Text, row: Text = "", reasons: Text = "" }
+
+// Spots can tie on wear, so this takes the command's choice from `printed_rows`, if it's as good as
+// any. Where it isn't, or there's none, the answer asks for a better one.
+pub fn Course.expected(self, printed_rows: Str) -> Expected {
+  var answers = List<Answer>(), explanations = ""
+  for name, world in @greens {
+    own = answers_for(name, world, @days, printed_rows)
+    for run in own.chunks_by(answer => answer.reasons) {
+      if run[0].reasons.is_empty() { continue }
+      through = if run.size > 1 { " to {date(run[0].day + run.size - 1)}" } else { "" }
+      explanations.add("green {name}, {date(run[0].day)}{through}: no spot qualifies\n")
+      explanations.add(run[0].reasons)
+    }
+
+    answers.append(own)
+  }
+
+  answers.sort_by(answer => answer.day)
+  var sheet: List<Text> = ["date green x (m) y (m) slope"]
+  for answer in answers { sheet.push("{date(answer.day)} {answer.cells}") }
+
+  Expected {
+    exit_code: if explanations.is_empty() { 0 } else { 1 },
+    sheet,
+    rows: answers.map(answer => answer.row).join(""),
+    messages: @warnings() + explanations,
+  }
+}
+
+fn answers_for(name: Str, take world: World, days: Int, printed_rows: Str) -> List<Answer> {
+  ground = world.ground_verdicts()
+  var answers = List<Answer>()
+  for day in 0..days {
+    verdicts = world.verdicts_on(ground, day)
+    open = open_spots(verdicts)
+    if world.cups.any(cup => cup.day == day) {
+      answers.push(Answer { day, cells: "{name} - - - already in cups.csv" })
+    } else if open.is_empty() {
+      answers.push(no_spot(name, day, least_broken(verdicts), world.limits))
+    } else if open.first_where(spot => printed_rows.contains(row(name, day, spot))) is some(spot)
+        and world.is_least_worn(spot, open, day) {
+      slope = world.slopes_near(spot).filter_map(known => known).max_by(known => known) else 0.0
+      cells = "{name} {tenths(spot.x)} {tenths(spot.y)} {(slope / 100.0).to_fixed(2)}%"
+      answers.push(Answer { day, cells, row: row(name, day, spot) })
+      world.cups.push(Cup { day, at: spot })
+    } else {
+      answers.push(Answer { day, cells: "", row: "{date(day)},{name},the least worn open spot\n" })
+    }
+  }
+
+  answers
+}
+
+fn tenths(millimetres: Int) -> Text { (F64(millimetres) / 1000.0).to_fixed(1) }
+
+fn row(name: Str, day: Int, spot: Point) -> Text {
+  "{date(day)},{name},{tenths(spot.x)},{tenths(spot.y)}\n"
+}
+
+fn no_spot(name: Str, day: Int, counts: Map<List<Rule>, Int>, limits: Limits) -> Answer {
+  sets = counts.keys().sorted_by(rules => (rules.size, rules.sum(rule => 1 << Int(rule))))
+  named = sets.map(rules => rules.map(rule => rule.name).join(" + ")).join(", ")
+  reasons = sets.map(rules => {
+    spots = counts[rules].with_noun("spot fails", "spots fail")
+    "  {spots} only on {rules.map(rule => wording(rule, limits)).join(" and ")}\n"
+  })
+
+  Answer { day, cells: "{name} - - - no spot qualifies: {named}", reasons: reasons.join("") }
+}
+
+fn wording(rule: Rule, limits: Limits) -> Text {
+  days = limits.recovery_days.with_noun("day", "days")
+  radius = metres(limits.slope_radius)
+  match rule {
+    :recovery =>
+      "recovery (under {metres(limits.recovery_distance)} m from another cup within {days})"
+    :slope => "slope (over {percent(limits.max_slope)}% within {radius} m)"
+    :unsurveyed => "unsurveyed (ground of unknown height within {radius} m)"
+    :edge => "edge (under {metres(limits.edge)} m from the outline)"
+  }
+}
+
+fn Course.warnings(self) -> Text {
+  var text = ""
+  for name, world in @greens {
+    for index, Booking { green, cup } in @record {
+      if green == name and cup.day + @limits.recovery_days >= 0 and not world.holds(cup.at) {
+        text.add(
+          "warning: cups.csv, line {index + 2}: this cup isn't inside green {name}'s outline\n"
+        )
+      }
+    }
+  }
+
+  text
+}
