@@ -1,4 +1,5 @@
-import ./samples { at }
+import ./survey { PositiveDistance }
+import ./samples { at, green_text }
 import ./spots { Limits, spots_on }
 
 const sample = """
@@ -30,6 +31,28 @@ test "a green is read exactly, even as Windows saves it" {
   expect green.survey.heights == [[50_000, 50_100, 50_234], [-10_000, 0, none]]
 }
 
+type Heights = List<Height?> where it.size > 0
+
+test "any survey reads back as it was written" (
+  origin: Point,
+  spacing: PositiveDistance,
+  cells: Heights,
+  width: u8,
+) {
+  columns = 1 + Int(width) % cells.size
+  heights = List.filled_by(cells.size / columns, row => copy cells[row * columns..][..columns])
+  survey = Survey { origin, spacing, heights }
+  expect read_green(green_text([at(0, 0), at(1, 0), at(0, 1)], survey)).survey == survey
+}
+
+test "a long outline keeps every corner, wherever it is" {
+  (left, front) = each((0, 0), (-100_000_000, 99_750_000))
+  corners = List.filled_by(500, index => at(left + index * 499, front + index * index))
+  expect read_green(green_text(corners, read_green(sample).survey)).outline.sides
+      .map(side => side.start)
+    == corners
+}
+
 test "a lost or extra height is refused" {
   expect mistake_with("0 ?", "0") == "11: expected 3 heights, but found 2"
   expect mistake_with("0 ?", "0 ? 1") == "11: expected 3 heights, but found 4"
@@ -44,6 +67,12 @@ test "a comment can't swallow a line that an editor shows after it" {
 test "no other mark for missing data passes as a height" {
   word = each("-9999", "9999", "NaN", "inf", "-", ".", "5,01", "5.00001")
   expect mistake_with("?", word).starts_with("11: expected a height from -1000 to 9000 m")
+}
+
+test "the highest and lowest ground is read, and nothing beyond it" {
+  expect read_green(sample.replace("-1 0 ?", "-1000 9000 ?")).survey.heights[1]
+    == [-10_000_000, 90_000_000, none]
+  expect mistake_with("?", each("-1000.0001", "9000.0001")).starts_with("11: expected a height")
 }
 
 test "other mistakes are reported with their lines" {

@@ -109,6 +109,28 @@ test "a missing file is never taken for an empty one" with scenarios {
   })
 }
 
+test "a file that's empty, or isn't text, stops the plan" with scenarios {
+  with_course(() => {
+    write_file("c/2.green", "")
+    expect run_command("c {one_day}") == refused(`2.green: the file ends before its line "outline"`)
+
+    write_file("c/2.green", small_green)
+    file = each("2.green", "cups.csv")
+    write_file("c/{file}", [0xff])
+    result = run_command("c {one_day}")
+    expect result.exit_code == 2 and result.stdout == "" and result.stderr.contains(file)
+  })
+}
+
+test "a green that's too small for any spot is blamed on its edge" with scenarios {
+  with_course(() => {
+    write_file("c/1.green", small_green.replace("4 0\n4 4\n0 4", "0.1 0\n0 0.1"))
+    result = run_command("c {one_day}")
+    expect result.exit_code == 1 and result.stdout.ends_with("no spot qualifies: edge\n")
+    expect result.stderr.ends_with("  edge: the outline is too small to hold any spot\n")
+  })
+}
+
 test "a limit that's missing, repeated or out of range is refused" with scenarios {
   with_course(() => {
     arguments = each(

@@ -22,3 +22,11 @@ green 1, 2027-05-01 to 2027-05-02: no spot qualifies
   15,311 spots fail only on slope (over 1.5% within 1 m)
   645 spots fail only on unsurveyed (ground of unknown height within 1 m) and edge (under 3 m from the outline)
 END
+
+# A plan that couldn't be added to the record mustn't look as if it was.
+if [ -w /dev/full ]; then
+  code=0
+  "$PROGRAM" course --max-slope 3 $rules --csv > /dev/full 2> err || code=$?
+  test "$code" = 3
+  grep -q 'the output is incomplete' err
+fi
