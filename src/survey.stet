@@ -20,7 +20,29 @@ pub data Survey { origin: Point, spacing: PositiveDistance, heights: List<List<H
 // The heights at a square's corners. Right is toward greater x, and back toward greater y.
 pub data Square { front_left: Height, front_right: Height, back_left: Height, back_right: Height }
 
+// The height that was measured at a point of the grid, if any was.
+pub spec fn measured(survey: Survey, column: Int, row: Int) -> Height? {
+  if not (0 <= row < survey.heights.size and 0 <= column < survey.heights[row].size) { return none }
+  survey.heights[row][column]
+}
+
+// Whether all four corners of a square were measured.
+pub spec fn is_measured(survey: Survey, column: Int, row: Int) -> Bool {
+  measured(survey, column, row) is not none
+    and measured(survey, column + 1, row) is not none
+    and measured(survey, column, row + 1) is not none
+    and measured(survey, column + 1, row + 1) is not none
+}
+
 pub fn Survey.square(self, column: Int, row: Int) -> Square? {
+  claim (result is not none) == is_measured(self, column, row)
+  claim if result is some(square) {
+    measured(self, column, row) == square.front_left
+      and measured(self, column + 1, row) == square.front_right
+      and measured(self, column, row + 1) == square.back_left
+      and measured(self, column + 1, row + 1) == square.back_right
+  }
+
   if row < 0 or row >= @heights.size - 1 { return none }
   front = @heights[row]
   back = @heights[row + 1]
@@ -80,7 +102,7 @@ fn strips_near(offset: Int, radius: Distance, spacing: PositiveDistance) -> Stri
 
 pub spec fn is_surveyed(survey: Survey, point: Point, radius: Int) -> Bool {
   every column: Int, row: Int {
-    if is_near(survey, column, row, point, radius) { survey.square(column, row) is not none }
+    if is_near(survey, column, row, point, radius) { is_measured(survey, column, row) }
   }
 }
 
@@ -92,12 +114,12 @@ pub fn Survey.covers(self, point: Point, radius: Distance) -> Bool {
   rows = strips_near(point.y - @origin.y, radius, @spacing)
   for row in rows.first..rows.end {
     invariant every c: Int, r: Int {
-      if r < row and is_near(self, c, r, point, radius) { @square(c, r) is not none }
+      if r < row and is_near(self, c, r, point, radius) { is_measured(self, c, r) }
     }
 
     for column in columns.first..columns.end {
       invariant every c: Int {
-        if c < column and is_near(self, c, row, point, radius) { @square(c, row) is not none }
+        if c < column and is_near(self, c, row, point, radius) { is_measured(self, c, row) }
       }
 
       if @square(column, row) is none and @reaches(column, row, point, radius) { return false }
@@ -198,6 +220,7 @@ pub proof fn ball_lies_on_gentle_ground(
   spec x = ball.x - survey.origin.x
   spec y = ball.y - survey.origin.y
   spec spacing = survey.spacing
+  claim is_measured(survey, x.floor_div(spacing), y.floor_div(spacing))
   claim survey.square(x.floor_div(spacing), y.floor_div(spacing)) is some(square)
     and is_gentle_at(square, spacing, x.floor_mod(spacing), y.floor_mod(spacing), limit)
 
@@ -205,4 +228,36 @@ pub proof fn ball_lies_on_gentle_ground(
   if survey.square(x.floor_div(spacing), y.floor_div(spacing)) is some(square) {
     corners_are_steepest(square, spacing, x.floor_mod(spacing), y.floor_mod(spacing), limit)
   }
+}
+
+// The estimate passes through every height that was measured.
+pub proof fn surface_meets_the_corners(square: Square, spacing: Int) {
+  claim surface(square, spacing, 0, 0) == square.front_left * spacing * spacing
+  claim surface(square, spacing, spacing, 0) == square.front_right * spacing * spacing
+  claim surface(square, spacing, 0, spacing) == square.back_left * spacing * spacing
+  claim surface(square, spacing, spacing, spacing) == square.back_right * spacing * spacing
+}
+
+// No slope is overstated: a square that's judged too steep is over the limit at one of its corners.
+pub proof fn steep_square_has_a_steep_corner(
+  square: Square,
+  spacing: PositiveDistance,
+  limit: Int,
+) {
+  require square.rise_squared() * 1_000_000 > (limit * spacing) * (limit * spacing)
+  claim any x: Int, y: Int {
+    (x == 0 or x == spacing)
+      and (y == 0 or y == spacing)
+      and not is_gentle_at(square, spacing, x, y, limit)
+  }
+
+  front = square.front_right - square.front_left
+  back = square.back_right - square.back_left
+  left = square.back_left - square.front_left
+  right = square.back_right - square.front_right
+  (y, along_x) = if front.abs() >= back.abs() { (0, front) } else { (spacing, back) }
+  (x, along_y) = if left.abs() >= right.abs() { (0, left) } else { (spacing, right) }
+  prove square.rise_squared() == length_squared(along_x, along_y)
+  judge_corner(square, spacing, x, y, along_x, along_y, limit)
+  prove not is_gentle_at(square, spacing, x, y, limit)
 }

@@ -53,6 +53,24 @@ proof fn corners_are_steepest(square: Square, spacing: Int, x: Int, y: Int, limi
   )
 }
 
+// At a corner, the surface rises as the two sides that meet there do.
+proof fn judge_corner(
+  square: Square,
+  spacing: Int,
+  x: Int,
+  y: Int,
+  along_x: Int,
+  along_y: Int,
+  limit: Int,
+) {
+  require spacing > 0
+  require surface(square, spacing, x + 1, y) - surface(square, spacing, x, y) == along_x * spacing
+  require surface(square, spacing, x, y + 1) - surface(square, spacing, x, y) == along_y * spacing
+  claim if is_gentle_at(square, spacing, x, y, limit) {
+    length_squared(along_x, along_y) * 1_000_000 <= (limit * spacing) * (limit * spacing)
+  }
+}
+
 proof fn blend_is_bounded(blend: Int, a: Int, b: Int, part: Int, whole: Int, most: Int) {
   require blend == a * (whole - part) + b * part
   require 0 <= part <= whole, a.abs() <= most, b.abs() <= most
