@@ -40,7 +40,44 @@ fn ranges_overlap(a: Int, b: Int, c: Int, d: Int) -> Bool {
 // The place that's part / whole of the way along a side.
 pub spec data Fraction { part: Int, whole: Int }
 
-// Whether that place is nearer than `limit` to `point`. Both distances are scaled by `whole`.
+pub spec fn is_at(side: Side, along: Fraction, point: Point) -> Bool {
+  0 <= along.part <= along.whole
+    and along.whole > 0
+    and (point.x - side.start.x) * along.whole == (side.end.x - side.start.x) * along.part
+    and (point.y - side.start.y) * along.whole == (side.end.y - side.start.y) * along.part
+}
+
+pub spec fn lies_on(side: Side, point: Point) -> Bool {
+  any along: Fraction { is_at(side, along, point) }
+}
+
+pub fn Side.holds(self, point: Point) -> Bool {
+  claim result == lies_on(self, point)
+
+  proof in_line_and_between(self, point)
+  @meets(Side { start: point, end: point })
+}
+
+// Whether the side crosses the ray from `point` toward greater x. An end that's level with the ray
+// counts as below it, so that a corner there isn't counted twice. The sum is a mean of the two
+// ends' offsets in x, each weighted by how far the other is from the ray's line.
+pub spec fn crosses_ray(side: Side, point: Point) -> Bool {
+  (side.start.y <= point.y) != (side.end.y <= point.y)
+    and (side.start.x - point.x) * (side.end.y - point.y).abs()
+        + (side.end.x - point.x) * (side.start.y - point.y).abs()
+      > 0
+}
+
+pub fn Side.crosses_ray_from(self, point: Point) -> Bool {
+  claim result == crosses_ray(self, point)
+
+  turn = @turn_to(point)
+  rises_past = @start.y <= point.y < @end.y and turn > 0
+  falls_past = @end.y <= point.y < @start.y and turn < 0
+  rises_past or falls_past
+}
+
+// Whether the place is nearer than `limit` to `point`. Both distances are scaled by `whole`.
 pub spec fn is_nearer_at(side: Side, along: Fraction, point: Point, limit: Int) -> Bool {
   x = (point.x - side.start.x) * along.whole - (side.end.x - side.start.x) * along.part
   y = (point.y - side.start.y) * along.whole - (side.end.y - side.start.y) * along.part

@@ -1,5 +1,7 @@
 // A green's outline, and the rule that a cup keeps clear of it.
-import ./geometry { Distance, Point, Side, comes_within }
+import ./geometry { Distance, Point, Side, comes_within, crosses_ray, in_line_and_between, lies_on }
+
+part proofs/outline
 
 // No real green is half this wide. A wider outline is in the wrong unit, and would take too long to
 // search.
@@ -10,6 +12,23 @@ pub type Outline {
   pub readonly low: Point,  // `low` and `high` are the corners of the box around it.
   pub readonly high: Point,
 }
+  claim is_closed(@sides)
+  claim every side in @sides {
+    is_in_box(side.start, @low, @high) and is_in_box(side.end, @low, @high)
+  }
+
+// Whether each side starts where the one before it ends.
+spec fn is_chain(sides: [Side]) -> Bool {
+  every index in 1..sides.size { sides[index - 1].end == sides[index].start }
+}
+
+spec fn is_closed(sides: [Side]) -> Bool {
+  sides.size > 0 and is_chain(sides) and sides[sides.size - 1].end == sides[0].start
+}
+
+spec fn is_in_box(point: Point, low: Point, high: Point) -> Bool {
+  low.x <= point.x <= high.x and low.y <= point.y <= high.y
+}
 
 pub table BadOutline | message: Str {
   no_area            | "the outline needs three corners that aren't in a line"
@@ -17,10 +36,35 @@ pub table BadOutline | message: Str {
   too_wide           | "the outline is over 250 m across; give its corners in metres"
 }
 
+// The sides from each of the first `count` corners to the next, apart from those of no length.
+spec fn sides_between(corners: [Point], count: Int) -> [Side] {
+  if count <= 0 or count > corners.size { return [] }
+  side = Side {
+    start: corners[count - 1],
+    end: corners[if count == corners.size { 0 } else { count }],
+  }
+
+  sides_between(corners, count - 1) + if side.start == side.end { [] } else { [side] }
+}
+
 // The corners may run either way around, and the first may be repeated at the end.
 pub fn Outline.new(corners: [Point]) -> Outline {
+  claim if succeeds { result.sides == sides_between(corners, corners.size) }
+
   var sides = List<Side>()
   for index, start in corners {
+    invariant sides == sides_between(corners, index)
+    invariant is_chain(sides)
+    invariant every side in sides { corners.has(side.start) and corners.has(side.end) }
+    invariant if corners.size > 0 {
+      reached = corners[if index == corners.size { 0 } else { index }]
+      if sides.size == 0 {
+        reached == corners[0]
+      } else {
+        sides[0].start == corners[0] and sides[sides.size - 1].end == reached
+      }
+    }
+
     end = corners[(index + 1) % corners.size]
     if start != end { sides.push(Side { start, end }) }
   }
@@ -29,7 +73,9 @@ pub fn Outline.new(corners: [Point]) -> Outline {
   if corners.all(corner => first.turn_to(corner) == 0) { fail BadOutline.no_area }
 
   var low = first.start, high = first.start
-  for corner in corners {
+  for index, corner in corners {
+    invariant every earlier in corners[..index] { is_in_box(earlier, low, high) }
+
     low = Point { x: min(low.x, corner.x), y: min(low.y, corner.y) }
     high = Point { x: max(high.x, corner.x), y: max(high.y, corner.y) }
   }
@@ -49,22 +95,37 @@ fn crosses_itself(sides: [Side]) -> Bool {
   false
 }
 
-// Whether the point is inside the outline, and not on it.
+// Whether the point is inside the outline, and not on it. A ray from such a point crosses the
+// outline an odd number of times.
+pub spec fn encloses(outline: Outline, point: Point) -> Bool {
+  opaque
+  is_off_the_line(outline.sides, point) and crossings(outline.sides, point) % 2 == 1
+}
+
+spec fn is_off_the_line(sides: [Side], point: Point) -> Bool {
+  every side in sides { not lies_on(side, point) }
+}
+
+spec fn crossings(sides: [Side], point: Point) -> Int {
+  sides.count(side => crosses_ray(side, point))
+}
+
 pub fn Outline.contains(self, point: Point) -> Bool {
+  claim result == encloses(self, point)
   claim if result { @low.x < point.x < @high.x and @low.y < point.y < @high.y }
 
+  proof inside_is_in_the_box(self, point)
   if not (@low.x < point.x < @high.x and @low.y < point.y < @high.y) { return false }
 
-  // A ray from a point inside, toward greater x, crosses the outline an odd number of times.
   var is_inside = false
-  for side in @sides {
-    if not min(side.start.y, side.end.y) <= point.y <= max(side.start.y, side.end.y) { continue }
-    if side.meets(Side { start: point, end: point }) { return false }
+  for index, side in @sides {
+    invariant is_off_the_line(@sides[..index], point)
+    invariant is_inside == (crossings(@sides[..index], point) % 2 == 1)
 
-    turn = side.turn_to(point)
-    rises_past = side.start.y <= point.y < side.end.y and turn > 0
-    falls_past = side.end.y <= point.y < side.start.y and turn < 0
-    if rises_past or falls_past { is_inside = not is_inside }
+    proof in_line_and_between(side, point)
+    if not min(side.start.y, side.end.y) <= point.y <= max(side.start.y, side.end.y) { continue }
+    if side.holds(point) { return false }
+    if side.crosses_ray_from(point) { is_inside = not is_inside }
   }
 
   is_inside

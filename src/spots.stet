@@ -1,6 +1,6 @@
 // The spots on a green where a cup might go, and the rules about the ground that each one breaks.
 import ./geometry { Coordinate, Distance, Point }
-import ./outline { Outline, keeps_clear }
+import ./outline { Outline, encloses, inside_is_in_the_box, keeps_clear }
 import ./survey { PositiveDistance, Slope, Survey, is_gentle, is_surveyed }
 
 // Spots are 10 cm apart, which is about a cup's width, and as fine as a tape is read on a green.
@@ -22,7 +22,7 @@ pub data Spot { at: Point, is_near_edge: Bool, is_unsurveyed: Bool, is_steep: Bo
 pub fn Spot.is_usable(self) -> Bool { not (@is_near_edge or @is_unsurveyed or @is_steep) }
 
 pub spec fn is_spot(green: Green, point: Point) -> Bool {
-  point.x % 100 == 0 and point.y % 100 == 0 and green.outline.contains(point)
+  point.x % 100 == 0 and point.y % 100 == 0 and encloses(green.outline, point)
 }
 
 // Whether a cup may go at the point, if no other hole is in the way.
@@ -50,6 +50,12 @@ fn points_inside(green: Green) -> List<Point> {
 
   low = green.outline.low
   high = green.outline.high
+  prove every point: Point {
+    if encloses(green.outline, point) { low.x < point.x < high.x and low.y < point.y < high.y }
+  } by {
+    inside_is_in_the_box(green.outline, point)
+  }
+
   var points = List<Point>()
   for row in low.y.ceil_div(spot_step)..high.y.floor_div(spot_step) + 1 {
     for column in low.x.ceil_div(spot_step)..high.x.floor_div(spot_step) + 1 {

@@ -1,4 +1,5 @@
-// Why the nearest place on a side is one of its ends, or the foot of the perpendicular.
+// Why the nearest place on a side is one of its ends, or the foot of the perpendicular, and which
+// points lie on it.
 part of geometry
 
 spec fn side_squared(side: Side) -> Int {
@@ -128,3 +129,38 @@ proof fn scaling(x: Int, y: Int, dx: Int, dy: Int, factor: Int, length: Int) {
 }
 
 proof fn square_is_nonnegative(n: Int) { claim n * n >= 0 }
+
+spec fn is_between(a: Int, middle: Int, b: Int) -> Bool { min(a, b) <= middle <= max(a, b) }
+
+proof fn try_place_on(side: Side, along: Fraction, point: Point) {
+  claim if is_at(side, along, point) { lies_on(side, point) }
+}
+
+pub proof fn in_line_and_between(side: Side, point: Point) {
+  claim lies_on(side, point)
+    == (cross(side, point) == 0
+      and is_between(side.start.x, point.x, side.end.x)
+      and is_between(side.start.y, point.y, side.end.y))
+
+  x = point.x - side.start.x
+  y = point.y - side.start.y
+  dx = side.end.x - side.start.x
+  dy = side.end.y - side.start.y
+  try_place_on(side, Fraction { part: 0, whole: 1 }, point)
+  try_place_on(side, Fraction { part: x.abs(), whole: dx.abs() }, point)
+  try_place_on(side, Fraction { part: y.abs(), whole: dy.abs() }, point)
+  prove every along: Fraction {
+    if is_at(side, along, point) {
+      dx * y == dy * x and is_between(0, x, dx) and is_between(0, y, dy)
+    }
+  } by {
+    part_of_the_way(x, y, dx, dy, along.part, along.whole)
+  }
+}
+
+proof fn part_of_the_way(x: Int, y: Int, dx: Int, dy: Int, part: Int, whole: Int) {
+  require 0 <= part <= whole, whole > 0, x * whole == dx * part, y * whole == dy * part
+  claim dx * y == dy * x, is_between(0, x, dx), is_between(0, y, dy)
+
+  prove (dx * y - dy * x) * whole == 0
+}
