@@ -1,5 +1,8 @@
 // A green's outline, and the rule that a cup keeps clear of it.
-import ./geometry { Distance, Point, Side, comes_within, crosses_ray, in_line_and_between, lies_on }
+import ./geometry {
+  Distance, Fraction, Point, Side, comes_within, crosses_ray, in_line_and_between, is_at,
+  is_between, is_nearer_at, length_squared, lies_on, square_grows,
+}
 
 part proofs/outline
 
@@ -139,4 +142,28 @@ pub fn Outline.is_clear_of(self, point: Point, clearance: Distance) -> Bool {
   claim result == keeps_clear(self, point, clearance)
 
   @sides.all(side => side.is_clear_of(point, clearance))
+}
+
+// What the rules about the outline are for: wherever a ball lies within `clearance` of a cup that
+// meets them, it's on the green. So the green ends only at its outline, and since nothing beyond
+// the outline's box is on it, no ground outside the outline can pass for green.
+pub proof fn ball_lies_on_the_green(outline: Outline, cup: Point, ball: Point, clearance: Int) {
+  require encloses(outline, cup), keeps_clear(outline, cup, clearance)
+  require length_squared(ball.x - cup.x, ball.y - cup.y) < clearance * clearance
+  claim encloses(outline, ball)
+
+  // The way from the cup to the ball goes along y and then along x, and meets no side.
+  bend = Point { x: cup.x, y: ball.y }
+  prove every side in outline.sides { misses_box(side, cup, ball) } by {
+    clear_side_misses_box(side, cup, ball, clearance)
+  }
+
+  prove every side in outline.sides {
+    not lies_on(side, ball) and crosses_ray(side, ball) == crosses_ray(side, bend)
+  } by {
+    step_along_x(side, cup, ball)
+  }
+
+  prove crossings(outline.sides, ball) == crossings(outline.sides, bend)
+  walk_along_y(outline.sides, cup, ball)
 }

@@ -2,7 +2,7 @@
 //
 // Inside each square of the grid, the ground is the bilinear surface through its four corners. If a
 // corner wasn't surveyed, or the square is outside the grid, nothing is known about it.
-import ./geometry { Distance, Point, length_squared }
+import ./geometry { Distance, Point, length_squared, square_grows }
 
 part proofs/survey
 

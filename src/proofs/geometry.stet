@@ -130,7 +130,12 @@ proof fn scaling(x: Int, y: Int, dx: Int, dy: Int, factor: Int, length: Int) {
 
 proof fn square_is_nonnegative(n: Int) { claim n * n >= 0 }
 
-spec fn is_between(a: Int, middle: Int, b: Int) -> Bool { min(a, b) <= middle <= max(a, b) }
+pub proof fn square_grows(small: Int, large: Int) {
+  require small.abs() <= large.abs()
+  claim small * small <= large * large
+}
+
+pub spec fn is_between(a: Int, middle: Int, b: Int) -> Bool { min(a, b) <= middle <= max(a, b) }
 
 proof fn try_place_on(side: Side, along: Fraction, point: Point) {
   claim if is_at(side, along, point) { lies_on(side, point) }

@@ -85,8 +85,3 @@ proof fn steps_are_bounded(x: Int, y: Int, most_x: Int, most_y: Int, scale: Int,
   square_grows(x, most_x * scale)
   square_grows(y, most_y * scale)
 }
-
-proof fn square_grows(small: Int, large: Int) {
-  require small.abs() <= large.abs()
-  claim small * small <= large * large
-}
