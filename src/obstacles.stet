@@ -7,17 +7,59 @@ import ./geometry { Distance }
 import ./recovery { Cup, is_far_from }
 import ./spots { Spot }
 
+part proofs/obstacles
+
 pub type Rule = recovery | slope | unsurveyed | edge
 
 // `spot_count` spots break all of these rules and no other.
 pub data Obstacle { rules: List<Rule>, spot_count: Int }
+
+// A set of rules, as the claims speak of it.
+pub spec data Faults { recovery: Bool, slope: Bool, unsurveyed: Bool, edge: Bool }
+
+pub spec fn is_part_of(part: Faults, whole: Faults) -> Bool {
+  (whole.recovery or not part.recovery)
+    and (whole.slope or not part.slope)
+    and (whole.unsurveyed or not part.unsurveyed)
+    and (whole.edge or not part.edge)
+}
+
+pub spec fn is_less_than(part: Faults, whole: Faults) -> Bool {
+  is_part_of(part, whole) and part != whole
+}
+
+pub spec fn named(rules: [Rule]) -> Faults {
+  Faults {
+    recovery: rules.has(:recovery),
+    slope: rules.has(:slope),
+    unsurveyed: rules.has(:unsurveyed),
+    edge: rules.has(:edge),
+  }
+}
+
+pub spec fn faults_of(spot: Spot, holes: [Cup], distance: Distance) -> Faults {
+  Faults {
+    recovery: not is_far_from(spot.at, holes, distance),
+    slope: spot.is_steep,
+    unsurveyed: spot.is_unsurveyed,
+    edge: spot.is_near_edge,
+  }
+}
 
 // A set of rules, with a bit for each.
 type RuleSet = Int where 0 <= it < 16
 
 fn Rule.bit(self) -> RuleSet { 1 << Int(self) }
 
+fn rules_in(set: RuleSet) -> List<Rule> {
+  claim named(result) == faults_in(set)
+
+  Rule.all.filter(rule => (set & rule.bit()) != 0)
+}
+
 fn rules_broken(spot: Spot, holes: [Cup], distance: Distance) -> RuleSet {
+  claim faults_in(result) == faults_of(spot, holes, distance)
+
   var broken = 0
   if not is_far_from(spot.at, holes, distance) { broken += Rule.recovery.bit() }
   if spot.is_steep { broken += Rule.slope.bit() }
@@ -28,20 +70,91 @@ fn rules_broken(spot: Spot, holes: [Cup], distance: Distance) -> RuleSet {
 
 // None of the spots may qualify. The result is empty only if there are no spots at all.
 pub fn obstacles_to(spots: [Spot], holes: [Cup], distance: Distance) -> List<Obstacle> {
-  var counts = [0; 16]
-  for spot in spots { counts[rules_broken(spot, holes, distance)] += 1 }
+  claim every obstacle in result {
+    obstacle.spot_count
+      == spots.count(spot => faults_of(spot, holes, distance) == named(obstacle.rules))
+  }
+
+  // Easing an obstacle's rules would free a spot, and easing only some of them wouldn't.
+  claim every obstacle in result {
+    any spot in spots { faults_of(spot, holes, distance) == named(obstacle.rules) }
+  }
+
+  claim every obstacle in result {
+    every spot in spots {
+      not is_less_than(faults_of(spot, holes, distance), named(obstacle.rules))
+    }
+  }
+
+  // No spot is left unexplained.
+  claim every spot in spots {
+    any obstacle in result {
+      is_part_of(named(obstacle.rules), faults_of(spot, holes, distance))
+    }
+  }
+
+  counts = count_by_rules(spots, holes, distance)
   if counts[0] > 0 { panic("a spot qualifies") }
+
+  least_sets(counts).sorted_by(obstacle => obstacle.rules.size)
+}
+
+fn count_by_rules(spots: [Spot], holes: [Cup], distance: Distance) -> [Int; 16] {
+  claim every set in 0..16 {
+    result[set] == spots.count(spot => faults_of(spot, holes, distance) == faults_in(set))
+  }
+
+  claim every spot in spots {
+    any set in 0..16 {
+      result[set] > 0 and faults_in(set) == faults_of(spot, holes, distance)
+    }
+  }
+
+  var counts = [0; 16]
+  for index, spot in spots {
+    invariant every set in 0..16 {
+      counts[set]
+        == spots[..index].count(earlier => faults_of(earlier, holes, distance) == faults_in(set))
+    }
+
+    invariant every earlier in spots[..index] {
+      any set in 0..16 {
+        counts[set] > 0 and faults_in(set) == faults_of(earlier, holes, distance)
+      }
+    }
+
+    counts[rules_broken(spot, holes, distance)] += 1
+  }
+
+  counts
+}
+
+fn least_sets(counts: [Int; 16]) -> List<Obstacle> {
+  claim every obstacle in result { is_least(obstacle, counts) }
+  claim every set in 0..16 {
+    if counts[set] > 0 { is_covered(faults_in(set), result) }
+  }
 
   var found = List<Obstacle>()
   for set, spot_count in counts {
-    if spot_count == 0 or has_smaller_part(set, counts) { continue }
-    found.push(Obstacle { rules: Rule.all.filter(rule => (set & rule.bit()) != 0), spot_count })
+    invariant every obstacle in found { is_least(obstacle, counts) }
+    invariant every earlier in 0..set {
+      if counts[earlier] > 0 { is_covered(faults_in(earlier), found) }
+    }
+
+    if spot_count > 0 and not has_smaller_part(set, counts) {
+      found.push(Obstacle { rules: rules_in(set), spot_count })
+    }
   }
 
-  found.sorted_by(obstacle => obstacle.rules.size)
+  found
 }
 
 fn has_smaller_part(set: RuleSet, counts: [Int; 16]) -> Bool {
+  claim result == any part in 0..16 {
+    counts[part] > 0 and is_less_than(faults_in(part), faults_in(set))
+  }
+
   for part in 0..set {
     if (part & set) == part and counts[part] > 0 { return true }
   }
