@@ -1,9 +1,11 @@
 // Chooses a green's cups, one day after another.
 import time { DayNumber }
 import ./geometry { Distance, Point }
-import ./obstacles { Obstacle, obstacles_to }
+import ./obstacles { Faults, Obstacle, faults_of, is_less_than, is_part_of, named, obstacles_to }
+import ./outline { keeps_clear }
 import ./recovery { Cup, avoids, clash, is_far_from, recovering }
-import ./spots { Green, Limits, Spot, spots_on, suits }
+import ./spots { Green, Limits, Spot, is_judged_right, is_spot, spots_on, suits }
+import ./survey { is_gentle, is_surveyed }
 import ./wear { Wear }
 
 pub type Outcome = cut(Point) | already_recorded | no_spot(List<Obstacle>)
@@ -17,6 +19,49 @@ pub fn Entry.cup(self) -> Cup? {
 pub spec fn is_free(cup: Cup, recorded: [Cup], planned: [Entry], limits: Limits) -> Bool {
   avoids(cup, recorded, limits) and every entry in planned {
     if entry.outcome is :cut(at) { not clash(cup, Cup { day: entry.day, at }, limits) }
+  }
+}
+
+// The rules that a cup would break, after the `earlier` entries of a plan.
+spec fn faults_at(
+  cup: Cup,
+  green: Green,
+  limits: Limits,
+  recorded: [Cup],
+  earlier: [Entry],
+) -> Faults {
+  Faults {
+    recovery: not is_free(cup, recorded, earlier, limits),
+    slope: not is_gentle(green.survey, cup.at, limits.slope_radius, limits.max_slope),
+    unsurveyed: not is_surveyed(green.survey, cup.at, limits.slope_radius),
+    edge: not keeps_clear(green.outline, cup.at, limits.edge),
+  }
+}
+
+// Whether the obstacles are the sets of rules that are responsible for a day with no spot. Each is
+// all that stops some spot, no smaller part of it is, and every spot is stopped by one of them.
+spec fn are_responsible(
+  obstacles: [Obstacle],
+  day: DayNumber,
+  green: Green,
+  limits: Limits,
+  recorded: [Cup],
+  earlier: [Entry],
+) -> Bool {
+  opaque
+  each_stops_a_spot = every obstacle in obstacles {
+    any at: Point {
+      is_spot(green, at)
+        and faults_at(Cup { day, at }, green, limits, recorded, earlier) == named(obstacle.rules)
+    }
+  }
+
+  each_stops_a_spot and every at: Point {
+    faults = faults_at(Cup { day, at }, green, limits, recorded, earlier)
+    if is_spot(green, at) {
+      (any obstacle in obstacles { is_part_of(named(obstacle.rules), faults) })
+        and every obstacle in obstacles { not is_less_than(faults, named(obstacle.rules)) }
+    }
   }
 }
 
@@ -34,10 +79,12 @@ pub spec fn is_right(
     :cut(at) => not has_cup
       and suits(green, limits, at)
       and is_free(Cup { day: entry.day, at }, recorded, earlier, limits)
-    :no_spot(_) => not has_cup and every at: Point {
-      not (suits(green, limits, at)
-        and is_free(Cup { day: entry.day, at }, recorded, earlier, limits))
-    }
+    :no_spot(obstacles) => not has_cup
+      and are_responsible(obstacles, entry.day, green, limits, recorded, earlier)
+      and every at: Point {
+        not (suits(green, limits, at)
+          and is_free(Cup { day: entry.day, at }, recorded, earlier, limits))
+      }
   }
 }
 
@@ -75,7 +122,16 @@ pub fn plan(
       holes = holes_to_avoid(recorded, entries, day, limits)
       match least_worn(wear, holes, limits.recovery_distance) {
         some(at) => :cut(at)
-        none => :no_spot(obstacles_to(spots, holes, limits.recovery_distance))
+        none => {
+          obstacles = obstacles_to(spots, holes, limits.recovery_distance)
+          prove every spot in spots {
+            faults_of(spot, holes, limits.recovery_distance)
+              == faults_at(Cup { day, at: spot.at }, green, limits, recorded, entries)
+          }
+
+          prove are_responsible(obstacles, day, green, limits, recorded, entries)
+          :no_spot(obstacles)
+        }
       }
     }
 

@@ -33,8 +33,16 @@ pub spec fn suits(green: Green, limits: Limits, point: Point) -> Bool {
     and is_gentle(green.survey, point, limits.slope_radius, limits.max_slope)
 }
 
+// Whether the spot says just which rules about the ground it breaks.
+pub spec fn is_judged_right(spot: Spot, green: Green, limits: Limits) -> Bool {
+  spot.is_near_edge == not keeps_clear(green.outline, spot.at, limits.edge)
+    and spot.is_unsurveyed == not is_surveyed(green.survey, spot.at, limits.slope_radius)
+    and spot.is_steep == not is_gentle(green.survey, spot.at, limits.slope_radius, limits.max_slope)
+}
+
 fn inspect(green: Green, limits: Limits, at: Point) -> Spot {
   claim result.at == at
+  claim is_judged_right(result, green, limits)
   claim if is_spot(green, at) { result.is_usable() == suits(green, limits, at) }
 
   Spot {
@@ -75,6 +83,10 @@ fn points_inside(green: Green) -> List<Point> {
 
 // Every spot inside the outline, from the least y to the greatest, and then by x.
 pub fn spots_on(green: Green, limits: Limits) -> List<Spot> {
+  claim every spot in result {
+    is_spot(green, spot.at) and is_judged_right(spot, green, limits)
+  }
+
   claim every spot in result { spot.is_usable() == suits(green, limits, spot.at) }
   claim every point: Point {
     if is_spot(green, point) {
