@@ -10,8 +10,29 @@ pub data NamedGreen { name: Text, green: Green, rows: List<Row> }
 // Input that can't be used, with what to tell the greenkeeper.
 pub data Refusal { message: Text }
 
+// Whether each green has just the rows that name it, and no row is left over.
+spec fn shares_out(rows: [Row], course: [NamedGreen]) -> Bool {
+  (every named in course { named.rows == rows.filter(row => row.green == named.name) })
+    and every row in rows {
+      any named in course { named.name == row.green }
+    }
+}
+
 // Returns the numbered greens in order, and then the others by name.
 pub fn read_course(folder: Path) -> List<NamedGreen> {
+  claim if succeeds {
+    any read_cups(_, _) returned rows { shares_out(rows, result) }
+  }
+
+  claim if succeeds {
+    any green_names(_) returned names { result.map(named => named.name) == names }
+  }
+
+  // A file that can't be read or used stops the plan.
+  claim if succeeds {
+    io.read_text never failed and read_cups never failed and read_green never failed
+  }
+
   names = green_names(folder)
   if names.is_empty() {
     fail Refusal { message: "the course's folder has no .green files" }
@@ -24,11 +45,19 @@ pub fn read_course(folder: Path) -> List<NamedGreen> {
 
   record = io.read_text("{folder}/cups.csv")
   rows = read_cups(record, names) catch mistake { fail refusal("cups.csv", mistake) }
-  names.map(name => {
+  var course = List<NamedGreen>()
+  for index, name in names {
+    invariant course.size == index
+    invariant every earlier, named in course {
+      named.name == names[earlier] and named.rows == rows.filter(row => row.green == named.name)
+    }
+
     text = io.read_text("{folder}/{name}.green")
     green = read_green(text) catch mistake { fail refusal("{name}.green", mistake) }
-    NamedGreen { name, green, rows: rows.filter(row => row.green == name) }
-  })
+    course.push(NamedGreen { name, green, rows: rows.filter(row => row.green == name) })
+  }
+
+  course
 }
 
 // Warns of cups from `since` on that aren't on their green. Such a cup is still avoided, since an

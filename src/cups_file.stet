@@ -11,12 +11,20 @@ pub data Row { line: Int, green: Text, cup: Cup }
 // A row that names none of the `greens` is a mistake. If it were skipped, a mistyped name would
 // leave a hole unprotected.
 pub fn read_cups(text: Str, greens: [Text]) -> List<Row> {
+  claim if succeeds {
+    every row in result { greens.has(row.green) }
+  }
+
   read_rows(text, greens) catch csv.ParseError(e) {
     fail Mistake { line: e.line, message: "{e.kind.message()}" }
   }
 }
 
 fn read_rows(text: Str, greens: [Text]) -> List<Row> {
+  claim if succeeds {
+    every row in result { greens.has(row.green) }
+  }
+
   var reader = csv.reader(text, ',')
   if not reader.next() or reader.row.map(name => name.trim().lower_ascii()).join(",") != header {
     fail Mistake { message: "the first line has to be \"{header}\"" }

@@ -4,9 +4,9 @@ import io
 import system
 import time { Date }
 import zone
-import ./course { Refusal, read_course }
+import ./course { NamedGreen, Refusal, read_course }
 import ./fields { Metres }
-import ./planner { plan }
+import ./planner { is_right, plan }
 import ./report { GreenPlan, Percent, explanations, record_rows, sheet }
 import ./spots { Limits }
 
@@ -40,6 +40,11 @@ Options is cli.Cli {
 }
 
 fn Options.limits(self) -> Limits {
+  // No limit is capped, rounded or swapped for another.
+  claim result.max_slope == @max_slope.units, result.slope_radius == @slope_radius.units
+  claim result.edge == @edge.units, result.recovery_distance == @recovery_distance.units
+  claim result.recovery_days == @recovery_days
+
   Limits {
     max_slope: @max_slope.units,
     slope_radius: @slope_radius.units,
@@ -59,7 +64,35 @@ fn today() -> Date {
   local.to_local(Clock.now()).date
 }
 
+// Whether the plan has the days that were asked for, and each is right for the limits that were
+// given and for all of the green's recorded cups, whatever their dates.
+spec fn is_plan_for(
+  green_plan: GreenPlan,
+  named: NamedGreen,
+  options: Options,
+  first: Date,
+) -> Bool {
+  recorded = named.rows.map(row => row.cup)
+  entries = green_plan.entries
+  green_plan.name == named.name
+    and green_plan.green == named.green
+    and entries.size == options.days
+    and every index, entry in entries {
+      entry.day == first.day_number() + index
+        and is_right(entry, named.green, options.limits(), recorded, entries[..index])
+    }
+}
+
 fn plan_course(options: Options) -> List<GreenPlan> {
+  claim if succeeds {
+    any read_course(_) returned course {
+      result.size == course.size and any first: Date {
+        (options.from is none or options.from == first)
+          and every index, named in course { is_plan_for(result[index], named, options, first) }
+      }
+    }
+  }
+
   first = options.from else today()
   last = first.plus_days(options.days - 1)
     else fail Refusal { message: "the plan would run past the year 9999" }
@@ -78,6 +111,21 @@ fn stop(exit_code: u8, message: Str) -> u8 {
 }
 
 fn main() -> u8 {
+  // Nothing is printed until every green has been read and planned, and then it's that plan.
+  claim before io.write_stdout(output) {
+    any cli.read<Options>(_, _, _, _, _) returned options {
+      any plan_course(planned_for) returned plans {
+        identical(planned_for, options)
+          and output
+            == if options.csv {
+              record_rows(plans).bytes
+            } else {
+              sheet(plans, options.limits()).bytes
+            }
+      }
+    }
+  }
+
   options = cli.read<Options>("cupplan", reject_repeats: true) catch e { return cli.report(e) }
   plans = plan_course(options) catch e {
     return match e {
