@@ -53,6 +53,7 @@ spec fn sides_between(corners: [Point], count: Int) -> [Side] {
 // The corners may run either way around, and the first may be repeated at the end.
 pub fn Outline.new(corners: [Point]) -> Outline {
   claim if succeeds { result.sides == sides_between(corners, corners.size) }
+  claim if succeeds { not any_sides_meet(result.sides) }
 
   var sides = List<Side>()
   for index, start in corners {
@@ -89,8 +90,24 @@ pub fn Outline.new(corners: [Point]) -> Outline {
 }
 
 // Neighbouring sides share a corner, so only the others are compared.
+spec fn any_sides_meet(sides: [Side]) -> Bool {
+  any later in 0..sides.size { meets_an_earlier_side(sides, later) }
+}
+
+spec fn meets_an_earlier_side(sides: [Side], later: Int) -> Bool {
+  any earlier in 0..sides.size {
+    earlier + 1 < later < sides.size
+      and later - earlier < sides.size - 1
+      and sides[earlier].meets(sides[later])
+  }
+}
+
 fn crosses_itself(sides: [Side]) -> Bool {
+  claim result == any_sides_meet(sides)
+
   for later in 2..sides.size {
+    invariant every done in 0..later { not meets_an_earlier_side(sides, done) }
+
     first = if later == sides.size - 1 { 1 } else { 0 }
     if sides[first..later - 1].any(side => side.meets(sides[later])) { return true }
   }

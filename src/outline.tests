@@ -61,5 +61,37 @@ test "an outline that can't be a green's is refused" {
   expect outline_of([(0, 0), (9, 0), (0, 9), (9, 9)]) fails :crosses_itself
   expect outline_of([(0, 0), (9, 0), (5, 0), (5, 5)]) fails :crosses_itself
   expect outline_of([(0, 0), (251, 0), (0, 9)]) fails :too_wide
+  expect outline_of([(0, 0), (9, 0), (0, 251)]) fails :too_wide
   expect outline_of([(0, 0), (250, 0), (0, 250)]).sides.size == 3
+}
+
+test "two sides meet just when they share a point" {
+  // Between the points of this grid, sides can only meet at halves, thirds and so on to eighths.
+  grid = List.filled_by(9, index => at(index % 3 * 840, index / 3 * 840))
+  sides = grid.flat_map(start => grid.map(end => Side { start, end }))
+  for side in sides {
+    var places = List<Point>()
+    for whole in 1..=8 {
+      for part in 0..=whole {
+        x = side.start.x + (side.end.x - side.start.x) * part / whole
+        places.push(at(x, side.start.y + (side.end.y - side.start.y) * part / whole))
+      }
+    }
+
+    for other in sides {
+      expect side.meets(other) == places.any(place => other.holds(place))
+    }
+  }
+}
+
+test "a long outline is refused wherever two of its corners are swapped" {
+  corners = List.filled_by(20, index => at(index * 1000, index * index * 100))
+  expect Outline(corners).sides.size == 20
+  for a in 0..20 {
+    for b in 0..a {
+      var swapped = copy corners
+      swapped.swap(a, b)
+      expect Outline(swapped) fails :crosses_itself
+    }
+  }
 }
