@@ -25,7 +25,9 @@ pub fn read_course(folder: Path) -> List<NamedGreen> {
   }
 
   claim if succeeds {
-    any green_names(_) returned names { result.map(named => named.name) == names }
+    any io.list_names(listed) returned files {
+      listed == folder and result.map(named => named.name) == greens_among(files)
+    }
   }
 
   // A file that can't be read or used stops the plan.
@@ -33,7 +35,7 @@ pub fn read_course(folder: Path) -> List<NamedGreen> {
     io.read_text never failed and read_cups never failed and read_green never failed
   }
 
-  names = green_names(folder)
+  names = greens_among(io.list_names(folder))
   if names.is_empty() {
     fail Refusal { message: "the course's folder has no .green files" }
   }
@@ -68,9 +70,22 @@ pub fn NamedGreen.warnings(self, since: Int) -> List<Text> {
     .map(row => "warning: cups.csv, line {row.line}: this cup isn't inside green {@name}'s outline")
 }
 
-fn green_names(folder: Path) -> List<Text> {
+spec fn is_file_of(file: Str, name: Str) -> Bool {
+  file == name + ".green" and not file.starts_with(".")
+}
+
+fn greens_among(files: [Text]) -> List<Text> {
+  // No green is left out of the plan, and no other file is taken for one.
+  claim every name: Text {
+    result.has(name) == any file in files { is_file_of(file, name) }
+  }
+
   var names = List<Text>()
-  for file in io.list_names(folder) {
+  for index, file in files {
+    invariant every name: Text {
+      names.has(name) == any seen in files[..index] { is_file_of(seen, name) }
+    }
+
     // Hidden files are left by editors and by macOS.
     if not file.starts_with(".") and file.strip_suffix(".green") is some(name) { names.push(name) }
   }

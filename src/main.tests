@@ -31,7 +31,10 @@ fn refused(message: Str) -> CommandResult {
 test "greens are planned in the order that they're played" with scenarios {
   with_course(() => {
     for name in ["practice", "10", "2"] { write_file("c/{name}.green", small_green) }
-    write_file("c/._1.green", "junk")
+    for other in ["._1.green", "1.green.bak", "2.green~", "notes.txt"] {
+      write_file("c/{other}", "junk")
+    }
+
     stdout = """
       date        green     x (m)  y (m)  slope
       2027-05-01  1           2.0    2.0  2.00%
