@@ -253,3 +253,12 @@ test "all that the command prints agrees with a slow model" with scenarios {
     }
   })
 }
+
+test "a plan for years is printed whole, with every day that has no spot" with scenarios {
+  with_course(() => {
+    // The one usable spot is open on every third day.
+    result = run_command("c {rules} --from 2027-05-01 --days 1200")
+    expect result.exit_code == 1 and result.stdout.lines().size == 1201
+    expect result.stdout.count("2.0    2.0") == 400 and result.stderr.count("no spot") == 400
+  })
+}

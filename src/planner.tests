@@ -45,6 +45,14 @@ test "a cup goes far from the last one, even when no rule asks for that" {
   expect entries[0].outcome == :cut(at(8000, 8000))
 }
 
+test "of equally worn spots, the one with the least y wins, and then the least x" {
+  expect plan(level_green(6), usual, [], 1, 1)[0].outcome == :cut(at(2000, 2000))
+
+  // These leave two opposite corners tied.
+  recorded = [Cup { day: 0, at: at(2000, 2000) }, Cup { day: 0, at: at(4000, 4000) }]
+  expect plan(level_green(6), usual, recorded, 1, 1)[0].outcome == :cut(at(4000, 2000))
+}
+
 test "a patch that was used heavily is passed over after it has recovered" {
   recorded = List.filled_by(20, index => Cup { day: -30 - index, at: at(2000 + 100 * index, 2000) })
   for entry in plan(level_green(10), usual, recorded, 1, 5) {

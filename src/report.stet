@@ -6,6 +6,7 @@ import ./fields { Metres }
 import ./obstacles { Obstacle, Rule }
 import ./planner { Entry }
 import ./spots { Green, Limits }
+import ./survey { Survey }
 
 // Its units are those of a Slope.
 pub type Percent = Decimal(2)
@@ -15,6 +16,9 @@ pub data GreenPlan { name: Text, green: Green, entries: List<Entry> }
 
 // A table with a row for each green on each day.
 pub fn sheet(plans: [GreenPlan], limits: Limits) -> Text {
+  // The slope that's shown is of the ground that the limit was checked on.
+  claim before Survey.percent_near(_, _, radius) { radius == limits.slope_radius }
+
   var rows: List<List<Text>> = [["date", "green", "x (m)", "y (m)", "slope"]]
   each_by_day(plans, (plan, entry) => {
     cells: List<Text> = match entry.outcome {
@@ -94,6 +98,7 @@ fn describe(rule: Rule, limits: Limits) -> Text {
 // Spots are at whole tenths of a metre, so this shows exactly the position that was checked.
 fn position(millimetres: Int) -> Text {
   require millimetres % 100 == 0
+  claim Tenths.read(result) is some(shown) and shown.units * 100 == millimetres
 
   Tenths.units(millimetres / 100).text()
 }

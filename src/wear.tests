@@ -11,6 +11,10 @@ test "cups that are yet to come, or over a year old, leave no wear" {
   expect Wear([at(0, 0)], [Cup { day: each(-366, 0, 1), at: at(0, 0) }], 0).scores == [0.0]
 }
 
+test "a cup that's just a year old still leaves some" {
+  expect Wear([at(0, 0)], [Cup { day: -365, at: at(0, 0) }], 0).scores[0] > 0.0
+}
+
 test "passing the days one by one gives the same wear as starting after them" {
   points = [at(0, 0), at(2500, 0)]
   cups = [Cup { day: -9, at: at(0, 700) }, Cup { day: 1, at: at(2000, 0) }]
