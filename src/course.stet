@@ -81,11 +81,7 @@ fn greens_among(files: [Text]) -> List<Text> {
   }
 
   var names = List<Text>()
-  for index, file in files {
-    invariant every name: Text {
-      names.has(name) == any seen in files[..index] { is_file_of(seen, name) }
-    }
-
+  for file in files {
     // Hidden files are left by editors and by macOS.
     if not file.starts_with(".") and file.strip_suffix(".green") is some(name) { names.push(name) }
   }

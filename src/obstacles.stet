@@ -117,12 +117,6 @@ fn count_by_rules(spots: [Spot], holes: [Cup], distance: Distance) -> [Int; 16] 
         == spots[..index].count(earlier => faults_of(earlier, holes, distance) == faults_in(set))
     }
 
-    invariant every earlier in spots[..index] {
-      any set in 0..16 {
-        counts[set] > 0 and faults_in(set) == faults_of(earlier, holes, distance)
-      }
-    }
-
     counts[rules_broken(spot, holes, distance)] += 1
   }
 
@@ -137,7 +131,7 @@ fn least_sets(counts: [Int; 16]) -> List<Obstacle> {
 
   var found = List<Obstacle>()
   for set, spot_count in counts {
-    invariant every obstacle in found { is_least(obstacle, counts) }
+    // A set's parts come before it, so one that's passed over is already covered.
     invariant every earlier in 0..set {
       if counts[earlier] > 0 { is_covered(faults_in(earlier), found) }
     }

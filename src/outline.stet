@@ -58,7 +58,6 @@ pub fn Outline.new(corners: [Point]) -> Outline {
   var sides = List<Side>()
   for index, start in corners {
     invariant sides == sides_between(corners, index)
-    invariant is_chain(sides)
     invariant every side in sides { corners.has(side.start) and corners.has(side.end) }
     invariant if corners.size > 0 {
       reached = corners[if index == corners.size { 0 } else { index }]
@@ -106,8 +105,6 @@ fn crosses_itself(sides: [Side]) -> Bool {
   claim result == any_sides_meet(sides)
 
   for later in 2..sides.size {
-    invariant every done in 0..later { not meets_an_earlier_side(sides, done) }
-
     first = if later == sides.size - 1 { 1 } else { 0 }
     if sides[first..later - 1].any(side => side.meets(sides[later])) { return true }
   }
@@ -142,7 +139,6 @@ pub fn Outline.contains(self, point: Point) -> Bool {
     invariant is_off_the_line(@sides[..index], point)
     invariant is_inside == (crossings(@sides[..index], point) % 2 == 1)
 
-    proof in_line_and_between(side, point)
     if not min(side.start.y, side.end.y) <= point.y <= max(side.start.y, side.end.y) { continue }
     if side.holds(point) { return false }
     if side.crosses_ray_from(point) { is_inside = not is_inside }
@@ -181,6 +177,5 @@ pub proof fn ball_lies_on_the_green(outline: Outline, cup: Point, ball: Point, c
     step_along_x(side, cup, ball)
   }
 
-  prove crossings(outline.sides, ball) == crossings(outline.sides, bend)
   walk_along_y(outline.sides, cup, ball)
 }

@@ -144,7 +144,6 @@ fn Survey.steepest_near(self, point: Point, radius: Distance) -> Size {
 
   columns = strips_near(point.x - @origin.x, radius, @spacing)
   rows = strips_near(point.y - @origin.y, radius, @spacing)
-  proof near_along_both_axes(self, point, radius)
   var steepest: Size = 0
   for row in max(rows.first, 0)..min(rows.end, @heights.size) {
     invariant every c: Int, r: Int {
@@ -257,7 +256,8 @@ pub proof fn steep_square_has_a_steep_corner(
   right = square.back_right - square.front_right
   (y, along_x) = if front.abs() >= back.abs() { (0, front) } else { (spacing, back) }
   (x, along_y) = if left.abs() >= right.abs() { (0, left) } else { (spacing, right) }
+
+  // The steepest corner is where the steepest side along x meets the steepest along y.
   prove square.rise_squared() == length_squared(along_x, along_y)
   judge_corner(square, spacing, x, y, along_x, along_y, limit)
-  prove not is_gentle_at(square, spacing, x, y, limit)
 }

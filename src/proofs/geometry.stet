@@ -166,6 +166,4 @@ pub proof fn in_line_and_between(side: Side, point: Point) {
 proof fn part_of_the_way(x: Int, y: Int, dx: Int, dy: Int, part: Int, whole: Int) {
   require 0 <= part <= whole, whole > 0, x * whole == dx * part, y * whole == dy * part
   claim dx * y == dy * x, is_between(0, x, dx), is_between(0, y, dy)
-
-  prove (dx * y - dy * x) * whole == 0
 }

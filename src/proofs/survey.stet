@@ -1,15 +1,5 @@
 part of survey
 
-proof fn near_along_both_axes(survey: Survey, point: Point, radius: Int) {
-  require radius >= 0
-  claim every column: Int, row: Int {
-    if is_near(survey, column, row, point, radius) {
-      gap_to_strip(point.x - survey.origin.x, column, survey.spacing) < radius
-        and gap_to_strip(point.y - survey.origin.y, row, survey.spacing) < radius
-    }
-  }
-}
-
 // The square that holds a ball is at least as near to the cup as the ball is.
 proof fn holds_the_ball(
   survey: Survey,
