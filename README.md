@@ -24,7 +24,8 @@ Build it with `stet build`, which writes tmp/main. Copy that onto your PATH as `
 | `--csv` | Print the new cups as rows for cups.csv, with no header |
 
 The first four are required. The planner never changes your files, so to keep a plan, run it again
-with `--csv >> example/cups.csv`.
+with `--csv >> example/cups.csv`. That file has to end with a line break, or two rows are joined, and
+the next run refuses them.
 
 When no spot qualifies, that green's row says so, the rest is still planned, and the reasons go to
 standard error. With `--max-slope 1.5` above, they are:
@@ -66,15 +67,35 @@ choice for each green. Each green has a file `NAME.green`, with its parts in thi
   worn spot that meets every rule. The planner doesn't go back on a day to make room for a later one.
 
 ## How far it's been checked
-Proved, for any green, limits and record, once they've been read:
-- Each planned cup is at least the clearance from every point of the outline.
-- All the ground within the slope radius of it is surveyed, and as estimated, no steeper than the
-  limit.
+The proofs begin once the options and each file's text have been turned into numbers, and end before
+the plan is put into words.
+
+**Proved,** for any course and limits:
+- Every `.green` file that isn't hidden gets a plan, with one answer for each day that you asked for.
+  It's made with the limits as you gave them, and with all the cups that name that green, whatever
+  their dates, and no others. No plan is printed if a file can't be read or is refused.
+- Each planned cup is inside the outline through your corners, and at least the clearance from every
+  point of it. Inside means that a line from the cup toward greater x crosses the outline an odd
+  number of times. All the ground within the clearance is then inside too.
+- All the ground within the slope radius of it lies between four measured heights, and as estimated,
+  is no steeper than the limit. The estimate passes through those heights, and a square is only
+  judged too steep if it's over the limit at one of its corners.
 - It's at least the recovery distance from every cup within the recovery days, whether that was
   recorded or planned.
-- Each day gets one answer, and that's "no spot qualifies" only if no spot meets all the rules.
+- A day's answer is "no spot qualifies" only if no spot meets all the rules. Each set of rules that
+  it blames is all that stops some spot, no smaller part of that set is, and every spot breaks all
+  the rules of at least one set.
 
-Only tested, with examples and against a slow model: which spots are inside the outline, which
-heights make up a square, that a square's slope isn't overstated, the choice by wear, and which rules
-are named. Reading the files and options, and printing the plan, are only tested with examples,
-including a year's plan for 18 greens.
+**Only tested:**
+- Reading the options and files: that each number is read as written, that no row is skipped, that
+  mistakes are noticed, that each green gets its own file's ground, and that a valid course is
+  accepted. The test of whether two sides touch, which refuses an outline that crosses itself, is
+  tried on every pair of sides in a small grid.
+- The choice by wear, and that it spreads the cups over the green.
+- What's printed: the table and its slopes, the rows for cups.csv, the wording and the counts of
+  spots in an explanation, the warnings, the exit code, and which day is today.
+
+Besides examples, the tests read back generated files, and compare all that the command prints for
+100 made-up courses with a slow model. A script checks a year's plan for 18 greens.
+
+**Checked on every run:** a position is never rounded for printing. The planner would stop instead.
