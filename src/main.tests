@@ -14,6 +14,7 @@ const small_green = """
   heights 2 2
   0 0.08
   0 0.08
+
   """
 
 const rules = "--max-slope 2 --edge 2 --recovery-distance 1.5 --recovery-days 2"
@@ -122,6 +123,38 @@ test "a file that's empty, or isn't text, stops the plan" with scenarios {
     write_file("c/{file}", [0xff])
     result = run_command("c {one_day}")
     expect result.exit_code == 2 and result.stdout == "" and result.stderr.contains(file)
+  })
+}
+
+fn cut_short(file: Str) -> CommandResult {
+  advice = "so the file may have been cut short; check that line, and add one"
+  refused("{file}: the last line has no line break after it, {advice}")
+}
+
+test "a cup whose row was cut short isn't moved out of the way" with scenarios {
+  with_course(() => {
+    write_file("c/cups.csv", "date,green,x,y\n2027-04-30,1,0.6,1.9\n")
+    expect run_command("c {one_day}").stdout.contains("qualifies: recovery")
+
+    write_file("c/cups.csv", "date,green,x,y\n2027-04-30,1,0.6,1")
+    expect run_command("c {one_day}") == cut_short("cups.csv")
+  })
+}
+
+test "a height that was cut short doesn't make steep ground gentle" with scenarios {
+  with_course(() => {
+    write_file("c/1.green", small_green.trim_end() + "9\n")
+    expect run_command("c {one_day}").stdout.contains("qualifies: slope")
+
+    write_file("c/1.green", small_green.trim_end())
+    expect run_command("c {one_day}") == cut_short("1.green")
+  })
+}
+
+test "--csv prints no rows that would be joined to the record's last line" with scenarios {
+  with_course(() => {
+    write_file("c/cups.csv", each("date,green,x,y", "date,green,x,y\n2027-04-01,1,2.0,2.0"))
+    expect run_command("c {one_day} --csv") == cut_short("cups.csv")
   })
 }
 
