@@ -24,8 +24,7 @@ Build it with `stet build`, which writes tmp/main. Copy that onto your PATH as `
 | `--csv` | Print the new cups as rows for cups.csv, with no header |
 
 The first four are required. The planner never changes your files, so to keep a plan, run it again
-with `--csv >> example/cups.csv`. That file has to end with a line break, or two rows are joined, and
-the next run refuses them.
+with `--csv >> example/cups.csv`.
 
 When no spot qualifies, that green's row says so, the rest is still planned, and the reasons go to
 standard error. With `--max-slope 1.5` above, they are:
@@ -57,6 +56,9 @@ choice for each green. Each green has a file `NAME.green`, with its parts in thi
 
     date,green,x,y
     2027-04-28,1,9.0,7.5
+
+Every file has to end with a line break. One that doesn't is refused, since its last number may have
+been cut short, as by a full disk.
 
 ## How it chooses
 - **Spots** are the points inside the outline whose x and y are whole tenths of a metre.

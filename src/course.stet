@@ -45,7 +45,7 @@ pub fn read_course(folder: Path) -> List<NamedGreen> {
     fail Refusal { message: "\"{name}.green\": a green's name can't begin or end with a space" }
   }
 
-  record = io.read_text("{folder}/cups.csv")
+  record = read_whole(folder, "cups.csv")
   rows = read_cups(record, names) catch mistake { fail refusal("cups.csv", mistake) }
   var course = List<NamedGreen>()
   for index, name in names {
@@ -54,12 +54,24 @@ pub fn read_course(folder: Path) -> List<NamedGreen> {
       named.name == names[earlier] and named.rows == rows.filter(row => row.green == named.name)
     }
 
-    text = io.read_text("{folder}/{name}.green")
+    text = read_whole(folder, "{name}.green")
     green = read_green(text) catch mistake { fail refusal("{name}.green", mistake) }
     course.push(NamedGreen { name, green, rows: rows.filter(row => row.green == name) })
   }
 
   course
+}
+
+// What's left of a number that was cut short is still a number, so only the line break after it
+// shows that it's whole. That also keeps the rows that are added to cups.csv off its last line.
+fn read_whole(folder: Path, file: Str) -> Text {
+  text = io.read_text("{folder}/{file}")
+  if not text.is_empty() and not text.ends_with("\n") {
+    advice = "so the file may have been cut short; check that line, and add one"
+    fail Refusal { message: "{file}: the last line has no line break after it, {advice}" }
+  }
+
+  text
 }
 
 // Warns of cups from `since` on that aren't on their green. Such a cup is still avoided, since an
