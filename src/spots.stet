@@ -2,6 +2,7 @@
 import ./geometry { Coordinate, Distance, Point }
 import ./outline { Outline, encloses, inside_is_in_the_box, keeps_clear }
 import ./survey { PositiveDistance, Slope, Survey, is_gentle, is_surveyed }
+import ./terrain { Terrain }
 
 // Spots are 10 cm apart, which is about a cup's width, and as fine as a tape is read on a green.
 pub const spot_step = 100
@@ -40,7 +41,8 @@ pub spec fn is_judged_right(spot: Spot, green: Green, limits: Limits) -> Bool {
     and spot.is_steep == not is_gentle(green.survey, spot.at, limits.slope_radius, limits.max_slope)
 }
 
-fn inspect(green: Green, limits: Limits, at: Point) -> Spot {
+fn inspect(green: Green, terrain: Terrain, limits: Limits, at: Point) -> Spot {
+  proved require terrain.survey == green.survey and terrain.limit == limits.max_slope
   claim result.at == at
   claim is_judged_right(result, green, limits)
   claim if is_spot(green, at) { result.is_usable() == suits(green, limits, at) }
@@ -48,8 +50,8 @@ fn inspect(green: Green, limits: Limits, at: Point) -> Spot {
   Spot {
     at,
     is_near_edge: not green.outline.is_clear_of(at, limits.edge),
-    is_unsurveyed: not green.survey.covers(at, limits.slope_radius),
-    is_steep: green.survey.is_too_steep(at, limits.slope_radius, limits.max_slope),
+    is_unsurveyed: not terrain.covers(at, limits.slope_radius),
+    is_steep: terrain.is_too_steep(at, limits.slope_radius),
   }
 }
 
@@ -94,5 +96,6 @@ pub fn spots_on(green: Green, limits: Limits) -> List<Spot> {
     }
   }
 
-  points_inside(green).map(at => inspect(green, limits, at))
+  terrain = Terrain(green.survey, limits.max_slope)
+  points_inside(green).map(at => inspect(green, terrain, limits, at))
 }

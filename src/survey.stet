@@ -76,20 +76,20 @@ pub spec fn is_near(survey: Survey, column: Int, row: Int, point: Point, radius:
   length_squared(x, y) < radius * radius
 }
 
-fn Survey.reaches(self, column: Int, row: Int, point: Point, radius: Distance) -> Bool {
+pub fn Survey.reaches(self, column: Int, row: Int, point: Point, radius: Distance) -> Bool {
   claim result == is_near(self, column, row, point, radius)
 
   left = @origin.x + column * @spacing - point.x
   front = @origin.y + row * @spacing - point.y
   x = max(max(left, -left - @spacing), 0)
   y = max(max(front, -front - @spacing), 0)
-  x * x + y * y < radius * radius
+  x < radius and y < radius and x * x + y * y < radius * radius  // A far square's would overflow.
 }
 
 // The columns or rows, from `first` up to but not including `end`, that may be near a point.
-data Strips { first: Int, end: Int }
+pub data Strips { first: Int, end: Int }
 
-fn strips_near(offset: Int, radius: Distance, spacing: PositiveDistance) -> Strips {
+pub fn strips_near(offset: Int, radius: Distance, spacing: PositiveDistance) -> Strips {
   claim every index: Int {
     if gap_to_strip(offset, index, spacing) < radius { result.first <= index < result.end }
   }
@@ -104,29 +104,6 @@ pub spec fn is_surveyed(survey: Survey, point: Point, radius: Int) -> Bool {
   every column: Int, row: Int {
     if is_near(survey, column, row, point, radius) { is_measured(survey, column, row) }
   }
-}
-
-// Whether all the ground within `radius` of the point was surveyed.
-pub fn Survey.covers(self, point: Point, radius: Distance) -> Bool {
-  claim result == is_surveyed(self, point, radius)
-
-  columns = strips_near(point.x - @origin.x, radius, @spacing)
-  rows = strips_near(point.y - @origin.y, radius, @spacing)
-  for row in rows.first..rows.end {
-    invariant every c: Int, r: Int {
-      if r < row and is_near(self, c, r, point, radius) { is_measured(self, c, r) }
-    }
-
-    for column in columns.first..columns.end {
-      invariant every c: Int {
-        if c < column and is_near(self, c, row, point, radius) { is_measured(self, c, row) }
-      }
-
-      if @square(column, row) is none and @reaches(column, row, point, radius) { return false }
-    }
-  }
-
-  true
 }
 
 // A square's `rise_squared` if it's surveyed and near the point, and otherwise 0.
@@ -174,15 +151,6 @@ pub spec fn is_gentle(survey: Survey, point: Point, radius: Int, limit: Int) -> 
       square.rise_squared() * 1_000_000 <= (limit * survey.spacing) * (limit * survey.spacing)
     }
   }
-}
-
-// Whether some surveyed square within `radius` of the point is steeper than the limit. This says
-// nothing about the ground that wasn't surveyed, so ask `covers` too.
-pub fn Survey.is_too_steep(self, point: Point, radius: Distance, limit: Slope) -> Bool {
-  claim result == not is_gentle(self, point, radius, limit)
-
-  allowed = i128(limit * @spacing)
-  i128(@steepest_near(point, radius)) * 1_000_000 > allowed * allowed
 }
 
 // The steepest slope near the point, for showing to people.
