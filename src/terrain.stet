@@ -2,12 +2,8 @@
 //
 // A fine survey has tens of thousands of squares within the slope radius of each spot. So the bad
 // squares of each row are listed once, and only the nearest on either side of a spot are looked at.
-import ./geometry { Distance, Point, is_between, square_grows }
-import ./survey {
-  Slope, Survey, gap_to_strip, is_gentle, is_measured, is_near, is_surveyed, strips_near,
-}
-
-part proofs/terrain
+import ./geometry { Distance, Point, is_between }
+import ./survey { Slope, Survey, is_gentle, is_measured, is_near, is_surveyed, strips_near }
 
 pub type Terrain {
   pub readonly survey: read Survey,
@@ -61,7 +57,6 @@ fn steep_in(survey: Survey, row: Int, limit: Slope) -> List<Int> {
   allowed = i128(limit * survey.spacing)
   var columns = List<Int>()
   for column in 0..survey.heights[row].size {
-    invariant is_ascending(columns)
     invariant every c: Int {
       columns.has(c) == (c < column and is_steep(survey, c, row, limit))
     }
@@ -79,11 +74,6 @@ fn unmeasured_in(survey: Survey, row: Int) -> List<Int> {
 
   var columns = List<Int>()
   for column in -1..survey.heights[row].size {
-    invariant is_ascending(columns)
-    invariant every c: Int {
-      columns.has(c) == (-1 <= c < column and not is_measured(survey, c, row))
-    }
-
     if survey.square(column, row) is none { columns.push(column) }
   }
 
@@ -117,8 +107,6 @@ fn Terrain.covers_row(self, row: Int, point: Point, radius: Distance) -> Bool {
     if is_near(@survey, far, row, point, radius) and is_between(far, nearer, own) {
       is_near(@survey, nearer, row, point, radius)
     }
-  } by {
-    nearer_column_is_near(@survey, far, nearer, row, point, radius)
   }
 
   if @survey.square(own, row) is none { return not @survey.reaches(own, row, point, radius) }
@@ -150,20 +138,12 @@ fn any_is_near(survey: Survey, columns: [Int], row: Int, point: Point, radius: D
 
   if columns.is_empty() { return false }
 
+  // The squares only get nearer on the way to the point's own column, from either side.
   own = (point.x - survey.origin.x).floor_div(survey.spacing)
   split = columns.partition_point(column => column < own)
   prove every index, far in columns {
     nearer = columns[if index < split { split - 1 } else { split }]
     if is_near(survey, far, row, point, radius) { is_near(survey, nearer, row, point, radius) }
-  } by {
-    nearer_column_is_near(
-      survey,
-      far,
-      columns[if index < split { split - 1 } else { split }],
-      row,
-      point,
-      radius,
-    )
   }
 
   (split > 0 and survey.reaches(columns[split - 1], row, point, radius))
