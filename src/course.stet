@@ -31,9 +31,9 @@ pub fn read_course(folder: Path) -> List<NamedGreen> {
   }
 
   // A file that can't be read or used stops the plan.
-  claim if succeeds {
-    io.read_text never failed and read_cups never failed and read_green never failed
-  }
+  claim if succeeds { io.read_text never failed and read_whole never failed }
+
+  claim if succeeds { read_cups never failed and read_green never failed }
 
   names = greens_among(io.list_names(folder))
   if names.is_empty() {
