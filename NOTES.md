@@ -3,11 +3,22 @@
 ## Open questions about the spec
 - **When does recovery start?** From the cup's date. With 14 days of recovery, a cup of 1 May is
   avoided through 15 May. A cup that stayed in play for several days needs a row for each of them.
+  The plan doesn't assume that a cup stays in play through a day that has no spot.
 - **How far is "around a cup"?** The spec gives no distance. It's 1 m unless the greenkeeper says
   otherwise, and ground beyond the outline counts if it's that near.
 - **What about a recorded cup that's dated in the future,** such as one kept for a tournament? It's
   avoided for as many days before its date as after, so that it isn't cut into recovering turf.
-- **What about a day that already has a recorded cup?** It gets no second one.
+- **What about a day that already has a recorded cup?** It gets no second one, and the recorded cup
+  isn't checked against the limits. So a saved plan gets no warning if a hole was since cut beside
+  one of its cups, or the survey has changed. The alternative is to warn of each that breaks a rule.
+- **Should a height of 0, -999 or 999 be suspected of meaning "no data"?** It's taken as measured, so
+  a cup can be planned in a patch of them, at a slope of 0.00%. The alternative is to refuse a jump
+  between neighbouring heights, which needs a limit that no real bank or bunker reaches.
+- **May one day's cup leave no spot for the next,** when another choice would have filled both? It
+  may, since each day is chosen in turn. The alternative is to search ahead, and give up some spread.
+- **Are spots 10 cm apart close enough?** Usable ground that lies wholly between them isn't found.
+- **Should `3.GREEN` or `3.green.txt` get a warning?** It's passed over in silence, unless cups.csv
+  names that green. The alternative is to warn of any other file with ".green" in its name.
 
 ## Rules that must always hold
 1. No cup is planned where the ground around it is steeper than I allow.
@@ -30,6 +41,7 @@
 - An outline is refused if it crosses itself, or is over 250 m across, which suggests the wrong unit.
 - A cup whose green has no file stops the plan. A recovering cup outside its outline gets a warning,
   and is still avoided.
+- A file that's a link to somewhere outside the course's folder is refused.
 - Greens are listed by number, and then by name. Hidden files, and those that don't end in `.green`,
   aren't taken for greens. A name that begins or ends with a space is refused.
 - Cups from over 365 days before the plan add no wear. They still count for recovery.

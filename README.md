@@ -24,7 +24,9 @@ Build it with `stet build`, which writes tmp/main. Copy that onto your PATH as `
 | `--csv` | Print the new cups as rows for cups.csv, with no header |
 
 The first four are required. The planner never changes your files, so to keep a plan, run it again
-with `--csv >> example/cups.csv`.
+with `--csv >> example/cups.csv`. Give the same options and the same first day, or you'll save a
+different plan. A saved day is then shown as "already in cups.csv", and its cup isn't checked again.
+To replan it after a limit, a survey or an earlier cup has changed, delete its row.
 
 When no spot qualifies, that green's row says so, the rest is still planned, and the reasons go to
 standard error. With `--max-slope 1.5` above, they are:
@@ -51,6 +53,9 @@ choice for each green. Each green has a file `NAME.green`, with its parts in thi
     heights 3 2          # columns, then rows
     41.00 41.05 41.12    # x grows along a row
     41.10 41.16 ?        # y grows with each row, and ? is a point that wasn't surveyed
+
+Write `?` for every missing height. A number such as 0 or -999 is taken as measured, so a patch of
+them looks level.
 
 `cups.csv` has the past cups, in any order. For a new course, it has just the first line.
 
@@ -84,9 +89,12 @@ the plan is put into words.
   judged too steep if it's over the limit at one of its corners.
 - It's at least the recovery distance from every cup within the recovery days, whether that was
   recorded or planned.
-- A day's answer is "no spot qualifies" only if no spot meets all the rules. Each set of rules that
-  it blames is all that stops some spot, no smaller part of that set is, and every spot breaks all
-  the rules of at least one set.
+- A day's answer is "no spot qualifies" only if no spot meets all the rules, given the cups that were
+  planned before it. Positions between the spots aren't considered.
+- Easing all the rules on one line of its explanation would free a spot. Easing only some of them
+  wouldn't, and no way of freeing a spot is left out.
+
+These cover the cups that a run chooses, and not those that are already in cups.csv.
 
 **Only tested:**
 - Reading the options and files: that each number is read as written, that no row is skipped, that
@@ -97,7 +105,8 @@ the plan is put into words.
 - What's printed: the table and its slopes, the rows for cups.csv, the wording and the counts of
   spots in an explanation, the warnings, the exit code, and which day is today.
 
-Besides examples, the tests read back generated files, and compare all that the command prints for
-100 made-up courses with a slow model. A script checks a year's plan for 18 greens.
+Besides examples, the tests read back generated files, cut them short at every byte, and compare all
+that the command prints for 100 made-up courses with a slow model. Scripts check a year's plan for 18
+greens, and the time that a green takes when it's surveyed every 2 cm.
 
 **Checked on every run:** a position is never rounded for printing. The planner would stop instead.
