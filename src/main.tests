@@ -295,3 +295,49 @@ test "a plan for years is printed whole, with every day that has no spot" with s
     expect result.stdout.count("2.0    2.0") == 400 and result.stderr.count("no spot") == 400
   })
 }
+
+const tilted_row = "40 40.01 40.02 40.03 40.04 40.05 40.06 40.07 40.08"
+
+const tilted_rules =
+  "--max-slope 3 --edge 2 --recovery-distance 2 --recovery-days 14 --from 2027-05-01"
+
+const tilted_plan =
+  "date        green  x (m)  y (m)  slope\n2027-05-01  1        2.0    2.0  1.00%\n"
+
+// A square of 8 m that climbs by 1%, with its heights on lines 9 to 17. `changed` replaces lines.
+fn tilted_green(changed: [(Int, Str)]) -> Text {
+  var rows = List.filled(9, tilted_row)
+  for (line, row) in changed { rows[line - 9] = row }
+  "outline\n0 0\n8 0\n8 8\n0 8\norigin 0 0\nspacing 1\nheights 9 9\n{rows.join("\n")}\n"
+}
+
+fn refused_jump(line: Int, heights: Str) -> CommandResult {
+  problem = "the neighbouring heights {heights} differ by more than 2 m plus the spacing"
+  refused("1.green, line {line}: {problem}; write ? for a missing height")
+}
+
+test "a patch of 0 for no data doesn't get a cup" with scenarios {
+  with_course(() => {
+    row = "40 0 0 0 0 40.05 40.06 40.07 40.08"
+    write_file("c/1.green", tilted_green([(10, row), (11, row), (12, row), (13, row)]))
+    expect run_command("c {tilted_rules} --days 1") == refused_jump(10, "40 and 0")
+  })
+}
+
+test "heights may differ by the limit, and by more across a diagonal or a ?" with scenarios {
+  with_course(() => {
+    write_file("c/1.green", tilted_green([
+      (16, "? 40.01 40.02 40.03 40.04 40.05 40.06 39.9 41.5"),
+      (17, "-999 ? 40.02 40.03 40.04 40.05 40.06 40.07 43.07"),
+    ]))
+    expect run_command("c {tilted_rules} --days 1") == CommandResult { stdout: tilted_plan }
+  })
+}
+
+test "a row that's just over the limit above the one before it is refused" with scenarios {
+  with_course(() => {
+    row = "43.0001 43.0101 43.0201 43.0301 43.0401 43.0501 43.0601 43.0701 43.0801"
+    write_file("c/1.green", tilted_green([(17, row)]))
+    expect run_command("c {tilted_rules} --days 1") == refused_jump(17, "40 and 43.0001")
+  })
+}
