@@ -13,7 +13,7 @@ import ./fields { Mistake, not_a, read_count, read_height, read_point, read_spac
 import ./geometry { Point }
 import ./outline { Outline }
 import ./spots { Green }
-import ./survey { Height, Survey }
+import ./survey { Height, Survey, jumps_at }
 
 data Line { number: Int, words: List<Str> }
 
@@ -85,6 +85,10 @@ fn Reader.heights(edit self) -> List<List<Height?>> {
 }
 
 pub fn read_green(text: Str) -> Green {
+  claim if succeeds {
+    every column: Int, row: Int { not jumps_at(result.survey, column, row) }
+  }
+
   var reader = Reader(text)
   outline = reader.outline()
   origin_line = reader.heading("origin X Y")

@@ -1,3 +1,4 @@
+import random
 import ./survey { PositiveDistance }
 import ./samples { at, green_text }
 import ./spots { Limits, spots_on }
@@ -43,6 +44,66 @@ test "any survey reads back as it was written" (
   heights = List.filled_by(cells.size / columns, row => copy cells[row * columns..][..columns])
   survey = Survey { origin, spacing, heights }
   expect read_green(green_text([at(0, 0), at(1, 0), at(0, 1)], survey)).survey == survey
+}
+
+// The rows that complete a pair of neighbours which are too far apart, found by trying every pair.
+fn rows_with_jumps(survey: Survey) -> List<Int> {
+  var points = List<(Int, Int, Int)>(), rows = List<Int>()
+  for y, row in survey.heights {
+    for x, cell in row {
+      if cell is some(height) { points.push((x, y, height)) }
+    }
+  }
+
+  for (x, y, height) in points {
+    for (other_x, other_y, other_height) in points {
+      are_neighbours = (x - other_x).abs() + (y - other_y).abs() == 1
+      if are_neighbours and height > other_height + 20_000 + survey.spacing * 10 {
+        rows.push(max(y, other_y))
+      }
+    }
+  }
+
+  rows
+}
+
+// Expects the survey to be refused at its first jump, or to read back exactly if it has none.
+fn check_reading(survey: Survey) {
+  text = green_text([at(0, 0), at(1, 0), at(0, 1)], survey)  // Its heights start on line 8.
+  line = rows_with_jumps(survey).min().map(row => row + 8)
+  green = read_green(text) catch mistake {
+    expect mistake.line == line and mistake.message.ends_with("write ? for a missing height")
+    return
+  }
+
+  expect line is none and green.survey == survey
+}
+
+test "a survey is refused just if neighbours are too far apart, wherever they are" {
+  var rng = random.new(0), refused_count = 0
+  for _ in 0..2000 {
+    spacing = [1, 20, 1000, 12_345][rng.below(4)]
+    ground = rng.below(1_000_000) - 100_000
+    limit = 20_000 + spacing * 10
+    var odd: List<Height?> = [none, none, 0, -9_990_000, 9_990_000]
+    for step in [limit, limit + 1, -limit, -limit - 1] { odd.push(ground + step) }
+
+    columns = 1 + rng.below(4)
+    heights: List<List<Height?>> = List.filled_by(1 + rng.below(4), _ => {
+      List.filled_by(columns, _ => if rng.below(4) == 0 {
+        odd[rng.below(odd.size)]
+      } else {
+        ground
+      })
+    })
+
+    survey = Survey { origin: at(0, 0), spacing, heights }
+    check_reading(survey)
+    if not rows_with_jumps(survey).is_empty() { refused_count += 1 }
+  }
+
+  // The surveys have to be varied enough to try both answers.
+  expect 500 < refused_count < 1500
 }
 
 test "a long outline keeps every corner, wherever it is" {

@@ -26,6 +26,18 @@ pub spec fn measured(survey: Survey, column: Int, row: Int) -> Height? {
   survey.heights[row][column]
 }
 
+// Whether both heights were measured, and they differ by more than 2 m plus the spacing.
+spec fn is_jump(a: Height?, b: Height?, spacing: Int) -> Bool {
+  a is some(one) and b is some(other) and (one - other).abs() > (2000 + spacing) * 10
+}
+
+// Whether there's a jump to this point from the one before it, in its row or in its column.
+pub spec fn jumps_at(survey: Survey, column: Int, row: Int) -> Bool {
+  here = measured(survey, column, row)
+  is_jump(measured(survey, column - 1, row), here, survey.spacing)
+    or is_jump(measured(survey, column, row - 1), here, survey.spacing)
+}
+
 // Whether all four corners of a square were measured.
 pub spec fn is_measured(survey: Survey, column: Int, row: Int) -> Bool {
   measured(survey, column, row) is not none
