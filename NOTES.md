@@ -11,9 +11,6 @@
 - **What about a day that already has a recorded cup?** It gets no second one, and the recorded cup
   isn't checked against the limits. So a saved plan gets no warning if a hole was since cut beside
   one of its cups, or the survey has changed. The alternative is to warn of each that breaks a rule.
-- **Should a height of 0, -999 or 999 be suspected of meaning "no data"?** It's taken as measured, so
-  a cup can be planned in a patch of them, at a slope of 0.00%. The alternative is to refuse a jump
-  between neighbouring heights, which needs a limit that no real bank or bunker reaches.
 - **May one day's cup leave no spot for the next,** when another choice would have filled both? It
   may, since each day is chosen in turn. The alternative is to search ahead, and give up some spread.
 - **Are spots 10 cm apart close enough?** Usable ground that lies wholly between them isn't found.
@@ -37,6 +34,8 @@
   refused, and not rounded.
 - Coordinates are within 100 km of the origin, so national grid references need an offset taken off.
 - Heights are from -1,000 to 9,000 m, so a -9999 or 9999 for "no data" is refused. Write `?`.
+- A jump between heights is refused anywhere in the grid, even far from the green. The message has the
+  first height in the file that completes one, and its neighbour in the row, or else in the column.
 - Lines end with LF or CR LF. A CR in the middle of a line is refused.
 - An outline is refused if it crosses itself, or is over 250 m across, which suggests the wrong unit.
 - A cup whose green has no file stops the plan. A recovering cup outside its outline gets a warning,

@@ -54,8 +54,11 @@ choice for each green. Each green has a file `NAME.green`, with its parts in thi
     41.00 41.05 41.12    # x grows along a row
     41.10 41.16 ?        # y grows with each row, and ? is a point that wasn't surveyed
 
-Write `?` for every missing height. A number such as 0 or -999 is taken as measured, so a patch of
-them looks level.
+Write `?` for every missing height, and never a filler such as 0 or -999. To catch those, a survey is
+refused if two heights next to each other in a row or a column differ by more than 2 m plus the
+spacing. Heights that are diagonal, or have a `?` between them, aren't compared. **A filler within
+that limit goes unnoticed,** such as 0 on a green that lies at 1 m, and so does one with only `?`
+between it and the real heights. A patch of them looks level, and may get a cup.
 
 `cups.csv` has the past cups, in any order. For a new course, it has just the first line.
 
@@ -81,6 +84,7 @@ the plan is put into words.
 - Every `.green` file that isn't hidden gets a plan, with one answer for each day that you asked for.
   It's made with the limits as you gave them, and with all the cups that name that green, whatever
   their dates, and no others. No plan is printed if a file can't be read or is refused.
+- No survey is accepted in which neighbouring heights differ by more than 2 m plus the spacing.
 - Each planned cup is inside the outline through your corners, and at least the clearance from every
   point of it. Inside means that a line from the cup toward greater x crosses the outline an odd
   number of times. All the ground within the clearance is then inside too.

@@ -9,8 +9,9 @@ with Fs, Disk, FileInfo, FileControl = FakeDisk.new()
 
 const corners = [at(0, 0), at(4000, 0), at(0, 4000)]
 
+// Its points are 10 km apart, so that no heights make a jump.
 fn survey_of(heights: [Height?; 4]) -> Survey {
-  Survey { origin: at(0, 0), spacing: 4000, heights: [copy heights[..2], copy heights[2..]] }
+  Survey { origin: at(0, 0), spacing: 10_000_000, heights: [copy heights[..2], copy heights[2..]] }
 }
 
 fn row_for(cup: Cup) -> Text {

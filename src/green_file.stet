@@ -13,7 +13,7 @@ import ./fields { Mistake, not_a, read_count, read_height, read_point, read_spac
 import ./geometry { Point }
 import ./outline { Outline }
 import ./spots { Green }
-import ./survey { Height, Survey, jumps_at }
+import ./survey { Height, Jump, Survey, jumps_at }
 
 data Line { number: Int, words: List<Str> }
 
@@ -84,6 +84,26 @@ fn Reader.heights(edit self) -> List<List<Height?>> {
   rows
 }
 
+fn Reader.survey(edit self) -> Survey {
+  origin_line = @heading("origin X Y")
+  origin = read_point(origin_line.words[1], origin_line.words[2], origin_line.number)
+  spacing_line = @heading("spacing METRES")
+  spacing = read_spacing(spacing_line.words[1], spacing_line.number)
+  survey = Survey { origin, spacing, heights: @heights() }
+  if survey.first_jump() is some(jump) {
+    fail jump_mistake(jump, @lines.last_items(survey.heights.size))
+  }
+
+  survey
+}
+
+// `rows` has the line for each row of heights. They're quoted as written, to be easy to search for.
+fn jump_mistake(jump: Jump, rows: [Line]) -> Mistake {
+  heights = [jump.start, jump.end].map(point => rows[point.row].words[point.column]).join(" and ")
+  problem = "the neighbouring heights {heights} differ by more than 2 m plus the spacing"
+  Mistake { line: rows[jump.end.row].number, message: "{problem}; write ? for a missing height" }
+}
+
 pub fn read_green(text: Str) -> Green {
   claim if succeeds {
     every column: Int, row: Int { not jumps_at(result.survey, column, row) }
@@ -91,9 +111,5 @@ pub fn read_green(text: Str) -> Green {
 
   var reader = Reader(text)
   outline = reader.outline()
-  origin_line = reader.heading("origin X Y")
-  origin = read_point(origin_line.words[1], origin_line.words[2], origin_line.number)
-  spacing_line = reader.heading("spacing METRES")
-  spacing = read_spacing(spacing_line.words[1], spacing_line.number)
-  Green { outline, survey: Survey { origin, spacing, heights: reader.heights() } }
+  Green { outline, survey: reader.survey() }
 }

@@ -11,7 +11,7 @@ const sample = """
 
   0 1.001
   origin -0.5 0
-  spacing 1.5
+  spacing 4.5
   heights 3 2  # columns, then rows
   5.00\t5.01 5.0234
   -1 0 ?
@@ -28,7 +28,7 @@ fn mistake_with(old_text: Str, new_text: Str) -> Text {
 test "a green is read exactly, even as Windows saves it" {
   green = read_green(each(Text(sample), "\u{feff}" + sample.replace("\n", "\r\n")))
   expect green.outline.sides.map(side => side.start) == [at(0, 0), at(2500, 0), at(0, 1001)]
-  expect green.survey.origin == at(-500, 0) and green.survey.spacing == 1500
+  expect green.survey.origin == at(-500, 0) and green.survey.spacing == 4500
   expect green.survey.heights == [[50_000, 50_100, 50_234], [-10_000, 0, none]]
 }
 
@@ -42,8 +42,11 @@ test "any survey reads back as it was written" (
 ) {
   columns = 1 + Int(width) % cells.size
   heights = List.filled_by(cells.size / columns, row => copy cells[row * columns..][..columns])
-  survey = Survey { origin, spacing, heights }
-  expect read_green(green_text([at(0, 0), at(1, 0), at(0, 1)], survey)).survey == survey
+  check_reading(Survey { origin, spacing, heights })
+
+  // At 10 km apart, no heights make a jump.
+  wide = Survey { origin, spacing: 10_000_000, heights }
+  expect read_green(green_text([at(0, 0), at(1, 0), at(0, 1)], wide)).survey == wide
 }
 
 // The rows that complete a pair of neighbours which are too far apart, found by trying every pair.
@@ -121,6 +124,13 @@ test "a lost or extra height is refused" {
   expect mistake_with("3 2", "3 1") == "9: expected 1 row of heights, but found 2"
 }
 
+test "a jump is reported at its own line, with both heights as they were written" {
+  expect mistake_with("5.0234", "-999.0")
+    .starts_with("10: the neighbouring heights 5.01 and -999.0 ")
+  expect mistake_with("-1 0 ?", "# the back\n\n? ? 99.90\n# the end")
+    .starts_with("13: the neighbouring heights 5.0234 and 99.90 ")
+}
+
 test "a comment can't swallow a line that an editor shows after it" {
   expect mistake_with("2.5 0\n", "2.5 0  # the front\r2.5 1\n") == "4: a CR isn't followed by an LF"
 }
@@ -131,7 +141,8 @@ test "no other mark for missing data passes as a height" {
 }
 
 test "the highest and lowest ground is read, and nothing beyond it" {
-  expect read_green(sample.replace("-1 0 ?", "-1000 9000 ?")).survey.heights[1]
+  wide = sample.replace("spacing 4.5", "spacing 10000")
+  expect read_green(wide.replace("-1 0 ?", "-1000 9000 ?")).survey.heights[1]
     == [-10_000_000, 90_000_000, none]
   expect mistake_with("?", each("-1000.0001", "9000.0001")).starts_with("11: expected a height")
 }
@@ -144,7 +155,7 @@ test "other mistakes are reported with their lines" {
   expect mistake_with("1.001", "1.0001").starts_with("6: expected a coordinate")
   expect mistake_with("1.001", "0") == "2: the outline needs three corners that aren't in a line"
   expect mistake_with("-0.5 0", "1") == `7: expected "origin X Y", but found "origin 1"`
-  expect mistake_with("1.5", "0").starts_with("8: expected a spacing")
+  expect mistake_with("4.5", "0").starts_with("8: expected a spacing")
   expect mistake_with("3 2", "3 0") == `9: expected a whole number above 0, but found "0"`
 }
 

@@ -26,6 +26,16 @@ pub spec fn measured(survey: Survey, column: Int, row: Int) -> Height? {
   survey.heights[row][column]
 }
 
+fn Survey.height(self, column: Int, row: Int) -> Height? {
+  claim result == measured(self, column, row)
+
+  heights = try @heights.get(row)
+  try heights.get(column)
+}
+
+// Neighbouring heights may differ by this many millimetres more than the spacing.
+const jump_allowance = 2000
+
 // Whether both heights were measured, and they differ by more than 2 m plus the spacing.
 spec fn is_jump(a: Height?, b: Height?, spacing: Int) -> Bool {
   a is some(one) and b is some(other) and (one - other).abs() > (2000 + spacing) * 10
@@ -36,6 +46,46 @@ pub spec fn jumps_at(survey: Survey, column: Int, row: Int) -> Bool {
   here = measured(survey, column, row)
   is_jump(measured(survey, column - 1, row), here, survey.spacing)
     or is_jump(measured(survey, column, row - 1), here, survey.spacing)
+}
+
+pub data GridPoint { column: Size, row: Size }
+
+// Two neighbours whose heights are so far apart that one is probably a filler for "no data".
+pub data Jump { start: GridPoint, end: GridPoint }
+
+// Returns a jump that ends in the earliest row, if there's any.
+pub fn Survey.first_jump(self) -> Jump? {
+  claim match result {
+    some(jump) => jumps_at(self, jump.end.column, jump.end.row) and every column: Int, row: Int {
+      if jumps_at(self, column, row) { row >= jump.end.row }
+    }
+    none => every column: Int, row: Int { not jumps_at(self, column, row) }
+  }
+
+  limit = (jump_allowance + @spacing) * 10
+  for row, heights in @heights {
+    invariant every c: Int, r: Int {
+      if r < row { not jumps_at(self, c, r) }
+    }
+
+    for column, cell in heights {
+      invariant every c: Int {
+        if c < column { not jumps_at(self, c, row) }
+      }
+
+      height = cell else continue
+      end = GridPoint { column, row }
+      if @height(column - 1, row) is some(left) and (height - left).abs() > limit {
+        return Jump { start: GridPoint { column: column - 1, row }, end }
+      }
+
+      if @height(column, row - 1) is some(front) and (height - front).abs() > limit {
+        return Jump { start: GridPoint { column, row: row - 1 }, end }
+      }
+    }
+  }
+
+  none
 }
 
 // Whether all four corners of a square were measured.
