@@ -341,3 +341,99 @@ test "a row that's just over the limit above the one before it is refused" with 
     expect run_command("c {tilted_rules} --days 1") == refused_jump(17, "40 and 43.0001")
   })
 }
+
+fn run_with_saved(rows: [Str], options: Str) -> CommandResult {
+  write_file("c/1.green", tilted_green([]))
+  write_file("c/cups.csv", "date,green,x,y\n{rows.join("\n")}\n")
+  run_command("c {options}")
+}
+
+const breaks_recovery = "this cup breaks recovery (under 2 m from another cup within 14 days)"
+
+test "a saved cup is reported once a hole has been cut beside it" with scenarios {
+  with_course(() => {
+    stdout = """
+      date        green  x (m)  y (m)  slope
+      2027-05-01  1          -      -      -  already in cups.csv, but breaks recovery
+      2027-05-02  1        6.0    6.0  1.00%
+
+      """
+    stderr = "warning: cups.csv, line 2: {breaks_recovery}\n"
+    expect run_with_saved(["2027-05-01,1,2,2", "2027-04-30,1,2.5,2"], "{tilted_rules} --days 2")
+      == CommandResult { exit_code: 1, stdout, stderr }
+  })
+}
+
+test "a saved cup is judged at its exact position, by every rule" with scenarios {
+  with_course(() => {
+    rows = ["2027-05-01,1,2,2", "2027-05-02,1,4,2", "2027-05-03,1,1.999,6", "2027-05-04,1,6.5,6"]
+    stdout = """
+      date        green  x (m)  y (m)  slope
+      2027-05-01  1          -      -      -  already in cups.csv
+      2027-05-02  1          -      -      -  already in cups.csv
+      2027-05-03  1          -      -      -  already in cups.csv, but breaks edge
+      2027-05-04  1          -      -      -  already in cups.csv, but breaks slope + unsurveyed + edge
+
+      """
+    stderr = """
+      warning: cups.csv, line 4: this cup breaks edge (under 2 m from the outline)
+      warning: cups.csv, line 5: this cup breaks slope (over 3% within 1 m) and unsurveyed (ground of unknown height within 1 m) and edge (under 2 m from the outline)
+
+      """
+    expect run_with_saved(rows, "{tilted_rules} --days 4")
+      == CommandResult { exit_code: 1, stdout, stderr }
+  })
+}
+
+test "a cup that's left in play breaks nothing, and one before the plan isn't checked"
+    with scenarios {
+  with_course(() => {
+    rows = [
+      "2027-04-30,1,3,2.5",
+      "2027-05-01,1,3,2.5",
+      "2027-05-02,1,3,2.5",
+      "2027-05-02,1,3,2.5",
+      "2027-04-29,1,0.5,7",
+    ]
+    stdout = """
+      date        green  x (m)  y (m)  slope
+      2027-05-01  1          -      -      -  already in cups.csv
+      2027-05-02  1          -      -      -  already in cups.csv
+      2027-05-03  1        6.0    6.0  1.00%
+
+      """
+    expect run_with_saved(rows, "{tilted_rules} --days 3") == CommandResult { stdout }
+  })
+}
+
+test "a hole that's used again after a gap breaks recovery, also with --csv" with scenarios {
+  with_course(() => {
+    rows = ["2027-04-29,1,3,2.5", "2027-05-01,1,3,2.5"]
+    stderr = "warning: cups.csv, line 3: {breaks_recovery}\n"
+    expect run_with_saved(rows, "{tilted_rules} --days 2 --csv")
+      == CommandResult { exit_code: 1, stdout: "2027-05-02,1,6.0,6.0\n", stderr }
+  })
+}
+
+test "a saved cup on or outside the outline breaks edge, even with no clearance" with scenarios {
+  with_course(() => {
+    position = each("0,4", "8,8", "8.001,4", "-100000,100000")
+    options = "{tilted_rules.replace("edge 2", "edge 0")} --days 1 --csv"
+    stderr = """
+      warning: cups.csv, line 2: this cup isn't inside green 1's outline
+      warning: cups.csv, line 2: this cup breaks unsurveyed (ground of unknown height within 1 m) and edge (under 0 m from the outline)
+
+      """
+    expect run_with_saved(["2027-05-01,1,{position}"], options)
+      == CommandResult { exit_code: 1, stderr }
+  })
+}
+
+test "a day's note has each rule that any of its cups breaks, once and in order" with scenarios {
+  with_course(() => {
+    rows = ["2027-05-01,1,1.5,6", "2027-05-01,1,5,3", "2027-05-01,1,5,3.001"]
+    result = run_with_saved(rows, "{tilted_rules} --days 1")
+    expect result.stdout.ends_with("already in cups.csv, but breaks recovery + edge\n")
+    expect result.exit_code == 1 and result.stderr.lines().size == 3
+  })
+}
