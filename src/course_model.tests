@@ -25,10 +25,18 @@ pub fn course_from(seed: u64) -> Course {
     if name != "1" and rng.below(3) > 0 { continue }
 
     // Cups are dated around the plan, and around the days on which they start or stop counting.
-    cups = List.filled_by(rng.below(6), _ => Cup {
+    var cups = List.filled_by(rng.below(6), _ => Cup {
       day: [0, -recovery_days, recovery_days, -90, -365][rng.below(5)] + rng.below(9) - 3,
       at: at(rng.below(1201) - 600, rng.below(1201) - 600),
     })
+
+    // Some greens have one position on several days, in a run or with gaps, or a millimetre off.
+    if rng.below(3) == 0 {
+      (x, y) = (100 * rng.below(5) - 200, 100 * rng.below(5) - 200)
+      for _ in 0..2 + rng.below(4) {
+        cups.push(Cup { day: rng.below(5) - 2, at: at(x + rng.below(8) / 7, y) })
+      }
+    }
 
     for cup in cups { record.push(Booking { green: name, cup }) }
     greens[name] = World { ..world_from(u64(rng.below(1_000_000))), limits, cups }
@@ -74,6 +82,7 @@ data Answer { day: Int, cells: Text, row: Text = "", reasons: Text = "" }
 pub fn Course.expected(self, printed_rows: Str) -> Expected {
   var answers = List<Answer>(), explanations = ""
   for name, world in @greens {
+    explanations.add(@breach_warnings(name, world))
     own = answers_for(name, world, @days, printed_rows)
     for run in own.chunks_by(answer => answer.reasons) {
       if run[0].reasons.is_empty() { continue }
@@ -104,7 +113,7 @@ fn answers_for(name: Str, take world: World, days: Int, printed_rows: Str) -> Li
     verdicts = world.verdicts_on(ground, day)
     open = open_spots(verdicts)
     if world.cups.any(cup => cup.day == day) {
-      answers.push(Answer { day, cells: "{name} - - - already in cups.csv" })
+      answers.push(already_saved(name, day, world))
     } else if open.is_empty() {
       answers.push(no_spot(name, day, least_broken(verdicts), world.limits))
     } else if open.first_where(spot => printed_rows.contains(row(name, day, spot))) is some(spot)
@@ -125,6 +134,15 @@ fn tenths(millimetres: Int) -> Text { (F64(millimetres) / 1000.0).to_fixed(1) }
 
 fn row(name: Str, day: Int, spot: Point) -> Text {
   "{date(day)},{name},{tenths(spot.x)},{tenths(spot.y)}\n"
+}
+
+fn already_saved(name: Str, day: Int, world: World) -> Answer {
+  broken = world.cups.filter(cup => cup.day == day).flat_map(cup => world.rules_broken_by(cup))
+  named = ["recovery", "slope", "unsurveyed", "edge"].filter(
+    word => broken.any(rule => rule.name == word)
+  )
+  but = if named.is_empty() { "" } else { ", but breaks {named.join(" + ")}" }
+  Answer { day, cells: "{name} - - - already in cups.csv{but}" }
 }
 
 fn no_spot(name: Str, day: Int, counts: Map<List<Rule>, Int>, limits: Limits) -> Answer {
@@ -160,6 +178,18 @@ fn Course.warnings(self) -> Text {
         )
       }
     }
+  }
+
+  text
+}
+
+fn Course.breach_warnings(self, name: Str, world: World) -> Text {
+  var text = ""
+  for index, Booking { green, cup } in @record {
+    if green != name or not 0 <= cup.day < @days { continue }
+    broken = world.rules_broken_by(cup).map(rule => wording(rule, @limits))
+    if broken.is_empty() { continue }
+    text.add("warning: cups.csv, line {index + 2}: this cup breaks {broken.join(" and ")}\n")
   }
 
   text

@@ -1,6 +1,7 @@
 // These tests run the real main on a simulated machine.
 import server/scenarios { CommandResult, run_command, write_file }
 import ./course_model { course_from }
+import ./obstacles { Rule }
 
 // A square of 4 m that climbs by 2%. Only its middle is 2 m from the edge.
 const small_green = """
@@ -284,6 +285,9 @@ test "all that the command prints agrees with a slow model" with scenarios {
     for words in ["%\n", "already", "warning", ": recovery", ": slope", ": unsurveyed", ": edge"] {
       expect printed.count(words) >= 20
     }
+
+    for words in ["cups.csv\n", "isn't inside"] { expect printed.count(words) >= 20 }
+    for rule in Rule.all { expect printed.count("breaks {rule.name}") >= 10 }
   })
 }
 

@@ -121,6 +121,22 @@ fn World.is_recovering(self, spot: Point, day: Int) -> Bool {
   )
 }
 
+// Two rows at one position are one cup if it has as many different dates as they span.
+fn World.is_one_cup(self, a: Cup, b: Cup) -> Bool {
+  (first, last) = (min(a.day, b.day), max(a.day, b.day))
+  between = @cups.filter(cup => cup.at == a.at and first <= cup.day <= last)
+  a.at == b.at and Set.of(between.map(cup => cup.day)).size == last - first + 1
+}
+
+pub fn World.rules_broken_by(self, saved: Cup) -> List<Rule> {
+  var broken = @ground_rules_broken(saved.at)
+  if not @holds(saved.at) { broken.push_unique(:edge) }
+
+  others = World { ..self, cups: @cups.filter(cup => not @is_one_cup(saved, cup)) }
+  if others.is_recovering(saved.at, saved.day) { broken.insert(0, :recovery) }
+  broken
+}
+
 // Every plan here starts on day 0.
 fn World.wear(self, spot: Point, day: Int) -> F64 {
   var total = 0.0
