@@ -8,9 +8,6 @@
   otherwise, and ground beyond the outline counts if it's that near.
 - **What about a recorded cup that's dated in the future,** such as one kept for a tournament? It's
   avoided for as many days before its date as after, so that it isn't cut into recovering turf.
-- **What about a day that already has a recorded cup?** It gets no second one, and the recorded cup
-  isn't checked against the limits. So a saved plan gets no warning if a hole was since cut beside
-  one of its cups, or the survey has changed. The alternative is to warn of each that breaks a rule.
 - **May one day's cup leave no spot for the next,** when another choice would have filled both? It
   may, since each day is chosen in turn. The alternative is to search ahead, and give up some spread.
 - **Are spots 10 cm apart close enough?** Usable ground that lies wholly between them isn't found.
@@ -27,6 +24,8 @@
    No rule is ever loosened to fill a day.
 6. A mistake in my files stops the plan. No past cup or survey point is silently dropped or moved.
 7. The cups move around the whole usable green, and don't keep to one patch.
+8. With exit code 0, every cup on the planned days, saved or new, meets all my limits.
+9. A saved cup is said to break just the rules that it does break.
 
 ## Other rules that a user would notice
 - A position that's exactly on a limit meets it. One that's on the outline is never used.
@@ -40,6 +39,10 @@
 - An outline is refused if it crosses itself, or is over 250 m across, which suggests the wrong unit.
 - A cup whose green has no file stops the plan. A recovering cup outside its outline gets a warning,
   and is still avoided.
+- Each row of a cup that's left in play is judged by its own date, so it may break recovery on some
+  of its days and not on others.
+- Warnings of saved cups that break a rule come after the plan, by green and then by line, and before
+  that green's "no spot" explanations.
 - A file that's a link to somewhere outside the course's folder is refused.
 - Greens are listed by number, and then by name. Hidden files, and those that don't end in `.green`,
   aren't taken for greens. A name that begins or ends with a space is refused.

@@ -25,8 +25,19 @@ Build it with `stet build`, which writes tmp/main. Copy that onto your PATH as `
 
 The first four are required. The planner never changes your files, so to keep a plan, run it again
 with `--csv >> example/cups.csv`. Give the same options and the same first day, or you'll save a
-different plan. A saved day is then shown as "already in cups.csv", and its cup isn't checked again.
-To replan it after a limit, a survey or an earlier cup has changed, delete its row.
+different plan.
+
+A saved day is then shown as "already in cups.csv". Each saved cup on the days being planned is
+checked again, at its exact position and by the rules for a new cup. If a limit, a survey or another
+cup has changed, the note may become "already in cups.csv, but breaks recovery + edge", and each such
+row gets a line on standard error:
+
+    warning: cups.csv, line 2: this cup breaks edge (under 3 m from the outline)
+
+That cup is still avoided, and its day gets no second one. To replan the day, delete its row. A cup on
+or outside the outline breaks `edge`. Recovery is judged against the green's other recorded cups,
+whether earlier, later or of the same day. But rows with exactly the same position, on one date or an
+unbroken run of dates, are one cup left in play, and don't count against each other.
 
 When no spot qualifies, that green's row says so, the rest is still planned, and the reasons go to
 standard error. With `--max-slope 1.5` above, they are:
@@ -37,8 +48,9 @@ standard error. With `--max-slope 1.5` above, they are:
 
 Each line is a rule, or a set of rules, that's all that stands in the way of some spots.
 
-The exit code is 0 if every green has a cup for every day, 1 if one has no spot, 2 for a mistake in
-the options or files, and 3 if the output couldn't be written.
+The exit code is 0 if every green has a cup for every day, and they all meet your limits. It's 1 if a
+day has no spot or a saved cup breaks a rule, 2 for a mistake in the options or files, and 3 if the
+output couldn't be written.
 
 ## The files
 A course is a folder such as [example/](example). Everything is in metres, from an origin of your
@@ -97,8 +109,10 @@ the plan is put into words.
   planned before it. Positions between the spots aren't considered.
 - Easing all the rules on one line of its explanation would free a spot. Easing only some of them
   wouldn't, and no way of freeing a spot is left out.
-
-These cover the cups that a run chooses, and not those that are already in cups.csv.
+- Each saved cup on the planned days is found to break just the rules that it does break. No cup
+  that's dated outside the plan is reported.
+- With exit code 0, every green has a cup on each planned day, and each of those cups, saved or new,
+  meets all your limits.
 
 **Only tested:**
 - Reading the options and files: that each number is read as written, that no row is skipped, that
@@ -107,10 +121,11 @@ These cover the cups that a run chooses, and not those that are already in cups.
   tried on every pair of sides in a small grid.
 - The choice by wear, and that it spreads the cups over the green.
 - What's printed: the table and its slopes, the rows for cups.csv, the wording and the counts of
-  spots in an explanation, the warnings, the exit code, and which day is today.
+  spots in an explanation, the notes on saved days, the warnings, the exit code for a mistake, and
+  which day is today.
 
 Besides examples, the tests read back generated files, cut them short at every byte, and compare all
-that the command prints for 100 made-up courses with a slow model. Scripts check a year's plan for 18
+that the command prints for 200 made-up courses with a slow model. Scripts check a year's plan for 18
 greens, and the time that a green takes when it's surveyed every 2 cm.
 
 **Checked on every run:** a position is never rounded for printing. The planner would stop instead.

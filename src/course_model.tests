@@ -31,15 +31,16 @@ pub fn course_from(seed: u64) -> Course {
     })
 
     // Some greens have one position on several days, in a run or with gaps, or a millimetre off.
-    if rng.below(3) == 0 {
-      (x, y) = (100 * rng.below(5) - 200, 100 * rng.below(5) - 200)
+    // It's on good ground, so that only recovery decides.
+    world = World { ..world_from(u64(rng.below(1_000_000))), limits }
+    if rng.below(3) == 0 and rng.choice(open_spots(world.ground_verdicts())) is some(spot) {
       for _ in 0..2 + rng.below(4) {
-        cups.push(Cup { day: rng.below(5) - 2, at: at(x + rng.below(8) / 7, y) })
+        cups.push(Cup { day: rng.below(5) - 2, at: at(spot.x + rng.below(8) / 7, spot.y) })
       }
     }
 
     for cup in cups { record.push(Booking { green: name, cup }) }
-    greens[name] = World { ..world_from(u64(rng.below(1_000_000))), limits, cups }
+    greens[name] = World { ..world, cups }
   }
 
   rng.shuffle(edit record)

@@ -4,11 +4,13 @@ import io
 import system
 import time { Date }
 import zone
+import ./breaches { are_the_breaches, find_breaches }
 import ./course { NamedGreen, Refusal, read_course }
 import ./fields { Metres }
-import ./planner { is_right, plan }
-import ./report { GreenPlan, Percent, explanations, record_rows, sheet }
-import ./spots { Limits }
+import ./planner { is_free, is_right, plan }
+import ./recovery { avoids_other_cups }
+import ./report { GreenPlan, Percent, breach_warning, explanations, record_rows, sheet }
+import ./spots { Limits, is_good_ground }
 
 type SlopeOption = Percent where 0 <= it <= 100, "has to be from 0 to 100"
 type DistanceOption = Metres where 0 <= it <= 100_000, "has to be from 0 to 100000"
@@ -65,7 +67,8 @@ fn today() -> Date {
 }
 
 // Whether the plan has the days that were asked for, and each is right for the limits that were
-// given and for all of the green's recorded cups, whatever their dates.
+// given and for all of the green's recorded cups, whatever their dates. The saved cups on those
+// days are judged by the same.
 spec fn is_plan_for(
   green_plan: GreenPlan,
   named: NamedGreen,
@@ -74,13 +77,40 @@ spec fn is_plan_for(
 ) -> Bool {
   recorded = named.rows.map(row => row.cup)
   entries = green_plan.entries
+  (start, end) = (first.day_number(), first.day_number() + options.days - 1)
   green_plan.name == named.name
     and green_plan.green == named.green
     and entries.size == options.days
+    and are_the_breaches(green_plan.breaches, named.green, options.limits(), named.rows, start, end)
     and every index, entry in entries {
-      entry.day == first.day_number() + index
+      entry.day == start + index
         and is_right(entry, named.green, options.limits(), recorded, entries[..index])
     }
+}
+
+// What exit code 0 stands for: each day has a cup, and no saved cup on those days is on bad ground
+// or too near another, whether that's recorded or new. `is_right` says the same of the new cups.
+pub proof fn sound_plan_meets_the_limits(
+  green_plan: GreenPlan,
+  named: NamedGreen,
+  options: Options,
+  first: Date,
+) {
+  require is_plan_for(green_plan, named, options, first), green_plan.is_sound()
+
+  spec limits = options.limits()
+  spec recorded = named.rows.map(row => row.cup)
+  claim every entry in green_plan.entries {
+    entry.outcome is :cut(_) or any cup in recorded { cup.day == entry.day }
+  }
+
+  claim every row in named.rows {
+    if 0 <= row.cup.day - first.day_number() < options.days {
+      is_good_ground(named.green, limits, row.cup.at)
+        and avoids_other_cups(row.cup, recorded, limits)
+        and is_free(row.cup, [], green_plan.entries, limits)
+    }
+  }
 }
 
 fn plan_course(options: Options) -> List<GreenPlan> {
@@ -97,12 +127,14 @@ fn plan_course(options: Options) -> List<GreenPlan> {
   last = first.plus_days(options.days - 1)
     else fail Refusal { message: "the plan would run past the year 9999" }
 
+  (start, end) = (first.day_number(), last.day_number())
   read_course(options.course.path()).map(named => {
-    for line in named.warnings(first.day_number() - options.recovery_days) { io.print_error(line) }
+    for line in named.warnings(start - options.recovery_days) { io.print_error(line) }
 
     cups = named.rows.map(row => row.cup)
-    entries = plan(named.green, options.limits(), cups, first.day_number(), last.day_number())
-    GreenPlan { name: named.name, green: named.green, entries }
+    entries = plan(named.green, options.limits(), cups, start, end)
+    breaches = find_breaches(named.green, options.limits(), named.rows, start, end)
+    GreenPlan { name: named.name, green: named.green, entries, breaches }
   })
 }
 
@@ -126,6 +158,16 @@ fn main() -> u8 {
     }
   }
 
+  // The exit code says whether the plan can be used as it stands.
+  claim if result == 0 { plan_course never failed }
+  claim every plan_course(_) returned plans {
+    if io.write_stdout never failed {
+      result == if plans.all(green_plan => green_plan.is_sound()) { 0 } else { 1 }
+    } else {
+      result == 3
+    }
+  }
+
   options = cli.read<Options>("cupplan", reject_repeats: true) catch e { return cli.report(e) }
   plans = plan_course(options) catch e {
     return match e {
@@ -137,7 +179,10 @@ fn main() -> u8 {
   output = if options.csv { record_rows(plans) } else { sheet(plans, options.limits()) }
   io.write_stdout(output) catch e { return stop(3, "the output is incomplete: {e}") }
 
-  lines = plans.flat_map(green_plan => explanations(green_plan, options.limits()))
-  for line in lines { io.print_error(line) }
-  if lines.is_empty() { 0 } else { 1 }
+  for green_plan in plans {
+    for breach in green_plan.breaches { io.print_error(breach_warning(breach, options.limits())) }
+    for line in explanations(green_plan, options.limits()) { io.print_error(line) }
+  }
+
+  if plans.all(green_plan => green_plan.is_sound()) { 0 } else { 1 }
 }

@@ -263,7 +263,7 @@ test "a green whose name cups.csv can't hold is refused, or its cups would move"
 test "all that the command prints agrees with a slow model" with scenarios {
   with_course(() => {
     var printed = ""
-    for seed in 0..100 {
+    for seed in 0..200 {
       course = course_from(u64(seed))
       for name, text in course.files() { write_file("{seed}/{name}", text) }
 
@@ -346,8 +346,8 @@ test "a row that's just over the limit above the one before it is refused" with 
   })
 }
 
-fn run_with_saved(rows: [Str], options: Str) -> CommandResult {
-  write_file("c/1.green", tilted_green([]))
+fn run_with_saved(rows: [Str], options: Str, changed: [(Int, Str)] = []) -> CommandResult {
+  write_file("c/1.green", tilted_green(changed))
   write_file("c/cups.csv", "date,green,x,y\n{rows.join("\n")}\n")
   run_command("c {options}")
 }
@@ -371,6 +371,10 @@ test "a saved cup is reported once a hole has been cut beside it" with scenarios
 test "a saved cup is judged at its exact position, by every rule" with scenarios {
   with_course(() => {
     rows = ["2027-05-01,1,2,2", "2027-05-02,1,4,2", "2027-05-03,1,1.999,6", "2027-05-04,1,6.5,6"]
+    changed = [
+      (14, "40 40.01 40.02 40.03 40.04 40.05 40.16 40.07 40.08"),
+      (16, "40 40.01 40.02 40.03 40.04 40.05 40.06 ? 40.08"),
+    ]
     stdout = """
       date        green  x (m)  y (m)  slope
       2027-05-01  1          -      -      -  already in cups.csv
@@ -384,7 +388,7 @@ test "a saved cup is judged at its exact position, by every rule" with scenarios
       warning: cups.csv, line 5: this cup breaks slope (over 3% within 1 m) and unsurveyed (ground of unknown height within 1 m) and edge (under 2 m from the outline)
 
       """
-    expect run_with_saved(rows, "{tilted_rules} --days 4")
+    expect run_with_saved(rows, "{tilted_rules} --days 4", changed)
       == CommandResult { exit_code: 1, stdout, stderr }
   })
 }

@@ -29,3 +29,48 @@ pub fn recovering(cups: [Cup], day: DayNumber, limits: Limits) -> List<Cup> {
 pub fn is_far_from(at: Point, cups: [Cup], distance: Distance) -> Bool {
   cups.all(cup => distance_squared(at, cup.at) >= distance * distance)
 }
+
+// Whether two rows are one cup left in play: at one position, with a row for each day between them.
+spec fn is_one_cup(a: Cup, b: Cup, recorded: [Cup]) -> Bool {
+  a.at == b.at and every day in min(a.day, b.day) + 1..max(a.day, b.day) {
+    any cup in recorded { cup.day == day and cup.at == a.at }
+  }
+}
+
+pub spec fn avoids_other_cups(saved: Cup, recorded: [Cup], limits: Limits) -> Bool {
+  every cup in recorded {
+    is_one_cup(saved, cup, recorded) or not clash(saved, cup, limits)
+  }
+}
+
+// Judges a cup that's in the record, whose own rows don't count against it.
+pub fn is_far_from_other_cups(saved: Cup, recorded: [Cup], limits: Limits) -> Bool {
+  claim result == avoids_other_cups(saved, recorded, limits)
+
+  holes = recovering(recorded, saved.day, limits)
+  days_here = Set.of(holes.filter(hole => hole.at == saved.at).map(hole => Int(hole.day)))
+  (first, last) = run_around(saved.day, days_here)
+  prove every day: Int {
+    if (day - saved.day).abs() <= limits.recovery_days {
+      days_here.has(day) == any cup in recorded { cup.day == day and cup.at == saved.at }
+    }
+  }
+
+  prove every hole in holes {
+    is_one_cup(saved, hole, recorded) == (hole.at == saved.at and first <= hole.day <= last)
+  }
+
+  others = holes.filter(hole => not (hole.at == saved.at and first <= hole.day <= last))
+  is_far_from(saved.at, others, limits.recovery_distance)
+}
+
+// The first and last of the unbroken run of `days` on either side of `day`.
+fn run_around(day: Int, days: Set<Int>) -> (Int, Int) {
+  claim result.0 <= day <= result.1 and not days.has(result.0 - 1) and not days.has(result.1 + 1)
+  claim every other in result.0..result.1 + 1 { other == day or days.has(other) }
+
+  var first = day, last = day
+  while days.has(first - 1) { first -= 1 }
+  while days.has(last + 1) { last += 1 }
+  (first, last)
+}

@@ -2,6 +2,7 @@
 import csv
 import time { Date, DayNumber }
 import unicode
+import ./breaches { Breach }
 import ./fields { Metres }
 import ./obstacles { Obstacle, Rule }
 import ./planner { Entry }
@@ -12,7 +13,12 @@ import ./survey { Survey }
 pub type Percent = Decimal(2)
 
 // All of a course's plans cover the same days.
-pub data GreenPlan { name: Text, green: Green, entries: List<Entry> }
+pub data GreenPlan { name: Text, green: Green, entries: List<Entry>, breaches: List<Breach> }
+
+// Whether every day has a cup, and no saved cup breaks a rule.
+pub fn GreenPlan.is_sound(self) -> Bool {
+  @breaches.is_empty() and @entries.all(entry => entry.outcome is not :no_spot(_))
+}
 
 // A table with a row for each green on each day.
 pub fn sheet(plans: [GreenPlan], limits: Limits) -> Text {
@@ -26,7 +32,7 @@ pub fn sheet(plans: [GreenPlan], limits: Limits) -> Text {
         slope = plan.green.survey.percent_near(at, limits.slope_radius)
         [position(at.x), position(at.y), "{slope.to_fixed(2)}%"]
       }
-      :already_recorded => ["-", "-", "-", "already in cups.csv"]
+      :already_recorded => ["-", "-", "-", saved_note(plan.breaches, entry.day)]
       :no_spot(obstacles) => ["-", "-", "-", "no spot qualifies: {names_of(obstacles)}"]
     }
 
@@ -55,10 +61,24 @@ fn each_by_day(plans: [GreenPlan], visit: fn(GreenPlan, Entry)) {
   }
 }
 
+fn saved_note(breaches: [Breach], day: DayNumber) -> Text {
+  broken = Rule.all.filter(
+    rule => breaches.any(breach => breach.row.cup.day == day and breach.rules.has(rule))
+  )
+  if broken.is_empty() { return "already in cups.csv" }
+  "already in cups.csv, but breaks {name_all(broken)}"
+}
+
 // With no obstacles, the outline has no spot inside it, which is the edge's doing.
 fn names_of(obstacles: [Obstacle]) -> Text {
   if obstacles.is_empty() { return Rule.edge.name }
-  obstacles.map(obstacle => obstacle.rules.map(rule => rule.name).join(" + ")).join(", ")
+  obstacles.map(obstacle => name_all(obstacle.rules)).join(", ")
+}
+
+fn name_all(rules: [Rule]) -> Text { rules.map(rule => rule.name).join(" + ") }
+
+pub fn breach_warning(breach: Breach, limits: Limits) -> Text {
+  "warning: cups.csv, line {breach.row.line}: this cup breaks {describe_all(breach.rules, limits)}"
 }
 
 // The lines that say why some days have no spot. Days in a row with the same reasons share theirs.
@@ -73,12 +93,16 @@ pub fn explanations(plan: GreenPlan, limits: Limits) -> List<Text> {
     }
 
     for obstacle in obstacles {
-      rules = obstacle.rules.map(rule => describe(rule, limits)).join(" and ")
+      rules = describe_all(obstacle.rules, limits)
       lines.push("  {obstacle.spot_count.with_noun("spot fails", "spots fail")} only on {rules}")
     }
   }
 
   lines
+}
+
+fn describe_all(rules: [Rule], limits: Limits) -> Text {
+  rules.map(rule => describe(rule, limits)).join(" and ")
 }
 
 fn describe(rule: Rule, limits: Limits) -> Text {

@@ -26,12 +26,17 @@ pub spec fn is_spot(green: Green, point: Point) -> Bool {
   point.x % 100 == 0 and point.y % 100 == 0 and encloses(green.outline, point)
 }
 
-// Whether a cup may go at the point, if no other hole is in the way.
-pub spec fn suits(green: Green, limits: Limits, point: Point) -> Bool {
-  is_spot(green, point)
+// Whether a point, which needn't be a spot, meets all the rules about the ground.
+pub spec fn is_good_ground(green: Green, limits: Limits, point: Point) -> Bool {
+  encloses(green.outline, point)
     and keeps_clear(green.outline, point, limits.edge)
     and is_surveyed(green.survey, point, limits.slope_radius)
     and is_gentle(green.survey, point, limits.slope_radius, limits.max_slope)
+}
+
+// Whether a cup may go at the point, if no other hole is in the way.
+pub spec fn suits(green: Green, limits: Limits, point: Point) -> Bool {
+  is_spot(green, point) and is_good_ground(green, limits, point)
 }
 
 // Whether the spot says just which rules about the ground it breaks.
@@ -41,7 +46,8 @@ pub spec fn is_judged_right(spot: Spot, green: Green, limits: Limits) -> Bool {
     and spot.is_steep == not is_gentle(green.survey, spot.at, limits.slope_radius, limits.max_slope)
 }
 
-fn inspect(green: Green, terrain: Terrain, limits: Limits, at: Point) -> Spot {
+// Judges the ground at any point, but doesn't ask whether it's inside the outline.
+pub fn inspect(green: Green, terrain: Terrain, limits: Limits, at: Point) -> Spot {
   proved require terrain.survey == green.survey and terrain.limit == limits.max_slope
   claim result.at == at
   claim is_judged_right(result, green, limits)

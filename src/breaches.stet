@@ -1,0 +1,86 @@
+// Checks the cups that are already saved for the days of a plan. Since they were chosen, a hole may
+// have been cut beside one, or the survey or a limit may have changed.
+import ./cups_file { Row }
+import ./obstacles { Faults, Rule, named }
+import ./outline { encloses, keeps_clear }
+import ./recovery { Cup, avoids_other_cups, is_far_from_other_cups }
+import ./spots { Green, Limits, inspect }
+import ./survey { is_gentle, is_surveyed }
+import ./terrain { Terrain }
+
+// A row of cups.csv, and the rules that its cup breaks.
+pub data Breach { row: Row, rules: List<Rule> }
+
+spec fn faults_of_saved(cup: Cup, green: Green, limits: Limits, recorded: [Cup]) -> Faults {
+  Faults {
+    recovery: not avoids_other_cups(cup, recorded, limits),
+    slope: not is_gentle(green.survey, cup.at, limits.slope_radius, limits.max_slope),
+    unsurveyed: not is_surveyed(green.survey, cup.at, limits.slope_radius),
+    edge: not (encloses(green.outline, cup.at) and keeps_clear(green.outline, cup.at, limits.edge)),
+  }
+}
+
+// Whether these are just the rows from `first` through `last` that break a rule, each with just the
+// rules that it breaks.
+pub spec fn are_the_breaches(
+  breaches: [Breach],
+  green: Green,
+  limits: Limits,
+  rows: [Row],
+  first: Int,
+  last: Int,
+) -> Bool {
+  recorded = rows.map(row => row.cup)
+  each_is_real = every breach in breaches {
+    rows.has(breach.row)
+      and first <= breach.row.cup.day <= last
+      and not breach.rules.is_empty()
+      and named(breach.rules) == faults_of_saved(breach.row.cup, green, limits, recorded)
+  }
+
+  each_is_real and every row in rows {
+    if first <= row.cup.day <= last
+        and faults_of_saved(row.cup, green, limits, recorded) != named([]) {
+      any breach in breaches { breach.row == row }
+    }
+  }
+}
+
+// `rows` has all of the green's cups, whatever their dates. The result keeps their order.
+pub fn find_breaches(
+  green: Green,
+  limits: Limits,
+  rows: [Row],
+  first: Int,
+  last: Int,
+) -> List<Breach> {
+  claim are_the_breaches(result, green, limits, rows, first, last)
+
+  due = rows.filter(row => first <= row.cup.day <= last)
+  if due.is_empty() { return [] }  // This saves going through the survey.
+
+  terrain = Terrain(green.survey, limits.max_slope)
+  recorded = rows.map(row => row.cup)
+  due
+    .map(row => Breach { row, rules: rules_broken(row.cup, green, terrain, limits, recorded) })
+    .filter(breach => not breach.rules.is_empty())
+}
+
+fn rules_broken(
+  cup: Cup,
+  green: Green,
+  terrain: Terrain,
+  limits: Limits,
+  recorded: [Cup],
+) -> List<Rule> {
+  proved require terrain.survey == green.survey and terrain.limit == limits.max_slope
+  claim named(result) == faults_of_saved(cup, green, limits, recorded)
+
+  ground = inspect(green, terrain, limits, cup.at)
+  Rule.all.filter(rule => match rule {
+    :recovery => not is_far_from_other_cups(cup, recorded, limits)
+    :slope => ground.is_steep
+    :unsurveyed => ground.is_unsurveyed
+    :edge => ground.is_near_edge or not green.outline.contains(cup.at)
+  })
+}
