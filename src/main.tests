@@ -445,3 +445,30 @@ test "a day's note has each rule that any of its cups breaks, once and in order"
     expect result.exit_code == 1 and result.stderr.lines().size == 3
   })
 }
+
+fn unread(file: Str) -> Text {
+  "warning: {file} isn't read, since its name doesn't end in .green\n"
+}
+
+test "a misnamed green gets a warning, and the others are planned" with scenarios {
+  with_course(() => {
+    file = each("3.green.txt", "3.GREEN")
+    for name in ["1.green", file] { write_file("c/{name}", tilted_green([])) }
+    expect run_command("c {tilted_rules} --days 1")
+      == CommandResult { stdout: tilted_plan, stderr: unread(file) }
+  })
+}
+
+test "a misnamed green gets its warning even if the course is refused for lack of it"
+    with scenarios {
+  with_course(() => {
+    (folder, message) = each(
+      ("b", "the course's folder has no .green files"),
+      ("c", `cups.csv, line 2: there's no file "3.green" for this cup's green`),
+    )
+    write_file("{folder}/3.GREEN", small_green)
+    write_file("{folder}/cups.csv", "date,green,x,y\n2027-04-29,3,2,2\n")
+    expect run_command("{folder} {one_day}")
+      == CommandResult { exit_code: 2, stderr: unread("3.GREEN") + refused(message).stderr }
+  })
+}
