@@ -472,3 +472,35 @@ test "a misnamed green gets its warning even if the course is refused for lack o
       == CommandResult { exit_code: 2, stderr: unread("3.GREEN") + refused(message).stderr }
   })
 }
+
+test "each visible name with .green in it is either planned or warned of, and no other is"
+    with scenarios {
+  with_course(() => {
+    var spellings: List<Text> = ["."]
+    for letter in ["g", "r", "e", "e", "n"] {
+      spellings = spellings.map(start => start + letter)
+        + spellings.map(start => start + letter.upper_ascii())
+    }
+
+    stem = each("3", "a.b", "Grün 2", "old.GREEN")
+    var warnings = List<Text>()
+    for spelling in spellings {
+      for ending in ["", ".txt", "~", " ", "s"] {
+        file = stem + spelling + ending
+        for name in [file, ".{file}", "3{spelling[1..]}{ending}"] {
+          write_file("c/{name}", small_green)
+        }
+
+        if file != "{stem}.green" { warnings.push(unread(file)) }
+      }
+    }
+
+    write_file("c/{stem}.green.old/4.green.txt", small_green)  // A folder's own name counts.
+    warnings.push(unread("{stem}.green.old"))
+
+    result = run_command("c {one_day} --csv")
+    expect result.stderr.lines().map(line => "{line}\n").sorted() == warnings.sorted()
+    expect result.stdout == "2027-05-01,1,2.0,2.0\n2027-05-01,{stem},2.0,2.0\n"
+    expect result.exit_code == 0
+  })
+}
