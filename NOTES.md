@@ -11,8 +11,6 @@
 - **May one day's cup leave no spot for the next,** when another choice would have filled both? It
   may, since each day is chosen in turn. The alternative is to search ahead, and give up some spread.
 - **Are spots 10 cm apart close enough?** Usable ground that lies wholly between them isn't found.
-- **Should `3.GREEN` or `3.green.txt` get a warning?** It's passed over in silence, unless cups.csv
-  names that green. The alternative is to warn of any other file with ".green" in its name.
 
 ## Rules that must always hold
 1. No cup is planned where the ground around it is steeper than I allow.
@@ -46,5 +44,7 @@
 - A file that's a link to somewhere outside the course's folder is refused.
 - Greens are listed by number, and then by name. Hidden files, and those that don't end in `.green`,
   aren't taken for greens. A name that begins or ends with a space is refused.
+- A misnamed green gets its warning even if the course is then refused. So does a folder or a backup
+  with such a name.
 - Cups from over 365 days before the plan add no wear. They still count for recovery.
 - Of equally worn spots, the one with the least y wins, and then the least x.

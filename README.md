@@ -72,6 +72,9 @@ spacing. Heights that are diagonal, or have a `?` between them, aren't compared.
 that limit goes unnoticed,** such as 0 on a green that lies at 1 m, and so does one with only `?`
 between it and the real heights. A patch of them looks level, and may get a cup.
 
+A name such as `3.green.txt` or `3.GREEN` isn't read. Unless it's hidden, any such name with `.green`
+in it gets a warning on standard error, which changes neither the plan nor the exit code.
+
 `cups.csv` has the past cups, in any order. For a new course, it has just the first line.
 
     date,green,x,y

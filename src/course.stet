@@ -18,7 +18,7 @@ spec fn shares_out(rows: [Row], course: [NamedGreen]) -> Bool {
     }
 }
 
-// Returns the numbered greens in order, and then the others by name.
+// Returns the numbered greens in order, and then the others by name. Warns of misnamed ones.
 pub fn read_course(folder: Path) -> List<NamedGreen> {
   claim if succeeds {
     any read_cups(_, _) returned rows { shares_out(rows, result) }
@@ -35,7 +35,13 @@ pub fn read_course(folder: Path) -> List<NamedGreen> {
 
   claim if succeeds { read_cups never failed and read_green never failed }
 
-  names = greens_among(io.list_names(folder))
+  // These come first, since a misnamed green may be why the course is refused.
+  listing = io.list_names(folder)
+  for file in listing.filter(file => is_misnamed(file)) {
+    io.print_error("warning: {file} isn't read, since its name doesn't end in .green")
+  }
+
+  names = greens_among(listing)
   if names.is_empty() {
     fail Refusal { message: "the course's folder has no .green files" }
   }
@@ -99,6 +105,13 @@ fn greens_among(files: [Text]) -> List<Text> {
   }
 
   names.sorted_by(name => name.to_int() else Int.max_value())
+}
+
+// Whether a file looks meant for a green, but isn't taken for one.
+fn is_misnamed(file: Str) -> Bool {
+  file.lower_ascii().contains(".green")
+    and not file.starts_with(".")
+    and not file.ends_with(".green")
 }
 
 fn refusal(file: Str, mistake: Mistake) -> Refusal {

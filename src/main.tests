@@ -45,7 +45,8 @@ test "greens are planned in the order that they're played" with scenarios {
       2027-05-01  practice    2.0    2.0  2.00%
 
       """
-    expect run_command("c {one_day}") == CommandResult { stdout }
+    stderr = unread("1.green.bak") + unread("2.green~")
+    expect run_command("c {one_day}") == CommandResult { stdout, stderr }
   })
 }
 
