@@ -1,16 +1,7 @@
 # Notes
 
 ## Open questions about the spec
-- **When does recovery start?** From the cup's date. With 14 days of recovery, a cup of 1 May is
-  avoided through 15 May. A cup that stayed in play for several days needs a row for each of them.
-  The plan doesn't assume that a cup stays in play through a day that has no spot.
-- **How far is "around a cup"?** The spec gives no distance. It's 1 m unless the greenkeeper says
-  otherwise, and ground beyond the outline counts if it's that near.
-- **What about a recorded cup that's dated in the future,** such as one kept for a tournament? It's
-  avoided for as many days before its date as after, so that it isn't cut into recovering turf.
-- **May one day's cup leave no spot for the next,** when another choice would have filled both? It
-  may, since each day is chosen in turn. The alternative is to search ahead, and give up some spread.
-- **Are spots 10 cm apart close enough?** Usable ground that lies wholly between them isn't found.
+None.
 
 ## Rules that must always hold
 1. No cup is planned where the ground around it is steeper than I allow.
@@ -26,6 +17,14 @@
 9. A saved cup is said to break just the rules that it does break.
 
 ## Other rules that a user would notice
+- Recovery counts from a cup's date. With 14 days of recovery, a cup of 1 May is avoided through
+  15 May, and a day with no spot doesn't extend that. A cup that stayed in play for several days needs
+  a row for each of them.
+- A booked cup, such as one kept for a tournament, is avoided for as many days before its date as after.
+- The slope radius is 1 m by default, and ground beyond the outline counts if it's that near.
+- Days are chosen in turn, with no going back. So one day's cup may leave no spot for the next, where
+  another choice would have filled both.
+- Spots are 10 cm apart. Usable ground that lies wholly between them isn't found.
 - A position that's exactly on a limit meets it. One that's on the outline is never used.
 - Coordinates and distances take up to 3 decimals, heights 4 and the slope limit 2. Finer numbers are
   refused, and not rounded.
