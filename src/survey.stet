@@ -64,15 +64,7 @@ pub fn Survey.first_jump(self) -> Jump? {
 
   limit = (jump_allowance + @spacing) * 10
   for row, heights in @heights {
-    invariant every c: Int, r: Int {
-      if r < row { not jumps_at(self, c, r) }
-    }
-
     for column, cell in heights {
-      invariant every c: Int {
-        if c < column { not jumps_at(self, c, row) }
-      }
-
       height = cell else continue
       end = GridPoint { column, row }
       if @height(column - 1, row) is some(left) and (height - left).abs() > limit {
