@@ -99,7 +99,8 @@ the plan is put into words.
 - Every `.green` file that isn't hidden gets a plan, with one answer for each day that you asked for.
   It's made with the limits as you gave them, and with all the cups that name that green, whatever
   their dates, and no others. No plan is printed if a file can't be read or is refused.
-- No survey is accepted in which neighbouring heights differ by more than 2 m plus the spacing.
+- No survey is accepted in which two heights next to each other in a row or a column differ by more
+  than 2 m plus the spacing. Every number in an accepted survey counts as measured.
 - Each planned cup is inside the outline through your corners, and at least the clearance from every
   point of it. Inside means that a line from the cup toward greater x crosses the outline an odd
   number of times. All the ground within the clearance is then inside too.
@@ -113,7 +114,7 @@ the plan is put into words.
 - Easing all the rules on one line of its explanation would free a spot. Easing only some of them
   wouldn't, and no way of freeing a spot is left out.
 - Each saved cup on the planned days is found to break just the rules that it does break. No cup
-  that's dated outside the plan is reported.
+  that's dated outside the plan is said to break one.
 - With exit code 0, every green has a cup on each planned day, and each of those cups, saved or new,
   meets all your limits.
 
