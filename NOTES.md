@@ -15,6 +15,11 @@ None.
 7. The cups move around the whole usable green, and don't keep to one patch.
 8. With exit code 0, every cup on the planned days, saved or new, meets all my limits.
 9. A saved cup is said to break just the rules that it does break.
+10. Rotation never loosens a limit. A new cup is outside its due third only if no spot there
+    qualifies.
+11. Before rounding, the sheet's measurements lead to the very cup that was checked, and to no other
+    point.
+12. Without `--rotate` or `--sheet`, an `approach` line changes nothing, and no green needs one.
 
 ## Other rules that a user would notice
 - Recovery counts from a cup's date. With 14 days of recovery, a cup of 1 May is avoided through
@@ -47,3 +52,12 @@ None.
   with such a name.
 - Cups from over 365 days before the plan add no wear. They still count for recovery.
 - Of equally worn spots, the one with the least y wins, and then the least x.
+- A mistake in an `approach` line stops the plan even if neither option is given.
+- If several greens lack an approach, the first that's listed is named. Other mistakes in the files
+  are reported before that.
+- Every green that's listed takes a place in the rotation, even a practice green. Adding, removing or
+  renaming one can shift those after it.
+- A due third is used however worn it is. If it has one small usable patch, that gets a cup every
+  third day, as far as recovery allows.
+- `--csv` doesn't say that a cup is outside its due third.
+- For `side`, the line meets the outline even where it only touches a corner, or runs along a side.
