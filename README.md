@@ -60,11 +60,15 @@ choice for each green. Each green has a file `NAME.green`, with its parts in thi
     0 0
     20 0
     10 10
+    approach 0 1         # the direction in which shots travel, which may be left out
     origin 0 0           # where the first height is
     spacing 10           # the distance between heights
     heights 3 2          # columns, then rows
     41.00 41.05 41.12    # x grows along a row
     41.10 41.16 ?        # y grows with each row, and ? is a point that wasn't surveyed
+
+`approach 0 1` is toward greater y, with greater x on the golfer's right. Only the direction matters.
+Each number is from -1000 to 1000, with up to 3 decimals, and they can't both be 0.
 
 Write `?` for every missing height, and never a filler such as 0 or -999. To catch those, a survey is
 refused if two heights next to each other in a row or a column differ by more than 2 m plus the

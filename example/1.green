@@ -25,6 +25,7 @@ outline
 20.3 7.1
 21.3 10.5
 
+approach 0 1
 origin 0 0
 spacing 1
 heights 23 29

@@ -25,6 +25,7 @@ outline
 18.1 8.0
 19.3 11.3
 
+approach 0.2 1
 origin 0 0
 spacing 1
 heights 21 31

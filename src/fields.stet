@@ -1,4 +1,5 @@
 // Reads the numbers in the greenkeeper's files. One that's too fine is refused, and never rounded.
+import ./approach { Approach, Component }
 import ./geometry { Coordinate, Point }
 import ./survey { Height, PositiveDistance }
 
@@ -8,6 +9,7 @@ pub data Mistake { line: Int? = none, message: Text }
 // Its units are the millimetres that the planner works in.
 pub type Metres = Decimal(3)
 type FineMetres = Decimal(4)
+type Thousandths = Decimal(3)
 
 pub fn read_point(x: Str, y: Str, line: Int) -> Point {
   Point { x: read_coordinate(x, line), y: read_coordinate(y, line) }
@@ -19,6 +21,23 @@ fn read_coordinate(word: Str, line: Int) -> Coordinate {
   }
 
   fail not_a(word, line, "a coordinate from -100000 to 100000 m, with at most 3 decimals")
+}
+
+pub fn read_approach(x_word: Str, y_word: Str, line: Int) -> Approach {
+  (x, y) = (read_component(x_word, line), read_component(y_word, line))
+  if x == 0 and y == 0 {
+    fail Mistake { line, message: "an approach of 0 0 has no direction" }
+  }
+
+  Approach { x, y }
+}
+
+fn read_component(word: Str, line: Int) -> Component {
+  if Thousandths.read(word) is some(number) and Component.of(number.units) is some(value) {
+    return value
+  }
+
+  fail not_a(word, line, "a number from -1000 to 1000, with at most 3 decimals")
 }
 
 pub fn read_spacing(word: Str, line: Int) -> PositiveDistance {

@@ -4,12 +4,14 @@
 //     0 0
 //     2 0
 //     0 1
+//     approach 0 1    # optional
 //     origin 0 0
 //     spacing 1
 //     heights 3 2     # columns, then rows
 //     5.00 5.01 5.02
 //     5.00 5.01 ?
-import ./fields { Mistake, not_a, read_count, read_height, read_point, read_spacing }
+import ./approach { Approach }
+import ./fields { Mistake, not_a, read_approach, read_count, read_height, read_point, read_spacing }
 import ./geometry { Point }
 import ./outline { Outline }
 import ./spots { Green }
@@ -50,13 +52,20 @@ fn Reader.heading(edit self, form: Str) -> Line {
 fn Reader.outline(edit self) -> Outline {
   start = @heading("outline").number
   var corners = List<Point>()
-  while @lines.get(@done) is some(line) and line.words[0] != "origin" {
+  while @lines.get(@done) is some(line) and line.words[0] is not "approach" | "origin" {
     [x, y] = line.words else fail not_a(line.words.join(" "), line.number, `"X Y" or "origin X Y"`)
     corners.push(read_point(x, y, line.number))
     @done += 1
   }
 
   Outline(corners) catch bad { fail Mistake { line: start, message: bad.message } }
+}
+
+fn Reader.approach(edit self) -> Approach? {
+  if @lines.get(@done)?.words[0] != "approach" { return none }
+
+  line = @heading("approach X Y")
+  read_approach(line.words[1], line.words[2], line.number)
 }
 
 // The file gives the grid's size, since a lost cell or row would move all the heights after it.
@@ -111,5 +120,6 @@ pub fn read_green(text: Str) -> Green {
 
   var reader = Reader(text)
   outline = reader.outline()
-  Green { outline, survey: reader.survey() }
+  approach = reader.approach()
+  Green { outline, approach, survey: reader.survey() }
 }

@@ -159,6 +159,37 @@ test "other mistakes are reported with their lines" {
   expect mistake_with("3 2", "3 0") == `9: expected a whole number above 0, but found "0"`
 }
 
+test "any approach reads back as it was written, and changes nothing else" (approach: Approach?) {
+  plain = read_green(sample)
+  corners = plain.outline.sides.map(side => side.start)
+  expect read_green(green_text(corners, plain.survey, approach)) == Green { ..plain, approach }
+}
+
+fn mistake_before_origin(lines: Str) -> Text { mistake_with("origin", "{lines}\norigin") }
+
+test "an approach may be as long or as short as its numbers allow" {
+  expect mistake_before_origin(each("approach -1000 1000", "approach 0 -0.001")) == "no mistake"
+}
+
+test "an approach with no direction is reported with its line" {
+  expect mistake_before_origin(each("approach 0 0", "approach -0 0.000"))
+    == "7: an approach of 0 0 has no direction"
+}
+
+test "an approach that's too long or too fine is refused, and not rounded" {
+  word = each("1000.001", "-1000.001", "0.0001", "north")
+  expect mistake_before_origin(each("approach {word} 1", "approach 1 {word}"))
+    == "7: expected a number from -1000 to 1000, with at most 3 decimals, but found \"{word}\""
+}
+
+test "an approach is one whole line, just before the origin" {
+  expect mistake_before_origin("approach 1") == `7: expected "approach X Y", but found "approach 1"`
+  next = each("approach 1 0", "0 1")
+  expect mistake_before_origin("approach 0 1\n{next}")
+    == "8: expected \"origin X Y\", but found \"{next}\""
+  expect mistake_with("spacing", "approach 0 1\nspacing").starts_with(`8: expected "spacing`)
+}
+
 test "a damaged file is refused, or can be inspected" (position: u16, byte: Ascii?) {
   var damaged = copy sample.bytes
   index = Int(position) % damaged.size

@@ -1,4 +1,5 @@
 // Greens and limits that several modules' tests use.
+import ./approach { Approach }
 import ./geometry { Point }
 import ./outline { Outline }
 import ./spots { Green, Limits }
@@ -29,9 +30,10 @@ pub const usual = Limits {
 pub fn metres(millimetres: Int) -> Text { "{F64(millimetres) / 1000.0}" }
 
 // What a green's file says for this outline and survey.
-pub fn green_text(corners: [Point], survey: Survey) -> Text {
+pub fn green_text(corners: [Point], survey: Survey, approach: Approach? = none) -> Text {
   var text = "outline\n"
   for corner in corners { text.add("{metres(corner.x)} {metres(corner.y)}\n") }
+  if approach is some(way) { text.add("approach {metres(way.x)} {metres(way.y)}\n") }
   text.add("origin {metres(survey.origin.x)} {metres(survey.origin.y)}\n")
   text.add("spacing {metres(survey.spacing)}\n")
   text.add("heights {survey.heights[0].size} {survey.heights.size}\n")

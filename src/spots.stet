@@ -1,4 +1,5 @@
 // The spots on a green where a cup might go, and the rules about the ground that each one breaks.
+import ./approach { Approach }
 import ./geometry { Coordinate, Distance, Point }
 import ./outline { Outline, encloses, inside_is_in_the_box, keeps_clear }
 import ./survey { PositiveDistance, Slope, Survey, is_gentle, is_surveyed }
@@ -7,7 +8,7 @@ import ./terrain { Terrain }
 // Spots are 10 cm apart, which is about a cup's width, and as fine as a tape is read on a green.
 pub const spot_step = 100
 
-pub data Green { outline: Outline, survey: Survey }
+pub data Green { outline: Outline, survey: Survey, approach: Approach? = none }
 
 // What the greenkeeper asks of every new cup.
 pub data Limits {
