@@ -84,7 +84,7 @@ spec fn is_plan_for(
     and are_the_breaches(green_plan.breaches, named.green, options.limits(), named.rows, start, end)
     and every index, entry in entries {
       entry.day == start + index
-        and is_right(entry, named.green, options.limits(), recorded, entries[..index])
+        and is_right(entry, named.green, options.limits(), recorded, entries[..index], none)
     }
 }
 

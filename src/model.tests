@@ -1,17 +1,25 @@
 // Compares whole plans with a slow model, which calls none of the planner's rules. It checks the
 // choice by wear, which isn't proved, and that the terms in the claims mean what they should.
 import random
+import ./approach { Approach }
 import ./geometry { Point }
-import ./obstacles { Rule }
+import ./obstacles { Obstacle, Rule }
 import ./outline { Outline }
 import ./planner { plan }
 import ./recovery { Cup }
 import ./samples { at }
 import ./spots { Green, Limits }
 import ./survey { Height, Survey }
+import ./thirds { Rotation }
 
 // A star-shaped green about (0, 0). Its numbers are coarse, so that spots often sit on a limit.
-pub data World { corners: List<Point>, survey: Survey, limits: Limits, cups: List<Cup> }
+pub data World {
+  corners: List<Point>,
+  survey: Survey,
+  limits: Limits,
+  cups: List<Cup>,
+  approach: Approach,
+}
 
 const directions = [(1, 0), (1, 1), (0, 1), (-1, 1), (-1, 0), (-1, -1), (0, -1), (1, -1)]
 
@@ -39,7 +47,14 @@ pub fn world_from(seed: u64) -> World {
     at: at(100 * rng.below(13) - 600, 100 * rng.below(13) - 600),
   })
 
-  World { corners, survey: Survey { origin: at(-700, -800), spacing: 250, heights }, limits, cups }
+  // Half are played along a spoke, so that spots often sit on a dividing line.
+  (x, y) = directions[rng.below(8)]
+  length = [1, 1000, 999_000][rng.below(3)]
+  askew = if rng.below(2) == 0 { 0 } else { rng.below(1001) }
+  approach = Approach { x: x * length - y * askew, y: y * length + x * askew }
+
+  survey = Survey { origin: at(-700, -800), spacing: 250, heights }
+  World { corners, survey, limits, cups, approach }
 }
 
 fn area(a: Point, b: Point, c: Point) -> Int {
@@ -148,6 +163,34 @@ fn World.wear(self, spot: Point, day: Int) -> F64 {
   total
 }
 
+// How many millimetres a point is beyond the middle, in the direction of play.
+fn World.level(self, point: Point) -> F64 {
+  angle = F64(@approach.y).atan2(F64(@approach.x))
+  F64(point.x) * angle.cos() + F64(point.y) * angle.sin()
+}
+
+pub fn World.from_front(self, point: Point) -> F64 {
+  var farthest = 0.0
+  for corner in @corners { farthest = max(farthest, @level(point) - @level(corner)) }
+  farthest
+}
+
+pub fn World.depth(self) -> F64 {
+  @corners.map(corner => @from_front(corner)).max_by(level => level) else 0.0
+}
+
+pub fn World.third_of(self, point: Point) -> Str {
+  (from_front, share) = (@from_front(point), @depth() / 3.0)
+  if is_under(from_front, share) { return "front" }
+  if is_under(2.0 * share, from_front) { "back" } else { "middle" }
+}
+
+// Walks the rotation from its first green on 1 January 2027. Each step back is two steps on.
+pub fn due_third(place: Int, days_into_2027: Int) -> Str {
+  steps = place + if days_into_2027 < 0 { -2 * days_into_2027 } else { days_into_2027 }
+  ["front", "middle", "back"][steps % 3]
+}
+
 pub data Verdict { spot: Point, broken: List<Rule> }
 
 pub fn World.ground_verdicts(self) -> List<Verdict> {
@@ -202,7 +245,7 @@ test "plans agree with a slow model" {
         }
         :no_spot(obstacles) => {
           expect open.is_empty()
-          expect Map.of(obstacles, each => (each.rules, each.spot_count)) == least_broken(verdicts)
+          expect counts_of(obstacles) == least_broken(verdicts)
           for obstacle in obstacles { blamed.extend(obstacle.rules) }
         }
       }
@@ -211,6 +254,51 @@ test "plans agree with a slow model" {
 
   // The worlds have to be varied enough to try every answer.
   expect cut_count > 500 and blamed.size == 4
+}
+
+test "rotated plans agree with a slow model" {
+  var due_count = 0, no_spot_count = 0, blamed = List<Rule>()
+  for seed in 0..400 {
+    var world = world_from(u64(seed))
+    ground = world.ground_verdicts()
+    green = Green { outline: Outline(world.corners), survey: world.survey }
+    rotation = Rotation { approach: world.approach, place: seed % 5 }
+    for entry in plan(green, world.limits, world.cups, 0, 6, rotation) {
+      day = entry.day
+      due = due_third(seed % 5, day - 57 * 365 - 14)  // Day 0 is in 1970, and 14 leap days follow.
+      verdicts = world.verdicts_on(ground, day)
+      in_third = verdicts.filter(verdict => world.third_of(verdict.spot) == due)
+      expect (entry.outcome is :already_recorded) == world.cups.any(cup => cup.day == day)
+      expect (entry.miss is not none) == (entry.outcome is :cut(_) and open_spots(in_third) == [])
+      match entry.outcome {
+        :already_recorded => {}
+        :cut(chosen) => {
+          if entry.miss is some(miss) {
+            expect world.is_least_worn(chosen, open_spots(verdicts), day)
+            expect miss.due.name == due and counts_of(miss.obstacles) == least_broken(in_third)
+            for obstacle in miss.obstacles { blamed.extend(obstacle.rules) }
+          } else {
+            expect world.is_least_worn(chosen, open_spots(in_third), day)
+            due_count += 1
+          }
+
+          world.cups.push(Cup { day, at: chosen })
+        }
+        :no_spot(obstacles) => {
+          expect open_spots(verdicts).is_empty() and counts_of(obstacles) == least_broken(verdicts)
+          no_spot_count += 1
+        }
+      }
+    }
+  }
+
+  // The worlds have to be varied enough to try every answer.
+  expect due_count > 500 and no_spot_count > 100
+  for rule in Rule.all { expect blamed.count(named => named == rule) >= 20 }
+}
+
+fn counts_of(obstacles: [Obstacle]) -> Map<List<Rule>, Int> {
+  Map.of(obstacles, obstacle => (obstacle.rules, obstacle.spot_count))
 }
 
 // How many spots break each set of rules, for the sets that hold no smaller one.

@@ -6,10 +6,16 @@ import ./outline { keeps_clear }
 import ./recovery { Cup, avoids, clash, is_far_from, recovering }
 import ./spots { Green, Limits, Spot, is_judged_right, is_spot, spots_on, suits }
 import ./survey { is_gentle, is_surveyed }
+import ./thirds { Extent, Rotation, Third, extent_of }
 import ./wear { Wear }
 
 pub type Outcome = cut(Point) | already_recorded | no_spot(List<Obstacle>)
-pub data Entry { day: DayNumber, outcome: Outcome }
+
+// The third that was due, and the rules that left it with no spot.
+pub data Miss { due: Third, obstacles: List<Obstacle> }
+
+// It has a `miss` if its new cup is outside the third that was due.
+pub data Entry { day: DayNumber, outcome: Outcome, miss: Miss? = none }
 
 pub fn Entry.cup(self) -> Cup? {
   if @outcome is :cut(at) { Cup { day: @day, at } } else { none }
@@ -38,8 +44,15 @@ spec fn faults_at(
   }
 }
 
-// Whether the obstacles are the sets of rules that are responsible for a day with no spot. Each is
-// all that stops some spot, no smaller part of it is, and every spot is stopped by one of them.
+// Whether a cup is in the third that's due on its day. With no rotation, the whole green is due.
+spec fn is_due(cup: Cup, green: Green, rotation: Rotation?) -> Bool {
+  some(turn) = rotation else return true
+  extent_of(green.outline, turn.approach).third_at(cup.at) == turn.due_on(cup.day)
+}
+
+// Whether the obstacles are the sets of rules that are responsible for a day with no spot that's
+// due. Each is all that stops one of those spots, no smaller part of it is, and every one of those
+// spots is stopped by one of them.
 spec fn are_responsible(
   obstacles: [Obstacle],
   day: DayNumber,
@@ -47,22 +60,46 @@ spec fn are_responsible(
   limits: Limits,
   recorded: [Cup],
   earlier: [Entry],
+  rotation: Rotation?,
 ) -> Bool {
   opaque
   each_stops_a_spot = every obstacle in obstacles {
     any at: Point {
       is_spot(green, at)
+        and is_due(Cup { day, at }, green, rotation)
         and faults_at(Cup { day, at }, green, limits, recorded, earlier) == named(obstacle.rules)
     }
   }
 
   each_stops_a_spot and every at: Point {
     faults = faults_at(Cup { day, at }, green, limits, recorded, earlier)
-    if is_spot(green, at) {
+    if is_spot(green, at) and is_due(Cup { day, at }, green, rotation) {
       (any obstacle in obstacles { is_part_of(named(obstacle.rules), faults) })
         and every obstacle in obstacles { not is_less_than(faults, named(obstacle.rules)) }
     }
   }
+}
+
+// Whether a new cup is in its due third, or else no spot there qualifies and the entry says why.
+spec fn follows_rotation(
+  entry: Entry,
+  green: Green,
+  limits: Limits,
+  recorded: [Cup],
+  earlier: [Entry],
+  rotation: Rotation?,
+) -> Bool {
+  day = entry.day
+  :cut(chosen) = entry.outcome else return entry.miss is none
+  some(miss) = entry.miss else return is_due(Cup { day, at: chosen }, green, rotation)
+  some(turn) = rotation else return false
+  miss.due == turn.due_on(day)
+    and are_responsible(miss.obstacles, day, green, limits, recorded, earlier, rotation)
+    and every at: Point {
+      not (is_due(Cup { day, at }, green, rotation)
+        and suits(green, limits, at)
+        and is_free(Cup { day, at }, recorded, earlier, limits))
+    }
 }
 
 // Whether an entry says what the greenkeeper's rules call for, after the `earlier` ones.
@@ -72,15 +109,16 @@ pub spec fn is_right(
   limits: Limits,
   recorded: [Cup],
   earlier: [Entry],
+  rotation: Rotation?,
 ) -> Bool {
   has_cup = any cup in recorded { cup.day == entry.day }
-  match entry.outcome {
+  follows_rotation(entry, green, limits, recorded, earlier, rotation) and match entry.outcome {
     :already_recorded => has_cup
     :cut(at) => not has_cup
       and suits(green, limits, at)
       and is_free(Cup { day: entry.day, at }, recorded, earlier, limits)
     :no_spot(obstacles) => not has_cup
-      and are_responsible(obstacles, entry.day, green, limits, recorded, earlier)
+      and are_responsible(obstacles, entry.day, green, limits, recorded, earlier, none)
       and every at: Point {
         not (suits(green, limits, at)
           and is_free(Cup { day: entry.day, at }, recorded, earlier, limits))
@@ -95,11 +133,13 @@ pub fn plan(
   recorded: [Cup],
   first: DayNumber,
   last: DayNumber,
+  rotation: Rotation? = none,
 ) -> List<Entry> {
   require first <= last
   claim result.size == last - first + 1
   claim every index, entry in result {
-    entry.day == first + index and is_right(entry, green, limits, recorded, result[..index])
+    entry.day == first + index
+      and is_right(entry, green, limits, recorded, result[..index], rotation)
   }
 
   spots = spots_on(green, limits)
@@ -112,36 +152,66 @@ pub fn plan(
 
     // An entry depends only on those before it, so a later one can't spoil it.
     invariant every index, entry in entries {
-      entry.day == first + index and is_right(entry, green, limits, recorded, entries[..index])
+      entry.day == first + index
+        and is_right(entry, green, limits, recorded, entries[..index], rotation)
     }
 
     var in_play = recorded.filter(cup => cup.day == day).map(cup => cup.at)
-    outcome: Outcome = if not in_play.is_empty() {
-      :already_recorded
+    entry = if not in_play.is_empty() {
+      Entry { day, outcome: :already_recorded }
     } else {
       holes = holes_to_avoid(recorded, entries, day, limits)
-      match least_worn(wear, holes, limits.recovery_distance) {
-        some(at) => :cut(at)
-        none => {
-          obstacles = obstacles_to(spots, holes, limits.recovery_distance)
-          prove every spot in spots {
-            faults_of(spot, holes, limits.recovery_distance)
-              == faults_at(Cup { day, at: spot.at }, green, limits, recorded, entries)
-          }
-
-          prove are_responsible(obstacles, day, green, limits, recorded, entries)
-          :no_spot(obstacles)
+      match rotation {
+        some(turn) => {
+          extent = Extent(green.outline, turn.approach)
+          choose_in_third(
+            day,
+            turn.due_on(day),
+            extent,
+            spots,
+            wear,
+            holes,
+            limits.recovery_distance,
+          )
         }
+        none => Entry { day, outcome: choose(spots, wear, holes, limits.recovery_distance) }
       }
     }
 
-    entry = Entry { day, outcome }
     entries.push(entry)
-    if outcome is :cut(at) { in_play.push(at) }
+    if entry.outcome is :cut(at) { in_play.push(at) }
     wear.pass_day(in_play)
   }
 
   entries
+}
+
+// Chooses from the whole green.
+fn choose(spots: [Spot], wear: Wear, holes: [Cup], distance: Distance) -> Outcome {
+  match least_worn(wear, at => is_far_from(at, holes, distance)) {
+    some(at) => :cut(at)
+    none => :no_spot(obstacles_to(spots, holes, distance))
+  }
+}
+
+// Chooses from the third that's due, or from the whole green if that has no spot.
+fn choose_in_third(
+  day: DayNumber,
+  due: Third,
+  extent: Extent,
+  spots: [Spot],
+  wear: Wear,
+  holes: [Cup],
+  distance: Distance,
+) -> Entry {
+  best = least_worn(wear, at => extent.third_at(at) == due and is_far_from(at, holes, distance))
+  if best is some(at) { return Entry { day, outcome: :cut(at) } }
+
+  outcome = choose(spots, wear, holes, distance)
+  if outcome is :no_spot(_) { return Entry { day, outcome } }
+
+  obstacles = obstacles_to(spots.filter(spot => extent.third_at(spot.at) == due), holes, distance)
+  Entry { day, outcome, miss: Miss { due, obstacles } }
 }
 
 fn usable_points(spots: [Spot]) -> List<Point> {
@@ -161,17 +231,17 @@ fn holes_to_avoid(recorded: [Cup], planned: [Entry], day: DayNumber, limits: Lim
   recovering(recorded + planned.filter_map(entry => entry.cup()), day, limits)
 }
 
-// Picks the least worn point that's clear of the holes, or the first of several that tie.
-fn least_worn(wear: Wear, holes: [Cup], distance: Distance) -> Point? {
+// Picks the least worn point that's open, or the first of several that tie.
+fn least_worn(wear: Wear, is_open: fn(Point) -> Bool) -> Point? {
   claim match result {
-    some(at) => wear.points.has(at) and is_far_from(at, holes, distance)
-    none => every at in wear.points { not is_far_from(at, holes, distance) }
+    some(at) => wear.points.has(at) and is_open(at)
+    none => every at in wear.points { not is_open(at) }
   }
 
   var best: Point? = none, least = 0.0
   for index, at in wear.points {
     score = wear.scores[index]
-    if (best is none or score < least) and is_far_from(at, holes, distance) {
+    if (best is none or score < least) and is_open(at) {
       best = at
       least = score
     }

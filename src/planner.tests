@@ -1,3 +1,4 @@
+import ./approach { Approach }
 import ./samples { at, level_green, usual }
 
 // With the usual limits, this green's only usable spot is its middle.
@@ -66,6 +67,26 @@ test "a season's cups are shared among all parts of the green" {
   for entry in plan(level_green(16), usual, [], 1, 180) {
     :cut(cup) = entry.outcome else panic("there's room every day")
     counts[(cup.x - 2000) / 4001 + (cup.y - 2000) / 4001 * 3] += 1
+  }
+
+  expect counts.all(count => 12 <= count <= 28)
+}
+
+// It's due front on day 1.
+const rotating = Rotation { approach: Approach { x: 0, y: 1000 }, place: 1 }
+
+test "of equally worn spots in the due third, the least y wins, and then the least x" {
+  entries = [1, 2, 3].map(day => plan(level_green(9), usual, [], day, day, rotating)[0])
+  expect entries.map(entry => entry.outcome)
+    == [2000, 3000, 6100].map(y => Outcome.cut(at(2000, y)))
+}
+
+test "a rotated season's cups still move around each third" {
+  var counts = List.filled(9, 0)
+  for entry in plan(level_green(18), usual, [], 1, 180, rotating) {
+    :cut(cup) = entry.outcome else panic("there's room every day")
+    expect entry.miss is none
+    counts[(cup.x - 2000) / 4667 + (entry.day - 1) % 3 * 3] += 1
   }
 
   expect counts.all(count => 12 <= count <= 28)
