@@ -21,6 +21,7 @@ Build it with `stet build`, which writes tmp/main. Copy that onto your PATH as `
 | `--recovery-days N` | For how many days after its date a hole is recovering |
 | `--slope-radius METRES` | How far around a cup the ground has to be surveyed and gentle (default 1) |
 | `--from YYYY-MM-DD`, `--days N` | The days to plan (default 7, from today) |
+| `--rotate` | Take the front, middle and back of each green in turn |
 | `--csv` | Print the new cups as rows for cups.csv, with no header |
 
 The first four are required. The planner never changes your files, so to keep a plan, run it again
@@ -51,6 +52,23 @@ Each line is a rule, or a set of rules, that's all that stands in the way of som
 The exit code is 0 if every green has a cup for every day, and they all meet your limits. It's 1 if a
 day has no spot or a saved cup breaks a rule, 2 for a mistake in the options or files, and 3 if the
 output couldn't be written.
+
+## Front, middle and back
+A green's depth is its outline's extent in the direction of play, from its frontmost point to its
+backmost. Lines square to play cut that into equal thirds, and a position exactly on one of them is in
+the middle. The direction is the `approach` line in the green's file, and `--rotate` refuses a course
+in which a green has none.
+
+`--rotate` makes one third due on each green each day, so 18 greens have six due in each third. On
+1 January 2027, the first green listed is due front, the second middle, the third back, the fourth
+front, and so on. Each day, every green moves on one, and earlier dates follow the same cycle. Saved
+cups and days with no spot never shift it, and a saved cup in another third breaks no rule.
+
+The day gets the least worn spot that qualifies in the due third. Cups in every third count for wear
+and recovery. If that third has no spot, the day gets the least worn on the whole green, and its row
+has a note such as `middle is due, but has no spot: slope`. The rules are named as for "no spot
+qualifies", but from that third's spots alone, or `edge` if it holds none. The note doesn't affect the
+exit code or standard error. To keep a rotated plan, give `--rotate` with `--csv` too.
 
 ## The files
 A course is a folder such as [example/](example). Everything is in metres, from an origin of your

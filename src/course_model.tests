@@ -3,7 +3,7 @@
 import random
 import time { Date }
 import ./geometry { Point }
-import ./model { World, least_broken, open_spots, world_from }
+import ./model { World, due_third, least_broken, open_spots, world_from }
 import ./obstacles { Rule }
 import ./recovery { Cup }
 import ./samples { at, green_text, metres }
@@ -12,12 +12,18 @@ import ./spots { Limits }
 data Booking { green: Text, cup: Cup }
 
 // Every world has the course's limits, and the cups that the record has for it.
-pub type Course { limits: Limits, days: Int, greens: Map<Text, World>, record: List<Booking> }
+pub type Course {
+  limits: Limits,
+  days: Int,
+  is_rotated: Bool,
+  greens: Map<Text, World>,
+  record: List<Booking>,
+}
 
 // Names that are easily mixed up, in the order that they're listed.
 const names: List<Text> = ["01", "1", "2", "10", "21", "1A", "1a"]
 
-pub fn course_from(seed: u64) -> Course {
+pub fn course_from(seed: u64, is_rotated: Bool = false) -> Course {
   var rng = random.new(seed), greens = Map<Text, World>(), record = List<Booking>()
   recovery_days = [0, 1, 3, 15, 61, 400, 4000][rng.below(7)]
   limits = Limits { ..world_from(seed).limits, recovery_days }
@@ -44,18 +50,21 @@ pub fn course_from(seed: u64) -> Course {
   }
 
   rng.shuffle(edit record)
-  Course { limits, days: 1 + rng.below(5), greens, record }
+  Course { limits, days: 1 + rng.below(5), is_rotated, greens, record }
 }
 
 // Day 0 is 27 February 2028, so that plans run over a leap day.
 fn date(day: Int) -> Text { "{Date.from_day_number(21_241 + day)}" }
 
+fn days_into_2027(day: Int) -> Int { 365 + 31 + 26 + day }
+
 fn percent(hundredths: Int) -> Text { "{F64(hundredths) / 100.0}" }
 
-pub fn Course.files(self) -> Map<Text, Text> {
+pub fn Course.files(self, has_approaches: Bool) -> Map<Text, Text> {
   var files = Map<Text, Text>(), record = "date,green,x,y\n"
   for name, world in @greens {
-    files["{name}.green"] = green_text(world.corners, world.survey)
+    approach = if has_approaches { world.approach } else { none }
+    files["{name}.green"] = green_text(world.corners, world.survey, approach)
   }
 
   for Booking { green, cup } in @record {
@@ -70,6 +79,7 @@ pub fn Course.options(self) -> Text {
   "--max-slope {percent(@limits.max_slope)} --slope-radius {metres(@limits.slope_radius)}"
     + " --edge {metres(@limits.edge)} --recovery-distance {metres(@limits.recovery_distance)}"
     + " --recovery-days {@limits.recovery_days} --from {date(0)} --days {@days}"
+    + if @is_rotated { " --rotate" } else { "" }
 }
 
 // `sheet` has one space between its words, and `rows` is what --csv prints.
@@ -84,7 +94,7 @@ pub fn Course.expected(self, printed_rows: Str) -> Expected {
   var answers = List<Answer>(), explanations = ""
   for name, world in @greens {
     explanations.add(@breach_warnings(name, world))
-    own = answers_for(name, world, @days, printed_rows)
+    own = @answers_for(name, world, printed_rows)
     for run in own.chunks_by(answer => answer.reasons) {
       if run[0].reasons.is_empty() { continue }
       through = if run.size > 1 { " to {date(run[0].day + run.size - 1)}" } else { "" }
@@ -107,12 +117,23 @@ pub fn Course.expected(self, printed_rows: Str) -> Expected {
   }
 }
 
-fn answers_for(name: Str, take world: World, days: Int, printed_rows: Str) -> List<Answer> {
+fn Course.answers_for(self, name: Str, take world: World, printed_rows: Str) -> List<Answer> {
+  place = @greens.keys().find_where(other => other == name) else panic("the course has this green")
   ground = world.ground_verdicts()
   var answers = List<Answer>()
-  for day in 0..days {
+  for day in 0..@days {
     verdicts = world.verdicts_on(ground, day)
-    open = open_spots(verdicts)
+    var open = open_spots(verdicts), note = ""
+    if @is_rotated {
+      due = due_third(place, days_into_2027(day))
+      in_third = verdicts.filter(verdict => world.third_of(verdict.spot) == due)
+      if open_spots(in_third).is_empty() {
+        note = " {due} is due, but has no spot: {blame(least_broken(in_third))}"
+      } else {
+        open = open_spots(in_third)
+      }
+    }
+
     if world.cups.any(cup => cup.day == day) {
       answers.push(already_saved(name, day, world))
     } else if open.is_empty() {
@@ -120,7 +141,7 @@ fn answers_for(name: Str, take world: World, days: Int, printed_rows: Str) -> Li
     } else if open.first_where(spot => printed_rows.contains(row(name, day, spot))) is some(spot)
         and world.is_least_worn(spot, open, day) {
       slope = world.slopes_near(spot).filter_map(known => known).max_by(known => known) else 0.0
-      cells = "{name} {tenths(spot.x)} {tenths(spot.y)} {(slope / 100.0).to_fixed(2)}%"
+      cells = "{name} {tenths(spot.x)} {tenths(spot.y)} {(slope / 100.0).to_fixed(2)}%{note}"
       answers.push(Answer { day, cells, row: row(name, day, spot) })
       world.cups.push(Cup { day, at: spot })
     } else {
@@ -146,15 +167,26 @@ fn already_saved(name: Str, day: Int, world: World) -> Answer {
   Answer { day, cells: "{name} - - - already in cups.csv{but}" }
 }
 
+fn sets_in_order(counts: Map<List<Rule>, Int>) -> List<List<Rule>> {
+  counts.keys().sorted_by(rules => (rules.size, rules.sum(rule => 1 << Int(rule))))
+}
+
+fn blame(counts: Map<List<Rule>, Int>) -> Text {
+  if counts.is_empty() { return "edge" }
+  sets_in_order(counts).map(rules => rules.map(rule => rule.name).join(" + ")).join(", ")
+}
+
 fn no_spot(name: Str, day: Int, counts: Map<List<Rule>, Int>, limits: Limits) -> Answer {
-  sets = counts.keys().sorted_by(rules => (rules.size, rules.sum(rule => 1 << Int(rule))))
-  named = sets.map(rules => rules.map(rule => rule.name).join(" + ")).join(", ")
-  reasons = sets.map(rules => {
+  reasons = sets_in_order(counts).map(rules => {
     spots = counts[rules].with_noun("spot fails", "spots fail")
     "  {spots} only on {rules.map(rule => wording(rule, limits)).join(" and ")}\n"
   })
 
-  Answer { day, cells: "{name} - - - no spot qualifies: {named}", reasons: reasons.join("") }
+  Answer {
+    day,
+    cells: "{name} - - - no spot qualifies: {blame(counts)}",
+    reasons: reasons.join(""),
+  }
 }
 
 fn wording(rule: Rule, limits: Limits) -> Text {

@@ -10,7 +10,8 @@ import ./fields { Metres }
 import ./planner { is_free, is_right, plan }
 import ./recovery { avoids_other_cups }
 import ./report { GreenPlan, Percent, breach_warning, explanations, record_rows, sheet }
-import ./spots { Limits, is_good_ground }
+import ./spots { Green, Limits, is_good_ground }
+import ./thirds { Rotation }
 
 type SlopeOption = Percent where 0 <= it <= 100, "has to be from 0 to 100"
 type DistanceOption = Metres where 0 <= it <= 100_000, "has to be from 0 to 100000"
@@ -27,6 +28,7 @@ data Options {
   recovery_days: Size,                // for how many days after its date a hole is recovering
   from: Date?,                        // the first day to plan, if it isn't today
   days: PlanDays = 7,                 // how many days to plan
+  rotate: Bool,                       // take the front, middle and back of each green in turn
   csv: Bool,                          // print rows to add to cups.csv, in place of the table
 }
 
@@ -56,6 +58,11 @@ fn Options.limits(self) -> Limits {
   }
 }
 
+// The rotation of a green that has `place` others listed before it.
+fn Options.rotation(self, green: Green, place: Size) -> Rotation? {
+  if @rotate and green.approach is some(approach) { Rotation { approach, place } } else { none }
+}
+
 fn today() -> Date {
   local = zone.local(system.time_zone()) catch _ {
     fail Refusal {
@@ -68,23 +75,26 @@ fn today() -> Date {
 
 // Whether the plan has the days that were asked for, and each is right for the limits that were
 // given and for all of the green's recorded cups, whatever their dates. The saved cups on those
-// days are judged by the same.
+// days are judged by the same. It's rotated just if that was asked for.
 spec fn is_plan_for(
   green_plan: GreenPlan,
   named: NamedGreen,
+  place: Size,
   options: Options,
   first: Date,
 ) -> Bool {
   recorded = named.rows.map(row => row.cup)
   entries = green_plan.entries
   (start, end) = (first.day_number(), first.day_number() + options.days - 1)
+  rotation = options.rotation(named.green, place)
   green_plan.name == named.name
+    and (rotation is not none) == options.rotate
     and green_plan.green == named.green
     and entries.size == options.days
     and are_the_breaches(green_plan.breaches, named.green, options.limits(), named.rows, start, end)
     and every index, entry in entries {
       entry.day == start + index
-        and is_right(entry, named.green, options.limits(), recorded, entries[..index], none)
+        and is_right(entry, named.green, options.limits(), recorded, entries[..index], rotation)
     }
 }
 
@@ -93,10 +103,11 @@ spec fn is_plan_for(
 pub proof fn sound_plan_meets_the_limits(
   green_plan: GreenPlan,
   named: NamedGreen,
+  place: Size,
   options: Options,
   first: Date,
 ) {
-  require is_plan_for(green_plan, named, options, first), green_plan.is_sound()
+  require is_plan_for(green_plan, named, place, options, first), green_plan.is_sound()
 
   spec limits = options.limits()
   spec recorded = named.rows.map(row => row.cup)
@@ -117,8 +128,9 @@ fn plan_course(options: Options) -> List<GreenPlan> {
   claim if succeeds {
     any read_course(_) returned course {
       result.size == course.size and any first: Date {
-        (options.from is none or options.from == first)
-          and every index, named in course { is_plan_for(result[index], named, options, first) }
+        (options.from is none or options.from == first) and every index, named in course {
+          is_plan_for(result[index], named, index, options, first)
+        }
       }
     }
   }
@@ -127,12 +139,21 @@ fn plan_course(options: Options) -> List<GreenPlan> {
   last = first.plus_days(options.days - 1)
     else fail Refusal { message: "the plan would run past the year 9999" }
 
+  course = read_course(options.course.path())
+  if options.rotate and course.first_where(named => named.green.approach is none) is some(named) {
+    fail Refusal {
+      message: "{named.name}.green: --rotate needs a line \"approach X Y\" before the origin",
+    }
+  }
+
   (start, end) = (first.day_number(), last.day_number())
-  read_course(options.course.path()).map(named => {
+  List.filled_by(course.size, place => {
+    named = course[place]
     for line in named.warnings(start - options.recovery_days) { io.print_error(line) }
 
     cups = named.rows.map(row => row.cup)
-    entries = plan(named.green, options.limits(), cups, start, end)
+    rotation = options.rotation(named.green, place)
+    entries = plan(named.green, options.limits(), cups, start, end, rotation)
     breaches = find_breaches(named.green, options.limits(), named.rows, start, end)
     GreenPlan { name: named.name, green: named.green, entries, breaches }
   })

@@ -1,6 +1,6 @@
 // These tests run the real main on a simulated machine.
 import server/scenarios { CommandResult, run_command, write_file }
-import ./course_model { course_from }
+import ./course_model { Course, course_from }
 import ./obstacles { Rule }
 
 // A square of 4 m that climbs by 2%. Only its middle is 2 m from the edge.
@@ -261,25 +261,30 @@ test "a green whose name cups.csv can't hold is refused, or its cups would move"
   })
 }
 
+// Expects the course in `folder` to get the slow model's answers, and returns what was printed.
+fn check_against_model(course: Course, folder: Str, has_approaches: Bool) -> Text {
+  for name, text in course.files(has_approaches) { write_file("{folder}/{name}", text) }
+
+  rows = run_command("{folder} {course.options()} --csv")
+  sheet = run_command("{folder} {course.options()}")
+  expected = course.expected(rows.stdout)
+  expect rows == CommandResult {
+    exit_code: expected.exit_code,
+    stdout: expected.rows,
+    stderr: expected.messages,
+  }
+
+  expect sheet.stdout.lines().map(line => line.words().list().join(" ")) == expected.sheet
+  expect sheet.exit_code == expected.exit_code and sheet.stderr == expected.messages
+  sheet.stdout + sheet.stderr
+}
+
 test "all that the command prints agrees with a slow model" with scenarios {
   with_course(() => {
+    has_approaches = each(false, true)
     var printed = ""
     for seed in 0..200 {
-      course = course_from(u64(seed))
-      for name, text in course.files() { write_file("{seed}/{name}", text) }
-
-      rows = run_command("{seed} {course.options()} --csv")
-      sheet = run_command("{seed} {course.options()}")
-      expected = course.expected(rows.stdout)
-      expect rows == CommandResult {
-        exit_code: expected.exit_code,
-        stdout: expected.rows,
-        stderr: expected.messages,
-      }
-
-      expect sheet.stdout.lines().map(line => line.words().list().join(" ")) == expected.sheet
-      expect sheet.exit_code == expected.exit_code and sheet.stderr == expected.messages
-      printed.add(sheet.stdout + sheet.stderr)
+      printed.add(check_against_model(course_from(u64(seed)), "{seed}", has_approaches))
     }
 
     // The courses have to be varied enough to try every answer.
@@ -289,6 +294,23 @@ test "all that the command prints agrees with a slow model" with scenarios {
 
     for words in ["cups.csv\n", "isn't inside"] { expect printed.count(words) >= 20 }
     for rule in Rule.all { expect printed.count("breaks {rule.name}") >= 10 }
+  })
+}
+
+test "all that --rotate prints agrees with a slow model" with scenarios {
+  with_course(() => {
+    var printed = ""
+    for seed in 0..300 {
+      course = course_from(u64(seed), is_rotated: true)
+      printed.add(check_against_model(course, "{seed}", has_approaches: true))
+    }
+
+    // The courses have to be varied enough to try every answer.
+    for words in ["%\n", "already", "qualifies", "front is due", "middle is due", "back is due"] {
+      expect printed.count(words) >= 20
+    }
+
+    for rule in Rule.all { expect printed.count("has no spot: {rule.name}") >= 10 }
   })
 }
 
@@ -503,5 +525,113 @@ test "each visible name with .green in it is either planned or warned of, and no
     expect result.stderr.lines().map(line => "{line}\n").sorted() == warnings.sorted()
     expect result.stdout == "2027-05-01,1,2.0,2.0\n2027-05-01,{stem},2.0,2.0\n"
     expect result.exit_code == 0
+  })
+}
+
+// An oblong from (0, 0) on ground that climbs by 1% with y. It has no approach if that's empty.
+fn oblong_green(width: Int, length: Int, approach: Str) -> Text {
+  outline = "outline\n0 0\n{width} 0\n{width} {length}\n0 {length}\n"
+  line = if approach.is_empty() { "" } else { "approach {approach}\n" }
+  rows = ["40", "40.04", "40.08", "40.12"].map(height => "{height} {height} {height} {height}\n")
+  "{outline}{line}origin 0 0\nspacing 4\nheights 4 4\n{rows.join("")}"
+}
+
+fn write_cups(rows: [Str]) {
+  write_file("c/cups.csv", "date,green,x,y\n{rows.join("\n")}\n")
+}
+
+fn write_three_greens(cups: [Str]) {
+  write_file("c/1.green", oblong_green(9, 12, "0 1"))
+  write_file("c/2.green", oblong_green(9, 12, "0 -1"))
+  write_file("c/10.green", oblong_green(12, 9, "2.5 0"))
+  write_cups(cups)
+}
+
+// A green of two level tiers, whose middle third is a bank of 5%.
+fn write_tiered_green() {
+  low = "40 40 40 40\n"
+  high = "40.2 40.2 40.2 40.2\n"
+  write_file("c/1.green", oblong_green(6, 12, "0 1").cut_text(low).0 + low + low + high + high)
+  write_cups(["2027-04-30,1,2.3,9.6"])
+}
+
+test "--rotate gives each green a different third, and moves them on each day" with scenarios {
+  with_course(() => {
+    write_three_greens(["2027-04-30,2,3,6.5", "2027-04-11,10,9,3"])
+    stdout = """
+      date        green  x (m)  y (m)  slope
+      2027-05-01  1        2.0    2.0  1.00%
+      2027-05-01  2        7.0    4.0  1.00%
+      2027-05-01  10      10.0    7.0  1.00%
+      2027-05-02  1        7.0    8.0  1.00%
+      2027-05-02  2        2.0    2.0  1.00%
+      2027-05-02  10       2.0    2.0  1.00%
+      2027-05-03  1        2.0   10.0  1.00%
+      2027-05-03  2        7.0   10.0  1.00%
+      2027-05-03  10       4.0    7.0  1.00%
+
+      """
+    expect run_command("c {tilted_rules} --days 3 --rotate") == CommandResult { stdout }
+  })
+}
+
+test "--csv prints the rotated cups, also for dates before 2027" with scenarios {
+  with_course(() => {
+    write_three_greens(["2026-12-29,2,3,6.5"])
+    options = tilted_rules.replace("2027-05-01", "2026-12-30")
+    stdout = """
+      2026-12-30,1,2.0,4.0
+      2026-12-30,2,7.0,2.0
+      2026-12-30,10,2.0,2.0
+      2026-12-31,1,7.0,10.0
+      2026-12-31,2,7.0,10.0
+      2026-12-31,10,8.0,7.0
+
+      """
+    expect run_command("c {options} --days 2 --rotate --csv") == CommandResult { stdout }
+  })
+}
+
+test "a due third with no spot gets a note, and the cup goes elsewhere" with scenarios {
+  with_course(() => {
+    write_tiered_green()
+    options = tilted_rules.replace("distance 2", "distance 1")
+    stdout = """
+      date        green  x (m)  y (m)  slope
+      2027-05-01  1        4.0    2.0  0.00%
+      2027-05-02  1        2.0    3.0  0.00%  middle is due, but has no spot: slope
+      2027-05-03  1        4.0    9.0  0.00%
+
+      """
+    expect run_command("c {options} --days 3 --rotate") == CommandResult { stdout }
+  })
+}
+
+test "a due third that's too small to hold a spot is blamed on the edge" with scenarios {
+  with_course(() => {
+    write_file(
+      "c/1.green",
+      small_green.replace("4 0\n4 4\n0 4", "0.2 0\n0.2 0.2\n0 0.2\napproach 0 1"),
+    )
+    result = run_command("c {one_day.replace("edge 2", "edge 0")} --slope-radius 0.1 --rotate")
+    expect result.stdout.ends_with("0.1    0.1  2.00%  front is due, but has no spot: edge\n")
+    expect result.exit_code == 0 and result.stderr == ""
+  })
+}
+
+test "--rotate refuses a course in which a green has no approach" with scenarios {
+  with_course(() => {
+    write_file("c/1.green", oblong_green(9, 12, "0 1"))
+    write_file("c/2.green", oblong_green(9, 12, ""))
+    expect run_command("c {tilted_rules} --days 1 --rotate")
+      == refused(`2.green: --rotate needs a line "approach X Y" before the origin`)
+  })
+}
+
+test "an approach of 0 0 stops the plan, even if it isn't needed" with scenarios {
+  with_course(() => {
+    write_file("c/1.green", oblong_green(9, 12, "0 0"))
+    expect run_command("c {tilted_rules}")
+      == refused("1.green, line 6: an approach of 0 0 has no direction")
   })
 }

@@ -30,7 +30,7 @@ pub fn sheet(plans: [GreenPlan], limits: Limits) -> Text {
     cells: List<Text> = match entry.outcome {
       :cut(at) => {
         slope = plan.green.survey.percent_near(at, limits.slope_radius)
-        [position(at.x), position(at.y), "{slope.to_fixed(2)}%"]
+        [position(at.x), position(at.y), "{slope.to_fixed(2)}%"] + miss_note(entry)
       }
       :already_recorded => ["-", "-", "-", saved_note(plan.breaches, entry.day)]
       :no_spot(obstacles) => ["-", "-", "-", "no spot qualifies: {names_of(obstacles)}"]
@@ -69,7 +69,13 @@ fn saved_note(breaches: [Breach], day: DayNumber) -> Text {
   "already in cups.csv, but breaks {name_all(broken)}"
 }
 
-// With no obstacles, the outline has no spot inside it, which is the edge's doing.
+// A cell if the entry's cup is outside the third that was due, and otherwise none.
+fn miss_note(entry: Entry) -> List<Text> {
+  miss = entry.miss else return []
+  ["{miss.due.name} is due, but has no spot: {names_of(miss.obstacles)}"]
+}
+
+// With no obstacles, the outline or its third has no spot inside it, which is the edge's doing.
 fn names_of(obstacles: [Obstacle]) -> Text {
   if obstacles.is_empty() { return Rule.edge.name }
   obstacles.map(obstacle => name_all(obstacle.rules)).join(", ")
