@@ -14,3 +14,6 @@ pub type Offset = Int where -200_000_000_000_000 <= it <= 200_000_000_000_000
 
 // How far the point is beyond the origin, along the direction of play.
 pub fn Approach.ahead(self, point: Point) -> Offset { @x * point.x + @y * point.y }
+
+// How far the point is to the golfer's right of the origin.
+pub fn Approach.to_right(self, point: Point) -> Offset { @y * point.x - @x * point.y }

@@ -169,13 +169,13 @@ fn World.level(self, point: Point) -> F64 {
   F64(point.x) * angle.cos() + F64(point.y) * angle.sin()
 }
 
-pub fn World.from_front(self, point: Point) -> F64 {
+fn World.from_front(self, point: Point) -> F64 {
   var farthest = 0.0
   for corner in @corners { farthest = max(farthest, @level(point) - @level(corner)) }
   farthest
 }
 
-pub fn World.depth(self) -> F64 {
+fn World.depth(self) -> F64 {
   @corners.map(corner => @from_front(corner)).max_by(level => level) else 0.0
 }
 
@@ -183,6 +183,35 @@ pub fn World.third_of(self, point: Point) -> Str {
   (from_front, share) = (@from_front(point), @depth() / 3.0)
   if is_under(from_front, share) { return "front" }
   if is_under(2.0 * share, from_front) { "back" } else { "middle" }
+}
+
+// How many millimetres to the golfer's right of the cup the line through it meets the outline.
+fn World.meetings(self, cup: Point) -> List<F64> {
+  angle = F64(@approach.y).atan2(F64(@approach.x))
+  var found = List<F64>()
+  for (a, b) in @sides() {
+    (to_a, to_b) = (@level(a) - @level(cup), @level(b) - @level(cup))
+    is_on_line = not is_under(0.0, to_a.abs())
+    if not is_on_line and to_a * to_b >= 0.0 { continue }
+
+    share = if is_on_line { 0.0 } else { to_a / (to_a - to_b) }
+    x = F64(a.x - cup.x) + share * F64(b.x - a.x)
+    y = F64(a.y - cup.y) + share * F64(b.y - a.y)
+    found.push(x * angle.sin() - y * angle.cos())
+  }
+
+  found
+}
+
+// A cup's third, depth, front and side. `show` is given each distance in centimetres.
+pub fn World.measurements(self, cup: Point, show: fn(Int) -> Text) -> Text {
+  meetings = @meetings(cup).sorted_by(offset => offset)
+  (left, right) = (-meetings[0], meetings[meetings.size - 1])
+  distances = [@depth(), @from_front(cup), min(left, right)].map(millimetres => {
+    show(((millimetres + 5.0 + 1e-9) / 10.0).to_int() else panic("a distance is a number"))
+  })
+
+  "{@third_of(cup)} {distances.join(" ")} {if is_under(right, left) { "R" } else { "L" }}"
 }
 
 // Walks the rotation from its first green on 1 January 2027. Each step back is two steps on.
