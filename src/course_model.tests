@@ -82,8 +82,8 @@ pub fn Course.options(self) -> Text {
     + if @is_rotated { " --rotate" } else { "" }
 }
 
-// `sheet` has one space between its words, and `rows` is what --csv prints.
-pub data Expected { exit_code: Int, sheet: List<Text>, rows: Text, messages: Text }
+// `positions` has one space between its words, and `rows` is what --csv prints.
+pub data Expected { exit_code: Int, positions: List<Text>, rows: Text, messages: Text }
 
 // A green's day. `reasons` is empty unless it has no spot.
 data Answer { day: Int, cells: Text, row: Text = "", reasons: Text = "" }
@@ -106,12 +106,12 @@ pub fn Course.expected(self, printed_rows: Str) -> Expected {
   }
 
   answers.sort_by(answer => answer.day)
-  var sheet: List<Text> = ["date green x (m) y (m) slope"]
-  for answer in answers { sheet.push("{date(answer.day)} {answer.cells}") }
+  var positions: List<Text> = ["date green x (m) y (m) slope"]
+  for answer in answers { positions.push("{date(answer.day)} {answer.cells}") }
 
   Expected {
     exit_code: if explanations.is_empty() { 0 } else { 1 },
-    sheet,
+    positions,
     rows: answers.map(answer => answer.row).join(""),
     messages: @warnings() + explanations,
   }

@@ -9,7 +9,7 @@ import ./course { NamedGreen, Refusal, read_course }
 import ./fields { Metres }
 import ./planner { is_free, is_right, plan }
 import ./recovery { avoids_other_cups }
-import ./report { GreenPlan, Percent, breach_warning, explanations, record_rows, sheet }
+import ./report { GreenPlan, Percent, breach_warning, explanations, position_table, record_rows }
 import ./spots { Green, Limits, is_good_ground }
 import ./thirds { Rotation }
 
@@ -173,7 +173,7 @@ fn main() -> u8 {
             == if options.csv {
               record_rows(plans).bytes
             } else {
-              sheet(plans, options.limits()).bytes
+              position_table(plans, options.limits()).bytes
             }
       }
     }
@@ -197,7 +197,7 @@ fn main() -> u8 {
     }
   }
 
-  output = if options.csv { record_rows(plans) } else { sheet(plans, options.limits()) }
+  output = if options.csv { record_rows(plans) } else { position_table(plans, options.limits()) }
   io.write_stdout(output) catch e { return stop(3, "the output is incomplete: {e}") }
 
   for green_plan in plans {

@@ -266,7 +266,7 @@ fn check_against_model(course: Course, folder: Str, has_approaches: Bool) -> Tex
   for name, text in course.files(has_approaches) { write_file("{folder}/{name}", text) }
 
   rows = run_command("{folder} {course.options()} --csv")
-  sheet = run_command("{folder} {course.options()}")
+  positions = run_command("{folder} {course.options()}")
   expected = course.expected(rows.stdout)
   expect rows == CommandResult {
     exit_code: expected.exit_code,
@@ -274,9 +274,9 @@ fn check_against_model(course: Course, folder: Str, has_approaches: Bool) -> Tex
     stderr: expected.messages,
   }
 
-  expect sheet.stdout.lines().map(line => line.words().list().join(" ")) == expected.sheet
-  expect sheet.exit_code == expected.exit_code and sheet.stderr == expected.messages
-  sheet.stdout + sheet.stderr
+  expect positions.stdout.lines().map(line => line.words().list().join(" ")) == expected.positions
+  expect positions.exit_code == expected.exit_code and positions.stderr == expected.messages
+  positions.stdout + positions.stderr
 }
 
 test "all that the command prints agrees with a slow model" with scenarios {

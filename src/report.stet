@@ -21,7 +21,7 @@ pub fn GreenPlan.is_sound(self) -> Bool {
 }
 
 // A table with a row for each green on each day.
-pub fn sheet(plans: [GreenPlan], limits: Limits) -> Text {
+pub fn position_table(plans: [GreenPlan], limits: Limits) -> Text {
   // The slope that's shown is of the ground that the limit was checked on.
   claim before Survey.percent_near(_, _, radius) { radius == limits.slope_radius }
 

@@ -11,12 +11,12 @@ const crowded: Outcome = :no_spot([
   Obstacle { rules: [:slope, :edge], spot_count: 1200 },
 ])
 
-test "the sheet lists each day's greens together" {
+test "the table lists each day's greens together" {
   plans = [
     plan_of("1", [:cut(at(12_300, 4000)), crowded]),
     plan_of("2", [:already_recorded, :cut(at(-100, 0))]),
   ]
-  expect sheet(plans, usual) == """
+  expect position_table(plans, usual) == """
     date        green  x (m)  y (m)  slope
     1970-01-01  1       12.3    4.0  1.25%
     1970-01-01  2          -      -      -  already in cups.csv
