@@ -1,7 +1,10 @@
 # Notes
 
 ## Open questions about the spec
-None.
+- Is the sixth case of the ticket for `--sheet` mistaken? It expects "line 5: this cup breaks edge" on
+  standard error. But that cup breaks `unsurveyed + edge`, as the case's own sheet says, and its warning
+  has always read "line 5: this cup breaks unsurveyed (…) and edge (…)". It's line 7 that breaks only
+  the edge. The warning is unchanged, since `--sheet` keeps standard error as it is, and by rule 9.
 
 ## Rules that must always hold
 1. No cup is planned where the ground around it is steeper than I allow.

@@ -22,6 +22,7 @@ Build it with `stet build`, which writes tmp/main. Copy that onto your PATH as `
 | `--slope-radius METRES` | How far around a cup the ground has to be surveyed and gentle (default 1) |
 | `--from YYYY-MM-DD`, `--days N` | The days to plan (default 7, from today) |
 | `--rotate` | Take the front, middle and back of each green in turn |
+| `--sheet` | Print distances from the front and the side, in place of x and y. Not with `--csv` |
 | `--csv` | Print the new cups as rows for cups.csv, with no header |
 
 The first four are required. The planner never changes your files, so to keep a plan, run it again
@@ -56,8 +57,8 @@ output couldn't be written.
 ## Front, middle and back
 A green's depth is its outline's extent in the direction of play, from its frontmost point to its
 backmost. Lines square to play cut that into equal thirds, and a position exactly on one of them is in
-the middle. The direction is the `approach` line in the green's file, and `--rotate` refuses a course
-in which a green has none.
+the middle. The direction is the `approach` line in the green's file, and `--rotate` or `--sheet`
+refuses a course in which a green has none.
 
 `--rotate` makes one third due on each green each day, so 18 greens have six due in each third. On
 1 January 2027, the first green listed is due front, the second middle, the third back, the fourth
@@ -69,6 +70,34 @@ and recovery. If that third has no spot, the day gets the least worn on the whol
 has a note such as `middle is due, but has no spot: slope`. The rules are named as for "no spot
 qualifies", but from that third's spots alone, or `edge` if it holds none. The note doesn't affect the
 exit code or standard error. To keep a rotated plan, give `--rotate` with `--csv` too.
+
+## A sheet to cut from
+`--sheet` prints the same plan, with the same exit code and standard error, as distances to tape. It
+works with or without `--rotate`.
+
+    $ cupplan example --max-slope 3 --edge 3 --recovery-distance 2 --recovery-days 14 \
+        --from 2027-05-01 --days 3 --rotate --sheet
+    date        green  third   depth (m)  front (m)  side (m)
+    2027-05-01  1      front       24.20       6.00    3.34 R
+    2027-05-01  2      middle      27.95      18.34    4.35 L
+    2027-05-02  1      middle      24.20      12.40    3.02 L
+    2027-05-02  2      back        27.95      24.67    3.98 L
+    2027-05-03  1      back        24.20      19.30    4.27 R
+    2027-05-03  2      front       27.95       3.45    4.41 R
+
+- `third` is where the cup really is, whichever was due.
+- `front` is the distance along the direction of play, from level with the green's frontmost point.
+- For `side`, take the line through the cup, square to play, and the leftmost and rightmost points
+  where it meets the outline. It's the distance to the nearer, with L or R as the golfer sees it, and L
+  for an exact tie. On a green with two lobes, the tape may cross the gap between them.
+
+Distances are rounded to the centimetre, with halves up. Limits, thirds and the nearer side are judged
+before rounding. **Where the line just grazes the outline,** as at the tip of a lobe, a few millimetres
+of `front` can move the point that `side` starts from by metres. Check such a cup by its x and y.
+
+Saved cups are measured too, so a kept plan can be reprinted. Each different position that's saved for
+a day gets a row, in the order of cups.csv, and its note has just that cup's broken rules. A day with no
+spot, or a saved cup on or outside the outline, has `-` in all four columns.
 
 ## The files
 A course is a folder such as [example/](example). Everything is in metres, from an origin of your

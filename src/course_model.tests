@@ -82,11 +82,18 @@ pub fn Course.options(self) -> Text {
     + if @is_rotated { " --rotate" } else { "" }
 }
 
-// `positions` has one space between its words, and `rows` is what --csv prints.
-pub data Expected { exit_code: Int, positions: List<Text>, rows: Text, messages: Text }
+// `positions` and `sheet` have one space between their words, and `rows` is what --csv prints.
+pub data Expected {
+  exit_code: Int,
+  positions: List<Text>,
+  sheet: List<Text>,
+  rows: Text,
+  messages: Text,
+}
 
-// A green's day. `reasons` is empty unless it has no spot.
-data Answer { day: Int, cells: Text, row: Text = "", reasons: Text = "" }
+// A green's day. `measured` has its rows in the sheet, and `reasons` is empty unless it has no
+// spot.
+data Answer { day: Int, cells: Text, measured: List<Text> = [], row: Text = "", reasons: Text = "" }
 
 // Spots can tie on wear, so this takes the command's choice from `printed_rows`, if it's as good as
 // any. Where it isn't, or there's none, the answer asks for a better one.
@@ -109,9 +116,15 @@ pub fn Course.expected(self, printed_rows: Str) -> Expected {
   var positions: List<Text> = ["date green x (m) y (m) slope"]
   for answer in answers { positions.push("{date(answer.day)} {answer.cells}") }
 
+  var sheet: List<Text> = ["date green third depth (m) front (m) side (m)"]
+  for answer in answers {
+    sheet.append(answer.measured.map(cells => "{date(answer.day)} {cells}"))
+  }
+
   Expected {
     exit_code: if explanations.is_empty() { 0 } else { 1 },
     positions,
+    sheet,
     rows: answers.map(answer => answer.row).join(""),
     messages: @warnings() + explanations,
   }
@@ -135,14 +148,15 @@ fn Course.answers_for(self, name: Str, take world: World, printed_rows: Str) -> 
     }
 
     if world.cups.any(cup => cup.day == day) {
-      answers.push(already_saved(name, day, world))
+      answers.push(@already_saved(name, day, world))
     } else if open.is_empty() {
       answers.push(no_spot(name, day, least_broken(verdicts), world.limits))
     } else if open.first_where(spot => printed_rows.contains(row(name, day, spot))) is some(spot)
         and world.is_least_worn(spot, open, day) {
       slope = world.slopes_near(spot).filter_map(known => known).max_by(known => known) else 0.0
       cells = "{name} {tenths(spot.x)} {tenths(spot.y)} {(slope / 100.0).to_fixed(2)}%{note}"
-      answers.push(Answer { day, cells, row: row(name, day, spot) })
+      measured: List<Text> = ["{name} {world.measurements(spot, hundredths)}{note}"]
+      answers.push(Answer { day, cells, measured, row: row(name, day, spot) })
       world.cups.push(Cup { day, at: spot })
     } else {
       answers.push(Answer { day, cells: "", row: "{date(day)},{name},the least worn open spot\n" })
@@ -154,17 +168,33 @@ fn Course.answers_for(self, name: Str, take world: World, printed_rows: Str) -> 
 
 fn tenths(millimetres: Int) -> Text { (F64(millimetres) / 1000.0).to_fixed(1) }
 
+fn hundredths(centimetres: Int) -> Text { (F64(centimetres) / 100.0).to_fixed(2) }
+
 fn row(name: Str, day: Int, spot: Point) -> Text {
   "{date(day)},{name},{tenths(spot.x)},{tenths(spot.y)}\n"
 }
 
-fn already_saved(name: Str, day: Int, world: World) -> Answer {
-  broken = world.cups.filter(cup => cup.day == day).flat_map(cup => world.rules_broken_by(cup))
+fn Course.already_saved(self, name: Str, day: Int, world: World) -> Answer {
+  var saved = List<Cup>()
+  for Booking { green, cup } in @record {
+    if green == name and cup.day == day { saved.push_unique(cup) }
+  }
+
+  measured = saved.map(cup => {
+    cells = if world.holds(cup.at) { world.measurements(cup.at, hundredths) } else { "- - - -" }
+    "{name} {cells} {saved_note(world.rules_broken_by(cup))}"
+  })
+
+  broken = saved.flat_map(cup => world.rules_broken_by(cup))
+  Answer { day, cells: "{name} - - - {saved_note(broken)}", measured }
+}
+
+fn saved_note(broken: [Rule]) -> Text {
   named = ["recovery", "slope", "unsurveyed", "edge"].filter(
     word => broken.any(rule => rule.name == word)
   )
   but = if named.is_empty() { "" } else { ", but breaks {named.join(" + ")}" }
-  Answer { day, cells: "{name} - - - already in cups.csv{but}" }
+  "already in cups.csv{but}"
 }
 
 fn sets_in_order(counts: Map<List<Rule>, Int>) -> List<List<Rule>> {
@@ -182,11 +212,8 @@ fn no_spot(name: Str, day: Int, counts: Map<List<Rule>, Int>, limits: Limits) ->
     "  {spots} only on {rules.map(rule => wording(rule, limits)).join(" and ")}\n"
   })
 
-  Answer {
-    day,
-    cells: "{name} - - - no spot qualifies: {blame(counts)}",
-    reasons: reasons.join(""),
-  }
+  cells = "{name} - - - no spot qualifies: {blame(counts)}"
+  Answer { day, cells, measured: [cells.replace("- - -", "- - - -")], reasons: reasons.join("") }
 }
 
 fn wording(rule: Rule, limits: Limits) -> Text {

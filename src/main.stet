@@ -9,7 +9,9 @@ import ./course { NamedGreen, Refusal, read_course }
 import ./fields { Metres }
 import ./planner { is_free, is_right, plan }
 import ./recovery { avoids_other_cups }
-import ./report { GreenPlan, Percent, breach_warning, explanations, position_table, record_rows }
+import ./report {
+  GreenPlan, Percent, breach_warning, cutting_sheet, explanations, position_table, record_rows,
+}
 import ./spots { Green, Limits, is_good_ground }
 import ./thirds { Rotation }
 
@@ -21,16 +23,17 @@ type PlanDays = Int where it >= 1, "has to be at least 1"
 // Plans daily hole positions. COURSE is a folder with NAME.green for each green, and cups.csv.
 data Options {
   course: cli.File,
-  max_slope: SlopeOption,             // the steepest ground allowed around a cup
-  slope_radius: RadiusOption = 1,     // how far around a cup the ground counts
-  edge: DistanceOption,               // the least distance from a cup to the outline
+  max_slope: SlopeOption,  // the steepest ground allowed around a cup
+  slope_radius: RadiusOption = 1,  // how far around a cup the ground counts
+  edge: DistanceOption,  // the least distance from a cup to the outline
   recovery_distance: DistanceOption,  // how far a cup stays from a recovering hole
-  recovery_days: Size,                // for how many days after its date a hole is recovering
-  from: Date?,                        // the first day to plan, if it isn't today
-  days: PlanDays = 7,                 // how many days to plan
-  rotate: Bool,                       // take the front, middle and back of each green in turn
-  csv: Bool,                          // print rows to add to cups.csv, in place of the table
-}
+  recovery_days: Size,  // for how many days after its date a hole is recovering
+  from: Date?,  // the first day to plan, if it isn't today
+  days: PlanDays = 7,  // how many days to plan
+  rotate: Bool,  // take the front, middle and back of each green in turn
+  sheet: Bool,  // print distances from the front and side, in place of x and y
+  csv: Bool,  // print rows to add to cups.csv, in place of the table
+} where not (sheet and csv), "--sheet and --csv can't be given together"
 
 Options is cli.Cli {
   course as "COURSE",
@@ -90,6 +93,7 @@ spec fn is_plan_for(
   green_plan.name == named.name
     and (rotation is not none) == options.rotate
     and green_plan.green == named.green
+    and green_plan.recorded == recorded
     and entries.size == options.days
     and are_the_breaches(green_plan.breaches, named.green, options.limits(), named.rows, start, end)
     and every index, entry in entries {
@@ -124,6 +128,15 @@ pub proof fn sound_plan_meets_the_limits(
   }
 }
 
+fn check_approaches(course: [NamedGreen], option: Str) {
+  claim succeeds == every named in course { named.green.approach is not none }
+
+  named = course.first_where(named => named.green.approach is none) else return
+  fail Refusal {
+    message: "{named.name}.green: {option} needs a line \"approach X Y\" before the origin",
+  }
+}
+
 fn plan_course(options: Options) -> List<GreenPlan> {
   claim if succeeds {
     any read_course(_) returned course {
@@ -140,11 +153,8 @@ fn plan_course(options: Options) -> List<GreenPlan> {
     else fail Refusal { message: "the plan would run past the year 9999" }
 
   course = read_course(options.course.path())
-  if options.rotate and course.first_where(named => named.green.approach is none) is some(named) {
-    fail Refusal {
-      message: "{named.name}.green: --rotate needs a line \"approach X Y\" before the origin",
-    }
-  }
+  if options.rotate { check_approaches(course, "--rotate") }
+  if options.sheet { check_approaches(course, "--sheet") }
 
   (start, end) = (first.day_number(), last.day_number())
   List.filled_by(course.size, place => {
@@ -155,7 +165,7 @@ fn plan_course(options: Options) -> List<GreenPlan> {
     rotation = options.rotation(named.green, place)
     entries = plan(named.green, options.limits(), cups, start, end, rotation)
     breaches = find_breaches(named.green, options.limits(), named.rows, start, end)
-    GreenPlan { name: named.name, green: named.green, entries, breaches }
+    GreenPlan { name: named.name, green: named.green, recorded: cups, entries, breaches }
   })
 }
 
@@ -172,6 +182,8 @@ fn main() -> u8 {
           and output
             == if options.csv {
               record_rows(plans).bytes
+            } else if options.sheet {
+              cutting_sheet(plans).bytes
             } else {
               position_table(plans, options.limits()).bytes
             }
@@ -197,7 +209,14 @@ fn main() -> u8 {
     }
   }
 
-  output = if options.csv { record_rows(plans) } else { position_table(plans, options.limits()) }
+  output = if options.csv {
+    record_rows(plans)
+  } else if options.sheet {
+    cutting_sheet(plans)
+  } else {
+    position_table(plans, options.limits())
+  }
+
   io.write_stdout(output) catch e { return stop(3, "the output is incomplete: {e}") }
 
   for green_plan in plans {

@@ -274,9 +274,20 @@ fn check_against_model(course: Course, folder: Str, has_approaches: Bool) -> Tex
     stderr: expected.messages,
   }
 
-  expect positions.stdout.lines().map(line => line.words().list().join(" ")) == expected.positions
+  expect single_spaced(positions.stdout) == expected.positions
   expect positions.exit_code == expected.exit_code and positions.stderr == expected.messages
+
+  if has_approaches {
+    sheet = run_command("{folder} {course.options()} --sheet")
+    expect single_spaced(sheet.stdout) == expected.sheet
+    expect sheet.exit_code == expected.exit_code and sheet.stderr == expected.messages
+  }
+
   positions.stdout + positions.stderr
+}
+
+fn single_spaced(text: Str) -> List<Text> {
+  text.lines().map(line => line.words().list().join(" "))
 }
 
 test "all that the command prints agrees with a slow model" with scenarios {
@@ -619,12 +630,13 @@ test "a due third that's too small to hold a spot is blamed on the edge" with sc
   })
 }
 
-test "--rotate refuses a course in which a green has no approach" with scenarios {
+test "either option refuses a course in which a green has no approach" with scenarios {
   with_course(() => {
+    option = each("--rotate", "--sheet")
     write_file("c/1.green", oblong_green(9, 12, "0 1"))
     write_file("c/2.green", oblong_green(9, 12, ""))
-    expect run_command("c {tilted_rules} --days 1 --rotate")
-      == refused(`2.green: --rotate needs a line "approach X Y" before the origin`)
+    expect run_command("c {tilted_rules} --days 1 {option}")
+      == refused("2.green: {option} needs a line \"approach X Y\" before the origin")
   })
 }
 
@@ -633,5 +645,99 @@ test "an approach of 0 0 stops the plan, even if it isn't needed" with scenarios
     write_file("c/1.green", oblong_green(9, 12, "0 0"))
     expect run_command("c {tilted_rules}")
       == refused("1.green, line 6: an approach of 0 0 has no direction")
+  })
+}
+
+test "--sheet measures a rotated plan, whose cycle a saved cup doesn't shift" with scenarios {
+  with_course(() => {
+    write_three_greens(["2027-04-30,2,3,6.5", "2027-04-11,10,9,3", "2027-05-02,2,6,9.5"])
+    stdout = """
+      date        green  third   depth (m)  front (m)  side (m)
+      2027-05-01  1      front       12.00       2.00    2.00 L
+      2027-05-01  2      middle      12.00       8.00    2.00 L
+      2027-05-01  10     back        12.00      10.00    2.00 L
+      2027-05-02  1      middle      12.00       8.00    2.00 R
+      2027-05-02  2      front       12.00       2.50    3.00 L  already in cups.csv
+      2027-05-02  10     front       12.00       2.00    2.00 R
+      2027-05-03  1      back        12.00      10.00    2.00 L
+      2027-05-03  2      front       12.00       2.00    2.00 R
+      2027-05-03  10     middle      12.00       4.00    2.00 L
+
+      """
+    expect run_command("c {tilted_rules} --days 3 --rotate --sheet") == CommandResult { stdout }
+  })
+}
+
+test "a rotated day with no spot at all is explained as any other is" with scenarios {
+  with_course(() => {
+    write_tiered_green()
+    options = "{tilted_rules.replace("distance 2", "distance 2.5")} --days 3"
+    stdout = """
+      date        green  third  depth (m)  front (m)  side (m)
+      2027-05-01  1      front      12.00       2.00    2.00 R
+      2027-05-02  1      -              -          -         -  no spot qualifies: recovery, slope, edge
+      2027-05-03  1      -              -          -         -  no spot qualifies: recovery, slope, edge
+
+      """
+    stderr = run_command("c {options}").stderr
+    expect stderr.starts_with("green 1, 2027-05-02 to 2027-05-03: no spot qualifies\n")
+    expect run_command("c {options} --rotate --sheet")
+      == CommandResult { exit_code: 1, stdout, stderr }
+  })
+}
+
+test "--sheet has a row for each different saved cup, with just its own rules" with scenarios {
+  with_course(() => {
+    write_file(
+      "c/1.green",
+      oblong_green(12, 12, "0 1").replace("0 12", "9 12\n9 6\n7 6\n7 12\n0 12"),
+    )
+    write_cups([
+      "2027-05-01,1,6,4",
+      "2027-05-02,1,5.5,8",
+      "2027-05-03,1,10.5,10.005",
+      "2027-05-03,1,0.5,3.999",
+      "2027-05-03,1,10.5,10.005",
+      "2027-05-04,1,8,10",
+    ])
+    options = "{tilted_rules.replace("edge 2", "edge 1")} --days 4"
+    stdout = """
+      date        green  third   depth (m)  front (m)  side (m)
+      2027-05-01  1      middle      12.00       4.00    6.00 L  already in cups.csv
+      2027-05-02  1      middle      12.00       8.00    5.50 L  already in cups.csv
+      2027-05-03  1      back        12.00      10.01    1.50 R  already in cups.csv
+      2027-05-03  1      front       12.00       4.00    0.50 L  already in cups.csv, but breaks unsurveyed + edge
+      2027-05-04  1      -               -          -         -  already in cups.csv, but breaks edge
+
+      """
+    stderr = run_command("c {options}").stderr
+    expect stderr.contains("line 5: this cup breaks unsurveyed")
+    expect stderr.contains("line 7: this cup breaks edge")
+    expect run_command("c {options} --sheet") == CommandResult { exit_code: 1, stdout, stderr }
+  })
+}
+
+test "--sheet measures along the direction of play, at any angle" with scenarios {
+  with_course(() => {
+    write_file("c/1.green", oblong_green(9, 12, "3 4"))
+    write_file("c/2.green", oblong_green(9, 12, "-1 1"))
+    write_cups(["2027-05-01,1,4,5", "2027-05-01,2,6,3"])
+    stdout = """
+      date        green  third   depth (m)  front (m)  side (m)
+      2027-05-01  1      middle      15.00       6.40    5.00 L  already in cups.csv
+      2027-05-01  2      front       14.85       4.24    4.24 L  already in cups.csv
+      2027-05-02  1      back        15.00      12.20    2.50 R
+      2027-05-02  2      back        14.85      12.02    2.83 L
+
+      """
+    expect run_command("c {tilted_rules} --days 2 --sheet") == CommandResult { stdout }
+  })
+}
+
+test "--sheet with --csv is a mistake" with scenarios {
+  with_course(() => {
+    write_file("c/1.green", oblong_green(9, 12, "0 1"))
+    expect run_command("c {tilted_rules} --sheet --csv")
+      == refused("--sheet and --csv can't be given together (see --help)")
   })
 }

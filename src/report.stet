@@ -2,10 +2,15 @@
 import csv
 import time { Date, DayNumber }
 import unicode
+import ./approach { Approach }
 import ./breaches { Breach }
 import ./fields { Metres }
+import ./geometry { Point }
+import ./lengths { Length }
+import ./measurements { measure }
 import ./obstacles { Obstacle, Rule }
 import ./planner { Entry }
+import ./recovery { Cup }
 import ./spots { Green, Limits }
 import ./survey { Survey }
 
@@ -13,7 +18,13 @@ import ./survey { Survey }
 pub type Percent = Decimal(2)
 
 // All of a course's plans cover the same days.
-pub data GreenPlan { name: Text, green: Green, entries: List<Entry>, breaches: List<Breach> }
+pub data GreenPlan {
+  name: Text,
+  green: Green,
+  recorded: List<Cup>,  // in the order of cups.csv
+  entries: List<Entry>,
+  breaches: List<Breach>,
+}
 
 // Whether every day has a cup, and no saved cup breaks a rule.
 pub fn GreenPlan.is_sound(self) -> Bool {
@@ -32,8 +43,8 @@ pub fn position_table(plans: [GreenPlan], limits: Limits) -> Text {
         slope = plan.green.survey.percent_near(at, limits.slope_radius)
         [position(at.x), position(at.y), "{slope.to_fixed(2)}%"] + miss_note(entry)
       }
-      :already_recorded => ["-", "-", "-", saved_note(plan.breaches, entry.day)]
-      :no_spot(obstacles) => ["-", "-", "-", "no spot qualifies: {names_of(obstacles)}"]
+      :already_recorded => ["-", "-", "-", saved_note(plan.breaches, cup => cup.day == entry.day)]
+      :no_spot(obstacles) => ["-", "-", "-", no_spot_note(obstacles)]
     }
 
     rows.push([date(entry.day), plan.name] + cells)
@@ -41,6 +52,39 @@ pub fn position_table(plans: [GreenPlan], limits: Limits) -> Text {
 
   unicode.format_table(rows, [:left, :left, :right, :right, :right])
 }
+
+// A table to cut from, with a row for each new or saved cup. Every green has to have an approach.
+pub fn cutting_sheet(plans: [GreenPlan]) -> Text {
+  var rows: List<List<Text>> = [["date", "green", "third", "depth (m)", "front (m)", "side (m)"]]
+  each_by_day(plans, (plan, entry) => {
+    start: List<Text> = [date(entry.day), plan.name]
+    match entry.outcome {
+      :cut(at) => rows.push(start + measured(plan.green, at) + miss_note(entry))
+      :already_recorded => for saved in Set.of(plan.recorded.filter(cup => cup.day == entry.day)) {
+        note = saved_note(plan.breaches, cup => cup == saved)
+        rows.push(start + measured(plan.green, saved.at) + [note])
+      }
+      :no_spot(obstacles) => rows.push(start + unmeasured + [no_spot_note(obstacles)])
+    }
+  })
+
+  unicode.format_table(rows, [:left, :left, :left, :right, :right, :right])
+}
+
+const unmeasured: List<Text> = ["-", "-", "-", "-"]
+
+fn measured(green: Green, cup: Point) -> List<Text> {
+  approach = green.approach else panic("--sheet refuses a green that has no approach")
+  found = measure(green.outline, approach, cup) else return unmeasured
+  side = "{on_tape(found.side, approach)} {found.hand.letter}"
+  [found.third.name, on_tape(found.depth, approach), on_tape(found.front, approach), side]
+}
+
+fn on_tape(length: Length, approach: Approach) -> Text {
+  Hundredths.units(length.centimetres(approach)).text()
+}
+
+type Hundredths = Decimal(2)
 
 // The new cups, as rows to add to the end of cups.csv.
 pub fn record_rows(plans: [GreenPlan]) -> Text {
@@ -61,13 +105,16 @@ fn each_by_day(plans: [GreenPlan], visit: fn(GreenPlan, Entry)) {
   }
 }
 
-fn saved_note(breaches: [Breach], day: DayNumber) -> Text {
+// The note for a row that stands for some saved cups.
+fn saved_note(breaches: [Breach], is_shown: fn(Cup) -> Bool) -> Text {
   broken = Rule.all.filter(
-    rule => breaches.any(breach => breach.row.cup.day == day and breach.rules.has(rule))
+    rule => breaches.any(breach => is_shown(breach.row.cup) and breach.rules.has(rule))
   )
   if broken.is_empty() { return "already in cups.csv" }
   "already in cups.csv, but breaks {name_all(broken)}"
 }
+
+fn no_spot_note(obstacles: [Obstacle]) -> Text { "no spot qualifies: {names_of(obstacles)}" }
 
 // A cell if the entry's cup is outside the third that was due, and otherwise none.
 fn miss_note(entry: Entry) -> List<Text> {

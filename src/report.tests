@@ -3,7 +3,13 @@ import ./samples { at, square_green, usual }
 
 fn plan_of(name: Str, outcomes: [Outcome]) -> GreenPlan {
   entries = List.filled_by(outcomes.size, day => Entry { day, outcome: outcomes[day] })
-  GreenPlan { name, green: square_green(20, (x, _) => 125 * x), entries, breaches: [] }
+  GreenPlan {
+    name,
+    green: square_green(20, (x, _) => 125 * x),
+    recorded: [],
+    entries,
+    breaches: [],
+  }
 }
 
 const crowded: Outcome = :no_spot([

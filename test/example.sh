@@ -14,6 +14,17 @@ date        green  x (m)  y (m)  slope
 2027-05-02  2        4.4   13.0  2.37%
 END
 
+"$PROGRAM" course --max-slope 3 $rules --days 3 --rotate --sheet > out
+diff - out <<'END'
+date        green  third   depth (m)  front (m)  side (m)
+2027-05-01  1      front       24.20       6.00    3.34 R
+2027-05-01  2      middle      27.95      18.34    4.35 L
+2027-05-02  1      middle      24.20      12.40    3.02 L
+2027-05-02  2      back        27.95      24.67    3.98 L
+2027-05-03  1      back        24.20      19.30    4.27 R
+2027-05-03  2      front       27.95       3.45    4.41 R
+END
+
 code=0
 "$PROGRAM" course --max-slope 1.5 $rules --days 2 > out 2> err || code=$?
 test "$code" = 1
