@@ -23,16 +23,16 @@ type PlanDays = Int where it >= 1, "has to be at least 1"
 // Plans daily hole positions. COURSE is a folder with NAME.green for each green, and cups.csv.
 data Options {
   course: cli.File,
-  max_slope: SlopeOption,  // the steepest ground allowed around a cup
-  slope_radius: RadiusOption = 1,  // how far around a cup the ground counts
-  edge: DistanceOption,  // the least distance from a cup to the outline
+  max_slope: SlopeOption,             // the steepest ground allowed around a cup
+  slope_radius: RadiusOption = 1,     // how far around a cup the ground counts
+  edge: DistanceOption,               // the least distance from a cup to the outline
   recovery_distance: DistanceOption,  // how far a cup stays from a recovering hole
-  recovery_days: Size,  // for how many days after its date a hole is recovering
-  from: Date?,  // the first day to plan, if it isn't today
-  days: PlanDays = 7,  // how many days to plan
-  rotate: Bool,  // take the front, middle and back of each green in turn
-  sheet: Bool,  // print distances from the front and side, in place of x and y
-  csv: Bool,  // print rows to add to cups.csv, in place of the table
+  recovery_days: Size,                // for how many days after its date a hole is recovering
+  from: Date?,                        // the first day to plan, if it isn't today
+  days: PlanDays = 7,                 // how many days to plan
+  rotate: Bool,                       // take the front, middle and back of each green in turn
+  sheet: Bool,                        // print distances to tape, in place of x and y
+  csv: Bool,                          // print rows to add to cups.csv, in place of the table
 } where not (sheet and csv), "--sheet and --csv can't be given together"
 
 Options is cli.Cli {

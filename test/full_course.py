@@ -2,6 +2,7 @@
 """Plans a year for a full course with the built program, and checks each printed position.
 
 The course has 18 greens, with 200 corners each, a height for every 10 cm, and ten years of cups.
+It's planned with and without --rotate, and the rotated plan's sheet is checked against its cups.
 The check uses the formulas that the files were made from, and nothing of the planner's.
 """
 import datetime
@@ -12,6 +13,7 @@ import subprocess
 FIRST = datetime.date(2027, 1, 1)
 DAYS = 365
 GREENS = range(1, 19)
+THIRDS = ["front", "middle", "back"]
 
 
 def corners(green):
@@ -19,6 +21,10 @@ def corners(green):
         angle = index * math.tau / 200
         reach = 12 + 2 * math.cos(2 * angle + green) + math.sin(3 * angle)
         yield round(reach * math.cos(angle), 3), round(reach * math.sin(angle), 3)
+
+
+def approach(green):
+    return round(1000 * math.cos(green), 3), round(1000 * math.sin(green), 3)
 
 
 def height(x, y):
@@ -34,6 +40,7 @@ def write_green(green):
     steps = [step / 10 for step in range(-160, 161)]
     with open(f"course/{green}.green", "w") as file:
         print("outline", *(f"{x} {y}" for x, y in corners(green)), sep="\n", file=file)
+        print("approach", *approach(green), file=file)
         print("origin -16 -16\nspacing 0.1\nheights 321 321", file=file)
         for y in steps:
             print(*(f"{height(x, y):.4f}" if is_surveyed(x, y) else "?" for x in steps), file=file)
@@ -57,13 +64,16 @@ with open("course/cups.csv", "w") as record:
         for age in range(1, 3651):
             print(FIRST - datetime.timedelta(age), green, *past_cup(age), sep=",", file=record)
 
-rules = "--max-slope 3 --edge 3 --recovery-distance 2 --recovery-days 14"
-command = [os.environ["PROGRAM"], "course", *f"{rules} --from {FIRST} --days {DAYS} --csv".split()]
-printed = subprocess.run(command, check=True, stdout=subprocess.PIPE, text=True).stdout
-rows = [line.split(",") for line in printed.splitlines()]
-assert len(rows) == DAYS * len(GREENS)
 
-for green in GREENS:
+def plan(options):
+    rules = "--max-slope 3 --edge 3 --recovery-distance 2 --recovery-days 14"
+    arguments = f"course {rules} --from {FIRST} --days {DAYS} {options}".split()
+    command = [os.environ["PROGRAM"], *arguments]
+    return subprocess.run(command, check=True, stdout=subprocess.PIPE, text=True).stdout.splitlines()
+
+
+def check_limits(green, rows):
+    assert len(rows) == DAYS * len(GREENS)
     outline = list(corners(green))
     sides = list(zip(outline, outline[1:] + outline[:1]))
     cups = [past_cup(age) for age in range(14, 0, -1)]
@@ -79,3 +89,37 @@ for green in GREENS:
         cups.append(cup)
 
     assert len(set(cups)) > 300, f"green {green} reuses too many spots"
+
+
+def check_sheet(green, rows, sheet):
+    # The green is turned so that play is along the real axis, with the golfer's left above it.
+    heading = complex(*approach(green))
+    turn = abs(heading) / heading
+    outline = [complex(*corner) * turn for corner in corners(green)]
+    front = min(corner.real for corner in outline)
+    depth = max(corner.real for corner in outline) - front
+    for day in range(DAYS):
+        index = day * len(GREENS) + green - 1
+        row, cells = rows[index], sheet[index].split()
+        cup = complex(float(row[2]), float(row[3])) * turn
+        meetings = [
+            (start + (end - start) * (cup - start).real / (end - start).real - cup).imag
+            for start, end in zip(outline, outline[1:] + outline[:1])
+            if (start.real < cup.real) != (end.real < cup.real)
+        ]
+        side, hand = min((max(meetings), "L"), (-min(meetings), "R"))
+        third = THIRDS[int(3 * (cup.real - front) / depth)]
+        distances = [f"{metres:.2f}" for metres in (depth, cup.real - front, side)]
+        assert cells[:7] == [*row[:2], third, *distances, hand], (row, cells)
+
+        due = THIRDS[(green - 1 + day) % 3]
+        assert cells[7:10] == ([] if third == due else [due, "is", "due,"]), cells
+
+
+plain, rotated = ([line.split(",") for line in plan(f"{mode} --csv")] for mode in ("", "--rotate"))
+sheet = plan("--rotate --sheet")[1:]
+assert len(sheet) == len(rotated)
+for green in GREENS:
+    check_limits(green, plain)
+    check_limits(green, rotated)
+    check_sheet(green, rotated, sheet)
