@@ -157,16 +157,27 @@ fn plan_course(options: Options) -> List<GreenPlan> {
   if options.sheet { check_approaches(course, "--sheet") }
 
   (start, end) = (first.day_number(), last.day_number())
-  List.filled_by(course.size, place => {
-    named = course[place]
+  var plans = List<GreenPlan>()
+  for place, named in course {
+    invariant plans.size == place
+    invariant every index, done in plans { is_plan_for(done, course[index], index, options, first) }
+
     for line in named.warnings(start - options.recovery_days) { io.print_error(line) }
 
     cups = named.rows.map(row => row.cup)
     rotation = options.rotation(named.green, place)
     entries = plan(named.green, options.limits(), cups, start, end, rotation)
     breaches = find_breaches(named.green, options.limits(), named.rows, start, end)
-    GreenPlan { name: named.name, green: named.green, recorded: cups, entries, breaches }
-  })
+    plans.push(GreenPlan {
+      name: named.name,
+      green: named.green,
+      recorded: cups,
+      entries,
+      breaches,
+    })
+  }
+
+  plans
 }
 
 fn stop(exit_code: u8, message: Str) -> u8 {

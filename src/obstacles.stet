@@ -46,6 +46,26 @@ pub spec fn faults_of(spot: Spot, holes: [Cup], distance: Distance) -> Faults {
   }
 }
 
+// Whether each obstacle is all that stops one of the spots, no smaller part of it is, and every
+// spot is stopped by one of them.
+pub spec fn explain(
+  obstacles: [Obstacle],
+  spots: [Spot],
+  holes: [Cup],
+  distance: Distance,
+) -> Bool {
+  opaque
+  each_stops_a_spot = every obstacle in obstacles {
+    any spot in spots { faults_of(spot, holes, distance) == named(obstacle.rules) }
+  }
+
+  each_stops_a_spot and every spot in spots {
+    faults = faults_of(spot, holes, distance)
+    (any obstacle in obstacles { is_part_of(named(obstacle.rules), faults) })
+      and every obstacle in obstacles { not is_less_than(faults, named(obstacle.rules)) }
+  }
+}
+
 // A set of rules, with a bit for each.
 type RuleSet = Int where 0 <= it < 16
 
@@ -92,6 +112,8 @@ pub fn obstacles_to(spots: [Spot], holes: [Cup], distance: Distance) -> List<Obs
       is_part_of(named(obstacle.rules), faults_of(spot, holes, distance))
     }
   }
+
+  claim explain(result, spots, holes, distance)
 
   counts = count_by_rules(spots, holes, distance)
   if counts[0] > 0 { panic("a spot qualifies") }

@@ -1,13 +1,17 @@
 // Chooses a green's cups, one day after another.
 import time { DayNumber }
 import ./geometry { Distance, Point }
-import ./obstacles { Faults, Obstacle, faults_of, is_less_than, is_part_of, named, obstacles_to }
+import ./obstacles {
+  Faults, Obstacle, explain, faults_of, is_less_than, is_part_of, named, obstacles_to,
+}
 import ./outline { keeps_clear }
 import ./recovery { Cup, avoids, clash, is_far_from, recovering }
 import ./spots { Green, Limits, Spot, is_judged_right, is_spot, spots_on, suits }
 import ./survey { is_gentle, is_surveyed }
 import ./thirds { Extent, Rotation, Third, extent_of }
 import ./wear { Wear }
+
+part proofs/planner
 
 pub type Outcome = cut(Point) | already_recorded | no_spot(List<Obstacle>)
 
@@ -160,22 +164,7 @@ pub fn plan(
     entry = if not in_play.is_empty() {
       Entry { day, outcome: :already_recorded }
     } else {
-      holes = holes_to_avoid(recorded, entries, day, limits)
-      match rotation {
-        some(turn) => {
-          extent = Extent(green.outline, turn.approach)
-          choose_in_third(
-            day,
-            turn.due_on(day),
-            extent,
-            spots,
-            wear,
-            holes,
-            limits.recovery_distance,
-          )
-        }
-        none => Entry { day, outcome: choose(spots, wear, holes, limits.recovery_distance) }
-      }
+      plan_day(day, green, limits, recorded, entries, rotation, spots, wear)
     }
 
     entries.push(entry)
@@ -186,32 +175,44 @@ pub fn plan(
   entries
 }
 
-// Chooses from the whole green.
-fn choose(spots: [Spot], wear: Wear, holes: [Cup], distance: Distance) -> Outcome {
-  match least_worn(wear, at => is_far_from(at, holes, distance)) {
-    some(at) => :cut(at)
-    none => :no_spot(obstacles_to(spots, holes, distance))
-  }
-}
-
-// Chooses from the third that's due, or from the whole green if that has no spot.
-fn choose_in_third(
+// Plans a day that has no recorded cup. It tries the third that's due, and then the whole green.
+fn plan_day(
   day: DayNumber,
-  due: Third,
-  extent: Extent,
+  green: Green,
+  limits: Limits,
+  recorded: [Cup],
+  earlier: [Entry],
+  rotation: Rotation?,
   spots: [Spot],
   wear: Wear,
-  holes: [Cup],
-  distance: Distance,
 ) -> Entry {
-  best = least_worn(wear, at => extent.third_at(at) == due and is_far_from(at, holes, distance))
-  if best is some(at) { return Entry { day, outcome: :cut(at) } }
+  proved require every cup in recorded { cup.day != day }
+  proved require are_the_due_spots(spots, day, green, limits, none)
+  proved require every at: Point { wear.points.has(at) == suits(green, limits, at) }
+  claim result.day == day and is_right(result, green, limits, recorded, earlier, rotation)
 
-  outcome = choose(spots, wear, holes, distance)
-  if outcome is :no_spot(_) { return Entry { day, outcome } }
+  holes = holes_to_avoid(recorded, earlier, day, limits)
+  distance = limits.recovery_distance
+  var miss: Miss? = none
+  if rotation is some(turn) {
+    (extent, due) = (Extent(green.outline, turn.approach), turn.due_on(day))
+    best = least_worn(wear, at => extent.third_at(at) == due and is_far_from(at, holes, distance))
+    if best is some(at) { return Entry { day, outcome: :cut(at) } }
 
-  obstacles = obstacles_to(spots.filter(spot => extent.third_at(spot.at) == due), holes, distance)
-  Entry { day, outcome, miss: Miss { due, obstacles } }
+    in_third = spots.filter(spot => extent.third_at(spot.at) == due)
+    obstacles = obstacles_to(in_third, holes, distance)
+    proof blame_is_right(
+      obstacles, in_third, holes, day, green, limits, recorded, earlier, rotation,
+    )
+    miss = Miss { due, obstacles }
+  }
+
+  best = least_worn(wear, at => is_far_from(at, holes, distance))
+  if best is some(at) { return Entry { day, outcome: :cut(at), miss } }
+
+  obstacles = obstacles_to(spots, holes, distance)
+  proof blame_is_right(obstacles, spots, holes, day, green, limits, recorded, earlier, none)
+  Entry { day, outcome: :no_spot(obstacles) }
 }
 
 fn usable_points(spots: [Spot]) -> List<Point> {
