@@ -6,7 +6,13 @@ import ./geometry { square_grows }
 // It's part / whole of a millimetre, divided by the approach's length.
 pub data Length { part: i128, whole: Int = 1 } where whole > 0
 
-pub fn Length.is_at_most(self, other: Length) -> Bool { @part * other.whole <= other.part * @whole }
+pub spec fn is_no_longer(a: Length, b: Length) -> Bool { a.part * b.whole <= b.part * a.whole }
+
+pub fn Length.is_at_most(self, other: Length) -> Bool {
+  claim result == is_no_longer(self, other)
+
+  @part * other.whole <= other.part * @whole
+}
 
 // Whether the length is at least this many millimetres. Squares are compared, since the approach's
 // length may be irrational.
