@@ -1,7 +1,6 @@
 // Exact lengths along the direction of play and across it, and how they're rounded for a tape.
 import big { Integer }
 import ./approach { Approach }
-import ./geometry { square_grows }
 
 // It's part / whole of a millimetre, divided by the approach's length.
 pub data Length { part: i128, whole: Int = 1 } where whole > 0
@@ -45,11 +44,5 @@ proof fn against_root(number: Int, root: Int, square: Int, scale: Int, total: In
   require 0 <= root, root * root <= square < (root + 1) * (root + 1)
   claim (number <= 0 or number * number * scale <= total) == (number <= root)
 
-  if number > root {
-    square_grows(root + 1, number)
-    mul_monotonic(square + 1, number * number, scale)
-  } else if number > 0 {
-    square_grows(number, root)
-    mul_monotonic(number * number, square, scale)
-  }
+  if number > root { mul_monotonic(square + 1, number * number, scale) }
 }

@@ -57,6 +57,7 @@ pub fn Outline.new(corners: [Point]) -> Outline {
 
   var sides = List<Side>()
   for index, start in corners {
+    // So far, no corner has been dropped or moved.
     invariant sides == sides_between(corners, index)
     invariant every side in sides { corners.has(side.start) and corners.has(side.end) }
     invariant if corners.size > 0 {

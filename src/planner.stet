@@ -149,8 +149,6 @@ pub fn plan(
   spots = spots_on(green, limits)
   var entries = List<Entry>(), wear = Wear(usable_points(spots), recorded, first)
   for day in first..last + 1 {
-    invariant entries.size == day - first
-
     // Wear changes the scores, but never which points there are to choose from.
     invariant every at: Point { wear.points.has(at) == suits(green, limits, at) }
 

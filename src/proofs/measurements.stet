@@ -27,9 +27,6 @@ proof fn within_longer(start: Sighting, end: Sighting, short: Length, long: Leng
 proof fn fractions_in_order(a: Int, b: Int, c: Int, d: Int, e: Int, f: Int) {
   require b > 0, d > 0, f > 0, a * d <= c * b, c * f <= e * d
   claim a * f <= e * b
-
-  mul_monotonic(a * d, c * b, f)
-  mul_monotonic(c * f, e * d, b)
 }
 
 proof fn try_place(start: Sighting, end: Sighting, along: Fraction) {
