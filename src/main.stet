@@ -63,6 +63,8 @@ fn Options.limits(self) -> Limits {
 
 // The rotation of a green that has `place` others listed before it.
 fn Options.rotation(self, green: Green, place: Size) -> Rotation? {
+  claim if result is some(turn) { turn.place == place and green.approach == turn.approach }
+
   if @rotate and green.approach is some(approach) { Rotation { approach, place } } else { none }
 }
 
