@@ -168,6 +168,13 @@ the plan is put into words.
   that's dated outside the plan is said to break one.
 - With exit code 0, every green has a cup on each planned day, and each of those cups, saved or new,
   meets all your limits.
+- All of that holds with `--rotate` too. Each green's due third follows the cycle, by its place in the
+  list. A new cup is outside it only if no spot there meets all the rules, and the rules that are then
+  blamed are chosen as for a day with no spot, from that third alone.
+- Just the positions inside the outline are measured. Before rounding, `front` and `side` lead to the
+  position that was measured, and to no other. `side` is from the nearer of the two outermost meetings
+  with the outline, and from the left in a tie.
+- A distance is rounded to the nearest centimetre, with halves up.
 
 **Only tested:**
 - Reading the options and files: that each number is read as written, that no row is skipped, that
@@ -175,12 +182,19 @@ the plan is put into words.
   accepted. The test of whether two sides touch, which refuses an outline that crosses itself, is
   tried on every pair of sides in a small grid.
 - The choice by wear, and that it spreads the cups over the green.
+- The order in which greens are listed, that the rotation's first day is 1 January 2027, and that
+  ahead, left and right are the golfer's.
+- That the sheet has a row for each cup, with that cup's measurements and note, and that `--sheet`
+  refuses a green with no approach.
+- That without `--rotate` or `--sheet`, an `approach` line changes nothing.
 - What's printed: the table and its slopes, the rows for cups.csv, the wording and the counts of
-  spots in an explanation, the notes on saved days, the warnings, the exit code for a mistake, and
-  which day is today.
+  spots in an explanation, the notes on saved days and due thirds, the warnings, the exit code for a
+  mistake, and which day is today.
 
 Besides examples, the tests read back generated files, cut them short at every byte, and compare all
-that the command prints for 200 made-up courses with a slow model. Scripts check a year's plan for 18
-greens, and the time that a green takes when it's surveyed every 2 cm.
+that the command prints for 200 made-up courses with a slow model, and for 300 with `--rotate`. Scripts
+check a year's plan for 18 greens, a rotated one and its sheet, and the time that a green takes when
+it's surveyed every 2 cm.
 
-**Checked on every run:** a position is never rounded for printing. The planner would stop instead.
+**Checked on every run:** an x or a y is never rounded for printing, the line through a measured cup
+does meet the outline, and no distance on the sheet is negative. The planner would stop otherwise.
