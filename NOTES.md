@@ -1,10 +1,12 @@
 # Notes
 
 ## Open questions about the spec
-- Is the sixth case of the ticket for `--sheet` mistaken? It expects "line 5: this cup breaks edge" on
-  standard error. But that cup breaks `unsurveyed + edge`, as the case's own sheet says, and its warning
-  has always read "line 5: this cup breaks unsurveyed (…) and edge (…)". It's line 7 that breaks only
-  the edge. The warning is unchanged, since `--sheet` keeps standard error as it is, and by rule 9.
+- With `--leave`, what should happen if yesterday's cup would break a limit by staying? It may have been
+  saved on steep ground or near the edge, or one more day may bring it within the recovery days of a
+  booked cup. The ticket says that each green keeps its cup, but rules 1 to 4 and 8 forbid that one. So
+  it counts as a cup that can't be left, and its day is planned like any other, with no note or warning.
+  Someone then has to cut a cup on a day off. Would you rather have it left, with a warning and exit
+  code 1?
 
 ## Rules that must always hold
 1. No cup is planned where the ground around it is steeper than I allow.
@@ -23,6 +25,9 @@
 11. Before rounding, the sheet's measurements lead to the very cup that was checked, and to no other
     point.
 12. Without `--rotate` or `--sheet`, an `approach` line changes nothing, and no green needs one.
+13. A cup that's `left in play` is the very cup that its green had the day before. Rules 1 to 4 and 8
+    hold for it too, though its own rows don't count against it.
+14. Without `--leave`, no cup is left in play, and the option changes no answer.
 
 ## Other rules that a user would notice
 - Recovery counts from a cup's date. With 14 days of recovery, a cup of 1 May is avoided through
@@ -64,3 +69,7 @@
   third day, as far as recovery allows.
 - `--csv` doesn't say that a cup is outside its due third.
 - For `side`, the line meets the outline even where it only touches a corner, or runs along a side.
+- `--leave` takes lower case only, with no spaces, and may be given only once.
+- Only the days being planned can be left. If a plan starts on Monday and Sunday has no row, Saturday's
+  cup isn't carried over, even with `--leave sun,mon`.
+- A cup is chosen for the day that it's cut, with no thought for whether it can then be left.
