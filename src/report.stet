@@ -172,12 +172,20 @@ fn describe(rule: Rule, limits: Limits) -> Text {
   "{rule.name} ({detail})"
 }
 
-// Spots are at whole tenths of a metre, so this shows exactly the position that was checked.
+// Shows exactly the position that was checked. Spots are at whole tenths of a metre, but a saved
+// cup that's left in play needn't be.
 fn position(millimetres: Int) -> Text {
-  require millimetres % 100 == 0
-  claim Tenths.read(result) is some(shown) and shown.units * 100 == millimetres
+  claim if millimetres % 100 == 0 {
+    Tenths.read(result) is some(shown) and shown.units * 100 == millimetres
+  } else if millimetres % 10 == 0 {
+    Hundredths.read(result) is some(shown) and shown.units * 10 == millimetres
+  } else {
+    Metres.read(result) is some(shown) and shown.units == millimetres
+  }
 
-  Tenths.units(millimetres / 100).text()
+  if millimetres % 100 == 0 { return Tenths.units(millimetres / 100).text() }
+  if millimetres % 10 == 0 { return Hundredths.units(millimetres / 10).text() }
+  Metres.units(millimetres).text()
 }
 
 type Tenths = Decimal(1)

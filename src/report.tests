@@ -1,3 +1,4 @@
+import ./fields { read_point }
 import ./planner { Outcome }
 import ./samples { at, square_green, usual }
 
@@ -44,4 +45,13 @@ test "an explanation gives each rule's limit, once for a run of days" {
     green 7, 1970-01-05: no spot qualifies
       edge: the outline is too small to hold any spot
     """
+}
+
+test "a position has as many decimals as it needs, and at least one" {
+  expect [5000, 4200, 4250, 4001, -50, -1, 0].map(millimetres => position(millimetres)).join(" ")
+    == "5.0 4.2 4.25 4.001 -0.05 -0.001 0.0"
+}
+
+test "a printed position is read back from cups.csv as the very same" (point: Point) {
+  expect read_point(position(point.x), position(point.y), 1) == point
 }
