@@ -1,7 +1,7 @@
 import random
 import ./survey { PositiveDistance }
-import ./samples { at, green_text }
-import ./spots { Limits, spots_on }
+import ./samples { at, green_text, spots_of }
+import ./spots { Limits }
 
 const sample = """
   # The practice green
@@ -203,5 +203,5 @@ test "a damaged file is refused, or can be inspected" (position: u16, byte: Asci
     recovery_days: 0,
   }
 
-  _ = spots_on(green, limits)
+  _ = spots_of(green, limits)
 }

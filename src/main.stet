@@ -14,6 +14,7 @@ import ./report {
 }
 import ./spots { Green, Limits, is_good_ground }
 import ./thirds { Rotation }
+import ./weekdays { Weekdays }
 
 type SlopeOption = Percent where 0 <= it <= 100, "has to be from 0 to 100"
 type DistanceOption = Metres where 0 <= it <= 100_000, "has to be from 0 to 100000"
@@ -30,6 +31,7 @@ data Options {
   recovery_days: Size,                // for how many days after its date a hole is recovering
   from: Date?,                        // the first day to plan, if it isn't today
   days: PlanDays = 7,                 // how many days to plan
+  leave: Weekdays?,                   // the weekdays on which cups stay in play, such as sun,mon
   rotate: Bool,                       // take the front, middle and back of each green in turn
   sheet: Bool,                        // print distances to tape, in place of x and y
   csv: Bool,                          // print rows to add to cups.csv, in place of the table
@@ -43,7 +45,8 @@ Options is cli.Cli {
   recovery_distance as "--recovery-distance METRES",
   recovery_days as "--recovery-days N",
   from as "--from YYYY-MM-DD",
-  days as "--days N"
+  days as "--days N",
+  leave as "--leave DAYS"
 }
 
 fn Options.limits(self) -> Limits {
@@ -60,6 +63,8 @@ fn Options.limits(self) -> Limits {
     recovery_days: @recovery_days,
   }
 }
+
+fn Options.days_off(self) -> Weekdays { @leave else Weekdays {} }
 
 // The rotation of a green that has `place` others listed before it.
 fn Options.rotation(self, green: Green, place: Size) -> Rotation? {
@@ -118,7 +123,7 @@ pub proof fn sound_plan_meets_the_limits(
   spec limits = options.limits()
   spec recorded = named.rows.map(row => row.cup)
   claim every entry in green_plan.entries {
-    entry.outcome is :cut(_) or any cup in recorded { cup.day == entry.day }
+    entry.outcome is :cut(_) | :left(_) or any cup in recorded { cup.day == entry.day }
   }
 
   claim every row in named.rows {
@@ -168,7 +173,7 @@ fn plan_course(options: Options) -> List<GreenPlan> {
 
     cups = named.rows.map(row => row.cup)
     rotation = options.rotation(named.green, place)
-    entries = plan(named.green, options.limits(), cups, start, end, rotation)
+    entries = plan(named.green, options.limits(), cups, start, end, rotation, options.days_off())
     breaches = find_breaches(named.green, options.limits(), named.rows, start, end)
     plans.push(GreenPlan {
       name: named.name,

@@ -741,3 +741,184 @@ test "--sheet with --csv is a mistake" with scenarios {
       == refused("--sheet and --csv can't be given together (see --help)")
   })
 }
+
+const uneven = "0 0\n11 0\n12 12\n0 10"
+const narrow = "1 0\n9 1\n10 9\n0 12"
+
+// A green with these corners, on ground that climbs by 1.03%.
+fn write_sloping_green(name: Str, corners: Str) {
+  heights = """
+    40 40.01 40.02 40.03
+    40.04 40.05 40.06 40.07
+    40.08 40.09 40.1 40.11
+    40.12 40.13 40.14 40.15
+    """
+  survey = "origin 0 0\nspacing 4\nheights 4 4\n{heights}\n"
+  write_file("c/{name}.green", "outline\n{corners}\n{survey}")
+}
+
+const from_sunday = tilted_rules.replace("05-01", "05-02")
+
+test "--leave keeps a new cup in play" with scenarios {
+  with_course(() => {
+    write_sloping_green("1", uneven)
+    stdout = """
+      date        green  x (m)  y (m)  slope
+      2027-05-01  1        2.0    2.0  1.03%
+      2027-05-02  1        2.0    2.0  1.03%  left in play
+      2027-05-03  1        9.7    9.5  1.03%
+      2027-05-04  1        9.1    2.0  1.03%
+
+      """
+    expect run_command("c {tilted_rules} --days 4 --leave sun") == CommandResult { stdout }
+  })
+}
+
+test "a saved cup is left from the plan's first day, with a row for each day" with scenarios {
+  with_course(() => {
+    write_sloping_green("1", uneven)
+    write_sloping_green("2", narrow)
+    write_cups(["2027-05-01,1,5,4.2", "2027-05-01,2,3.5,7", "2027-05-01,2,3.5,7"])
+    stdout = """
+      2027-05-02,1,5.0,4.2
+      2027-05-02,2,3.5,7.0
+      2027-05-03,1,5.0,4.2
+      2027-05-03,2,3.5,7.0
+      2027-05-04,1,9.7,9.5
+      2027-05-04,2,7.2,2.8
+
+      """
+    expect run_command("c {from_sunday} --days 3 --leave mon,sun --csv") == CommandResult { stdout }
+  })
+}
+
+test "a saved day keeps its cups, and one with no cup to leave is planned" with scenarios {
+  with_course(() => {
+    for (name, corners) in [("1", uneven), ("2", narrow), ("3", uneven)] {
+      write_sloping_green(name, corners)
+    }
+
+    write_cups([
+      "2027-04-30,1,5,4.2",
+      "2027-05-01,2,3.5,7",
+      "2027-05-01,2,6,4",
+      "2027-05-01,3,3,3",
+      "2027-05-02,3,7,6.5",
+    ])
+    stdout = """
+      date        green  x (m)  y (m)  slope
+      2027-05-02  1        9.7    9.5  1.03%
+      2027-05-02  2        7.7    7.6  1.03%
+      2027-05-02  3          -      -      -  already in cups.csv
+      2027-05-03  1        9.7    9.5  1.03%  left in play
+      2027-05-03  2        7.7    7.6  1.03%  left in play
+      2027-05-03  3        7.0    6.5  1.03%  left in play
+      2027-05-04  1        2.0    8.3  1.03%
+      2027-05-04  2        2.9    2.3  1.03%
+      2027-05-04  3        2.0    8.3  1.03%
+
+      """
+    expect run_command("c {from_sunday} --days 3 --leave sun,mon") == CommandResult { stdout }
+  })
+}
+
+test "a cup is left whichever third is due, and the cycle doesn't shift" with scenarios {
+  with_course(() => {
+    write_sloping_green("1", "{uneven}\napproach 0 1")
+    write_sloping_green("2", "{narrow}\napproach 1 0")
+    stdout = """
+      date        green  third   depth (m)  front (m)  side (m)
+      2027-05-01  1      front       12.00       2.00    2.00 L
+      2027-05-01  2      middle      10.00       3.40    2.10 R
+      2027-05-02  1      front       12.00       2.00    2.00 L  left in play
+      2027-05-02  2      middle      10.00       3.40    2.10 R  left in play
+      2027-05-03  1      back        12.00       9.50    2.09 R
+      2027-05-03  2      front       10.00       2.30    2.11 L
+      2027-05-04  1      front       12.00       2.00    2.07 R
+      2027-05-04  2      middle      10.00       6.60    2.12 L
+
+      """
+    expect run_command("c {tilted_rules} --days 4 --leave sun --rotate --sheet")
+      == CommandResult { stdout }
+  })
+}
+
+test "a cup recovers from the last day that it's left" with scenarios {
+  with_course(() => {
+    write_file("c/1.green", small_green.replace("0 0.08\n0 0.08", "40 40\n40.04 40.04"))
+    stdout = """
+      date        green  x (m)  y (m)  slope
+      2027-05-01  1        2.0    2.0  1.00%
+      2027-05-02  1        2.0    2.0  1.00%  left in play
+      2027-05-03  1          -      -      -  no spot qualifies: recovery, unsurveyed + edge
+      2027-05-04  1          -      -      -  no spot qualifies: recovery, unsurveyed + edge
+      2027-05-05  1        2.0    2.0  1.00%
+
+      """
+    result = run_command("c {tilted_rules.replace("days 14", "days 2")} --days 5 --leave sun,tue")
+    expect result.stdout == stdout and result.exit_code == 1 and result.stderr.contains("recovery")
+  })
+}
+
+test "a cup wears the turf on each day that it's left" with scenarios {
+  with_course(() => {
+    write_sloping_green("1", uneven)
+    options = tilted_rules.replace("distance 2", "distance 0")
+    stdout = """
+      2027-05-01,1,2.0,2.0
+      2027-05-02,1,2.0,2.0
+      2027-05-03,1,2.0,2.0
+      2027-05-04,1,2.0,2.0
+      2027-05-05,1,9.7,9.5
+      2027-05-06,1,9.1,2.0
+      2027-05-07,1,9.1,2.0
+      2027-05-08,1,3.2,8.5
+      2027-05-09,1,3.2,8.5
+      2027-05-10,1,3.2,8.5
+      2027-05-11,1,3.2,8.5
+      2027-05-12,1,9.5,6.1
+
+      """
+    expect run_command("c {options} --days 12 --leave sun,mon,tue,fri --csv")
+      == CommandResult { stdout }
+  })
+}
+
+test "--leave takes only a list of different weekdays" with scenarios {
+  with_course(() => {
+    leave = each(
+      "--leave sunday",
+      "--leave sun,mon,sun",
+      "--leave=",
+      "--leave",
+      "--leave sun --leave mon",
+    )
+    result = run_command("c {tilted_rules} --days 2 {leave}")
+    expect result.exit_code == 2 and result.stdout == "" and result.stderr.contains("--leave")
+  })
+}
+
+test "a saved cup between the spots is left at its exact position" with scenarios {
+  with_course(() => {
+    write_sloping_green("1", uneven)
+    write_cups(["2027-05-01,1,5.25,4.001"])
+    options = "{from_sunday} --days 1 --leave sun"
+    expect run_command("c {options}").stdout.ends_with("5.25  4.001  1.03%  left in play\n")
+    expect run_command("c {options} --csv") == CommandResult { stdout: "2027-05-02,1,5.25,4.001\n" }
+  })
+}
+
+test "a cup that would break a limit by staying is moved, as on any other day" with scenarios {
+  with_course(() => {
+    (rows, changed) = each(
+      ("2027-05-01,1,1.999,4", tilted_row),
+      ("2027-05-01,1,20,4", tilted_row),
+      ("2027-05-01,1,3,2", tilted_row.replace("40.03", "40.13")),
+      ("2027-05-01,1,3,2", tilted_row.replace("40.03", "?")),
+      ("2027-05-01,1,3,2\n2027-04-18,1,3,3", tilted_row),
+      ("2027-05-01,1,3,2\n2027-05-16,1,3,3", tilted_row),
+    )
+    result = run_with_saved([rows], "{from_sunday} --days 1 --leave sun", [(11, changed)])
+    expect result.exit_code == 0 and result == run_command("c {from_sunday} --days 1")
+  })
+}

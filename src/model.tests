@@ -267,6 +267,7 @@ test "plans agree with a slow model" {
       expect (entry.outcome is :already_recorded) == world.cups.any(cup => cup.day == day)
       match entry.outcome {
         :already_recorded => {}
+        :left(_) => panic("somebody cuts every day")
         :cut(chosen) => {
           expect world.is_least_worn(chosen, open, day)
           world.cups.push(Cup { day, at: chosen })
@@ -301,6 +302,7 @@ test "rotated plans agree with a slow model" {
       expect (entry.miss is not none) == (entry.outcome is :cut(_) and open_spots(in_third) == [])
       match entry.outcome {
         :already_recorded => {}
+        :left(_) => panic("somebody cuts every day")
         :cut(chosen) => {
           if entry.miss is some(miss) {
             expect world.is_least_worn(chosen, open_spots(verdicts), day)

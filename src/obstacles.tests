@@ -1,8 +1,8 @@
-import ./samples { at, level_green, square_green, usual }
-import ./spots { Green, Limits, spots_on }
+import ./samples { at, level_green, spots_of, square_green, usual }
+import ./spots { Green, Limits }
 
 fn blamed(green: Green, limits: Limits = usual, holes: [Cup] = []) -> List<List<Rule>> {
-  obstacles_to(spots_on(green, limits), holes, limits.recovery_distance)
+  obstacles_to(spots_of(green, limits), holes, limits.recovery_distance)
     .map(obstacle => obstacle.rules)
 }
 
@@ -27,7 +27,7 @@ test "rules are named together when easing one of them wouldn't help" {
 test "each obstacle counts the spots that nothing else stops" {
   // Of 39 by 39 spots, only the middle is 2 m in, and 9 are within 15 cm of it.
   holes = [Cup { day: 0, at: at(2000, 2000) }]
-  expect obstacles_to(spots_on(level_green(4), usual), holes, 150) == [
+  expect obstacles_to(spots_of(level_green(4), usual), holes, 150) == [
     Obstacle { rules: [:recovery], spot_count: 1 },
     Obstacle { rules: [:edge], spot_count: 39 * 39 - 9 },
   ]

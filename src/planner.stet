@@ -7,13 +7,16 @@ import ./obstacles {
 import ./outline { keeps_clear }
 import ./recovery { Cup, avoids, clash, is_far_from, recovering }
 import ./spots { Green, Limits, Spot, is_judged_right, is_spot, spots_on, suits }
+import ./stays { stay_from }
 import ./survey { is_gentle, is_surveyed }
+import ./terrain { Terrain }
 import ./thirds { Extent, Rotation, Third, extent_of }
 import ./wear { Wear }
+import ./weekdays { Weekdays }
 
 part proofs/planner
 
-pub type Outcome = cut(Point) | already_recorded | no_spot(List<Obstacle>)
+pub type Outcome = cut(Point) | left(Point) | already_recorded | no_spot(List<Obstacle>)
 
 // The third that was due, and the rules that left it with no spot.
 pub data Miss { due: Third, obstacles: List<Obstacle> }
@@ -22,13 +25,18 @@ pub data Miss { due: Third, obstacles: List<Obstacle> }
 pub data Entry { day: DayNumber, outcome: Outcome, miss: Miss? = none }
 
 pub fn Entry.cup(self) -> Cup? {
-  if @outcome is :cut(at) { Cup { day: @day, at } } else { none }
+  if @outcome is :cut(at) | :left(at) { Cup { day: @day, at } } else { none }
+}
+
+// What the record would hold if these entries were saved.
+fn with_planned(recorded: [Cup], planned: [Entry]) -> List<Cup> {
+  recorded + planned.filter_map(entry => entry.cup())
 }
 
 // Whether a cup avoids the recorded cups, and those in some entries of a plan.
 pub spec fn is_free(cup: Cup, recorded: [Cup], planned: [Entry], limits: Limits) -> Bool {
   avoids(cup, recorded, limits) and every entry in planned {
-    if entry.outcome is :cut(at) { not clash(cup, Cup { day: entry.day, at }, limits) }
+    if entry.outcome is :cut(at) | :left(at) { not clash(cup, Cup { day: entry.day, at }, limits) }
   }
 }
 
@@ -118,6 +126,7 @@ pub spec fn is_right(
   has_cup = any cup in recorded { cup.day == entry.day }
   follows_rotation(entry, green, limits, recorded, earlier, rotation) and match entry.outcome {
     :already_recorded => has_cup
+    :left(_) => not has_cup
     :cut(at) => not has_cup
       and suits(green, limits, at)
       and is_free(Cup { day: entry.day, at }, recorded, earlier, limits)
@@ -138,6 +147,7 @@ pub fn plan(
   first: DayNumber,
   last: DayNumber,
   rotation: Rotation? = none,
+  days_off: Weekdays = Weekdays {},
 ) -> List<Entry> {
   require first <= last
   claim result.size == last - first + 1
@@ -146,8 +156,11 @@ pub fn plan(
       and is_right(entry, green, limits, recorded, result[..index], rotation)
   }
 
-  spots = spots_on(green, limits)
-  var entries = List<Entry>(), wear = Wear(usable_points(spots), recorded, first)
+  terrain = Terrain(green.survey, limits.max_slope)
+  spots = spots_on(green, terrain, limits)
+  var entries = List<Entry>()
+  var stay = List<Cup>()
+  var wear = Wear(usable_points(spots), recorded, first)
   for day in first..last + 1 {
     // Wear changes the scores, but never which points there are to choose from.
     invariant every at: Point { wear.points.has(at) == suits(green, limits, at) }
@@ -159,14 +172,20 @@ pub fn plan(
     }
 
     var in_play = recorded.filter(cup => cup.day == day).map(cup => cup.at)
+    if in_play.is_empty() and days_off.include(day) and not stay.any(cup => cup.day == day) {
+      stay = stay_from(day, last, days_off, green, terrain, limits, with_planned(recorded, entries))
+    }
+
     entry = if not in_play.is_empty() {
       Entry { day, outcome: :already_recorded }
+    } else if stay.first_where(cup => cup.day == day) is some(cup) {
+      Entry { day, outcome: :left(cup.at) }
     } else {
       plan_day(day, green, limits, recorded, entries, rotation, spots, wear)
     }
 
     entries.push(entry)
-    if entry.outcome is :cut(at) { in_play.push(at) }
+    if entry.cup() is some(cup) { in_play.push(cup.at) }
     wear.pass_day(in_play)
   }
 
@@ -227,7 +246,7 @@ fn holes_to_avoid(recorded: [Cup], planned: [Entry], day: DayNumber, limits: Lim
       == is_free(Cup { day, at }, recorded, planned, limits)
   }
 
-  recovering(recorded + planned.filter_map(entry => entry.cup()), day, limits)
+  recovering(with_planned(recorded, planned), day, limits)
 }
 
 // Picks the least worn point that's open, or the first of several that tie.

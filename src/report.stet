@@ -39,9 +39,9 @@ pub fn position_table(plans: [GreenPlan], limits: Limits) -> Text {
   var rows: List<List<Text>> = [["date", "green", "x (m)", "y (m)", "slope"]]
   each_by_day(plans, (plan, entry) => {
     cells: List<Text> = match entry.outcome {
-      :cut(at) => {
+      :cut(at) | :left(at) => {
         slope = plan.green.survey.percent_near(at, limits.slope_radius)
-        [position(at.x), position(at.y), "{slope.to_fixed(2)}%"] + miss_note(entry)
+        [position(at.x), position(at.y), "{slope.to_fixed(2)}%"] + cup_note(entry)
       }
       :already_recorded => ["-", "-", "-", saved_note(plan.breaches, cup => cup.day == entry.day)]
       :no_spot(obstacles) => ["-", "-", "-", no_spot_note(obstacles)]
@@ -53,13 +53,13 @@ pub fn position_table(plans: [GreenPlan], limits: Limits) -> Text {
   unicode.format_table(rows, [:left, :left, :right, :right, :right])
 }
 
-// A table to cut from, with a row for each new or saved cup. Every green has to have an approach.
+// A table to cut from, with a row for each cup on each day. Every green has to have an approach.
 pub fn cutting_sheet(plans: [GreenPlan]) -> Text {
   var rows: List<List<Text>> = [["date", "green", "third", "depth (m)", "front (m)", "side (m)"]]
   each_by_day(plans, (plan, entry) => {
     start: List<Text> = [date(entry.day), plan.name]
     match entry.outcome {
-      :cut(at) => rows.push(start + measured(plan.green, at) + miss_note(entry))
+      :cut(at) | :left(at) => rows.push(start + measured(plan.green, at) + cup_note(entry))
       :already_recorded => for saved in Set.of(plan.recorded.filter(cup => cup.day == entry.day)) {
         note = saved_note(plan.breaches, cup => cup == saved)
         rows.push(start + measured(plan.green, saved.at) + [note])
@@ -86,11 +86,11 @@ fn on_tape(length: Length, approach: Approach) -> Text {
 
 type Hundredths = Decimal(2)
 
-// The new cups, as rows to add to the end of cups.csv.
+// The cups that are new or left in play, as rows to add to the end of cups.csv.
 pub fn record_rows(plans: [GreenPlan]) -> Text {
   var writer = csv.Writer.for_programs(',', line_ending: :lf)
   each_by_day(plans, (plan, entry) => {
-    if entry.outcome is :cut(at) {
+    if entry.outcome is :cut(at) | :left(at) {
       writer.write_row([date(entry.day), plan.name, position(at.x), position(at.y)])
     }
   })
@@ -116,8 +116,10 @@ fn saved_note(breaches: [Breach], is_shown: fn(Cup) -> Bool) -> Text {
 
 fn no_spot_note(obstacles: [Obstacle]) -> Text { "no spot qualifies: {names_of(obstacles)}" }
 
-// A cell if the entry's cup is outside the third that was due, and otherwise none.
-fn miss_note(entry: Entry) -> List<Text> {
+// A cell if the entry's cup is left in play or outside the third that was due, and otherwise none.
+fn cup_note(entry: Entry) -> List<Text> {
+  if entry.outcome is :left(_) { return ["left in play"] }
+
   miss = entry.miss else return []
   ["{miss.due.name} is due, but has no spot: {names_of(miss.obstacles)}"]
 }

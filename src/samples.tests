@@ -2,8 +2,9 @@
 import ./approach { Approach }
 import ./geometry { Point }
 import ./outline { Outline }
-import ./spots { Green, Limits }
+import ./spots { Green, Limits, Spot, spots_on }
 import ./survey { Height, Survey }
+import ./terrain { Terrain }
 
 pub fn at(x: Int, y: Int) -> Point { Point { x, y } }
 
@@ -25,6 +26,10 @@ pub const usual = Limits {
   edge: 2000,
   recovery_distance: 1500,
   recovery_days: 7,
+}
+
+pub fn spots_of(green: Green, limits: Limits) -> List<Spot> {
+  spots_on(green, Terrain(green.survey, limits.max_slope), limits)
 }
 
 pub fn metres(millimetres: Int) -> Text { "{F64(millimetres) / 1000.0}" }

@@ -91,7 +91,8 @@ fn points_inside(green: Green) -> List<Point> {
 }
 
 // Every spot inside the outline, from the least y to the greatest, and then by x.
-pub fn spots_on(green: Green, limits: Limits) -> List<Spot> {
+pub fn spots_on(green: Green, terrain: Terrain, limits: Limits) -> List<Spot> {
+  proved require terrain.survey == green.survey and terrain.limit == limits.max_slope
   claim every spot in result {
     is_spot(green, spot.at) and is_judged_right(spot, green, limits)
   }
@@ -103,6 +104,5 @@ pub fn spots_on(green: Green, limits: Limits) -> List<Spot> {
     }
   }
 
-  terrain = Terrain(green.survey, limits.max_slope)
   points_inside(green).map(at => inspect(green, terrain, limits, at))
 }

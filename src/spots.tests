@@ -1,7 +1,7 @@
-import ./samples { at, level_green, square_green, usual }
+import ./samples { at, level_green, spots_of, square_green, usual }
 
 test "a level green is usable from 2 m in" {
-  spots = spots_on(level_green(6), usual)
+  spots = spots_of(level_green(6), usual)
   expect spots.size == 59 * 59
 
   usable = spots.filter(spot => spot.is_usable())
@@ -12,7 +12,7 @@ test "a level green is usable from 2 m in" {
 test "each spot knows every rule that it breaks" {
   // The ground climbs by 10% beyond x = 7 m, and wasn't surveyed beyond y = 7 m.
   green = square_green(10, (x, y) => if y > 7 { none } else { 1000 * max(x - 7, 0) })
-  for spot in spots_on(green, usual) {
+  for spot in spots_of(green, usual) {
     Point { x, y } = spot.at
     expect spot.is_near_edge == (min(x, y) < 2000 or max(x, y) > 8000)
     expect spot.is_unsurveyed == (y > 6000)
@@ -23,6 +23,6 @@ test "each spot knows every rule that it breaks" {
 
 test "spots are at whole tenths of a metre, wherever the outline is" {
   outline = Outline([at(-250, -130), at(-20, -130), at(-20, 40), at(-250, 40)])
-  expect spots_on(Green { ..level_green(1), outline }, usual).map(spot => spot.at)
+  expect spots_of(Green { ..level_green(1), outline }, usual).map(spot => spot.at)
     == [at(-200, -100), at(-100, -100), at(-200, 0), at(-100, 0)]
 }
