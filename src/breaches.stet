@@ -27,10 +27,11 @@ pub spec fn are_the_breaches(
   green: Green,
   limits: Limits,
   rows: [Row],
+  left: [Cup],
   first: Int,
   last: Int,
 ) -> Bool {
-  recorded = rows.map(row => row.cup)
+  recorded = rows.map(row => row.cup) + left
   each_is_real = every breach in breaches {
     rows.has(breach.row)
       and first <= breach.row.cup.day <= last
@@ -46,21 +47,24 @@ pub spec fn are_the_breaches(
   }
 }
 
-// `rows` has all of the green's cups, whatever their dates. The result keeps their order.
+// `rows` has all of the green's cups, whatever their dates. The result keeps their order. The cups
+// that the plan has `left` in play count as if they were saved, so they can join two rows into one
+// cup.
 pub fn find_breaches(
   green: Green,
   limits: Limits,
   rows: [Row],
+  left: [Cup],
   first: Int,
   last: Int,
 ) -> List<Breach> {
-  claim are_the_breaches(result, green, limits, rows, first, last)
+  claim are_the_breaches(result, green, limits, rows, left, first, last)
 
   due = rows.filter(row => first <= row.cup.day <= last)
   if due.is_empty() { return [] }  // This saves going through the survey.
 
   terrain = Terrain(green.survey, limits.max_slope)
-  recorded = rows.map(row => row.cup)
+  recorded = rows.map(row => row.cup) + left
   due
     .map(row => Breach { row, rules: rules_broken(row.cup, green, terrain, limits, recorded) })
     .filter(breach => not breach.rules.is_empty())

@@ -7,7 +7,7 @@ import zone
 import ./breaches { are_the_breaches, find_breaches }
 import ./course { NamedGreen, Refusal, read_course }
 import ./fields { Metres }
-import ./planner { is_free, is_right, plan }
+import ./planner { is_free, is_right, left_cups, plan }
 import ./recovery { avoids_other_cups }
 import ./report {
   GreenPlan, Percent, breach_warning, cutting_sheet, explanations, position_table, record_rows,
@@ -102,7 +102,15 @@ spec fn is_plan_for(
     and green_plan.green == named.green
     and green_plan.recorded == recorded
     and entries.size == options.days
-    and are_the_breaches(green_plan.breaches, named.green, options.limits(), named.rows, start, end)
+    and are_the_breaches(
+      green_plan.breaches,
+      named.green,
+      options.limits(),
+      named.rows,
+      left_cups(entries),
+      start,
+      end,
+    )
     and every index, entry in entries {
       entry.day == start + index
         and is_right(entry, named.green, options.limits(), recorded, entries[..index], rotation)
@@ -174,7 +182,8 @@ fn plan_course(options: Options) -> List<GreenPlan> {
     cups = named.rows.map(row => row.cup)
     rotation = options.rotation(named.green, place)
     entries = plan(named.green, options.limits(), cups, start, end, rotation, options.days_off())
-    breaches = find_breaches(named.green, options.limits(), named.rows, start, end)
+    breaches =
+      find_breaches(named.green, options.limits(), named.rows, left_cups(entries), start, end)
     plans.push(GreenPlan {
       name: named.name,
       green: named.green,

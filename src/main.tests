@@ -922,3 +922,23 @@ test "a cup that would break a limit by staying is moved, as on any other day" w
     expect result.exit_code == 0 and result == run_command("c {from_sunday} --days 1")
   })
 }
+
+test "a cup that's left between two of its saved rows makes them one cup" with scenarios {
+  with_course(() => {
+    rows = ["2027-05-01,1,3,2.5", "2027-05-04,1,3,2.5"]
+    stdout = """
+      date        green  x (m)  y (m)  slope
+      2027-05-01  1          -      -      -  already in cups.csv
+      2027-05-02  1        3.0    2.5  1.00%  left in play
+      2027-05-03  1        3.0    2.5  1.00%  left in play
+      2027-05-04  1          -      -      -  already in cups.csv
+
+      """
+    expect run_with_saved(rows, "{tilted_rules} --days 4 --leave sun,mon")
+      == CommandResult { stdout }
+
+    // If it had to move on Monday, Tuesday's cup would be cut in its hole again.
+    parted = run_command("c {tilted_rules} --days 4 --leave sun")
+    expect parted.exit_code == 1 and parted == run_command("c {tilted_rules} --days 4")
+  })
+}

@@ -28,6 +28,10 @@ pub fn Entry.cup(self) -> Cup? {
   if @outcome is :cut(at) | :left(at) { Cup { day: @day, at } } else { none }
 }
 
+pub fn left_cups(entries: [Entry]) -> List<Cup> {
+  entries.filter(entry => entry.outcome is :left(_)).filter_map(entry => entry.cup())
+}
+
 // What the record would hold if these entries were saved.
 fn with_planned(recorded: [Cup], planned: [Entry]) -> List<Cup> {
   recorded + planned.filter_map(entry => entry.cup())
