@@ -16,6 +16,7 @@ pub type Course {
   limits: Limits,
   days: Int,
   is_rotated: Bool,
+  days_off: List<Text> = [],
   greens: Map<Text, World>,
   record: List<Booking>,
 }
@@ -53,7 +54,35 @@ pub fn course_from(seed: u64, is_rotated: Bool = false) -> Course {
   Course { limits, days: 1 + rng.below(5), is_rotated, greens, record }
 }
 
-// Day 0 is 27 February 2028, so that plans run over a leap day.
+const weekdays: List<Text> = ["sun", "mon", "tue", "wed", "thu", "fri", "sat"]
+
+// A course with days off. Most greens also have a cup on good ground on the day before the plan,
+// and rows at or beside it in the plan, or where they start to count for recovery.
+pub fn course_with_days_off(seed: u64) -> Course {
+  var course = course_from(seed, is_rotated: seed % 2 == 0), rng = random.new(seed + 1000)
+  course.days = 1 + rng.below(8)
+  course.days_off = weekdays
+  rng.shuffle(edit course.days_off)
+  course.days_off.truncate(1 + rng.below(7))
+
+  recovery_days = course.limits.recovery_days
+  for name, edit world in course.greens {
+    spot = rng.choice(open_spots(world.ground_verdicts())) else continue
+    position = at(spot.x + [0, 0, 10, 1][rng.below(4)], spot.y)
+    var cups = List.filled_by(rng.below(4), _ => Cup { day: rng.below(7), at: position })
+    if rng.below(4) > 0 { cups.push(Cup { day: -1, at: position }) }
+    if rng.below(4) == 0 {
+      cups.push(Cup { day: recovery_days + rng.below(5), at: at(spot.x, spot.y + 1) })
+    }
+
+    for cup in cups { course.record.push(Booking { green: name, cup }) }
+    world.cups.append(cups)
+  }
+
+  course
+}
+
+// Day 0 is Sunday 27 February 2028, so that plans run over a leap day.
 fn date(day: Int) -> Text { "{Date.from_day_number(21_241 + day)}" }
 
 fn days_into_2027(day: Int) -> Int { 365 + 31 + 26 + day }
@@ -79,7 +108,8 @@ pub fn Course.options(self) -> Text {
   "--max-slope {percent(@limits.max_slope)} --slope-radius {metres(@limits.slope_radius)}"
     + " --edge {metres(@limits.edge)} --recovery-distance {metres(@limits.recovery_distance)}"
     + " --recovery-days {@limits.recovery_days} --from {date(0)} --days {@days}"
-    + if @is_rotated { " --rotate" } else { "" }
+    + (if @is_rotated { " --rotate" } else { "" })
+    + if @days_off.is_empty() { "" } else { " --leave {@days_off.join(",")}" }
 }
 
 // `positions` and `sheet` have one space between their words, and `rows` is what --csv prints.
@@ -100,8 +130,9 @@ data Answer { day: Int, cells: Text, measured: List<Text> = [], row: Text = "", 
 pub fn Course.expected(self, printed_rows: Str) -> Expected {
   var answers = List<Answer>(), explanations = ""
   for name, world in @greens {
-    explanations.add(@breach_warnings(name, world))
-    own = @answers_for(name, world, printed_rows)
+    var planned = copy world
+    own = @answers_for(name, edit planned, printed_rows)
+    explanations.add(@breach_warnings(name, planned))
     for run in own.chunks_by(answer => answer.reasons) {
       if run[0].reasons.is_empty() { continue }
       through = if run.size > 1 { " to {date(run[0].day + run.size - 1)}" } else { "" }
@@ -130,10 +161,11 @@ pub fn Course.expected(self, printed_rows: Str) -> Expected {
   }
 }
 
-fn Course.answers_for(self, name: Str, take world: World, printed_rows: Str) -> List<Answer> {
+// Adds each planned cup to the world, as if it were saved.
+fn Course.answers_for(self, name: Str, edit world: World, printed_rows: Str) -> List<Answer> {
   place = @greens.keys().find_where(other => other == name) else panic("the course has this green")
   ground = world.ground_verdicts()
-  var answers = List<Answer>()
+  var answers = List<Answer>(), saved_days = List<Int>()
   for day in 0..@days {
     verdicts = world.verdicts_on(ground, day)
     var open = open_spots(verdicts), note = ""
@@ -148,30 +180,66 @@ fn Course.answers_for(self, name: Str, take world: World, printed_rows: Str) -> 
     }
 
     if world.cups.any(cup => cup.day == day) {
-      answers.push(@already_saved(name, day, world))
+      saved_days.push(day)
+    } else if @cup_left_on(day, world) is some(cup) {
+      answers.push(with_cup(name, cup, world, " left in play"))
+      world.cups.push(cup)
     } else if open.is_empty() {
       answers.push(no_spot(name, day, least_broken(verdicts), world.limits))
     } else if open.first_where(spot => printed_rows.contains(row(name, day, spot))) is some(spot)
         and world.is_least_worn(spot, open, day) {
-      slope = world.slopes_near(spot).filter_map(known => known).max_by(known => known) else 0.0
-      cells = "{name} {tenths(spot.x)} {tenths(spot.y)} {(slope / 100.0).to_fixed(2)}%{note}"
-      measured: List<Text> = ["{name} {world.measurements(spot, hundredths)}{note}"]
-      answers.push(Answer { day, cells, measured, row: row(name, day, spot) })
+      answers.push(with_cup(name, Cup { day, at: spot }, world, note))
       world.cups.push(Cup { day, at: spot })
     } else {
       answers.push(Answer { day, cells: "", row: "{date(day)},{name},the least worn open spot\n" })
     }
   }
 
+  for day in saved_days { answers.insert(day, @already_saved(name, day, world)) }
   answers
 }
 
-fn tenths(millimetres: Int) -> Text { (F64(millimetres) / 1000.0).to_fixed(1) }
+// Yesterday's cup is left if that keeps every rule, along with leaving it on some choice of the
+// plan's later days. This tries every choice.
+fn Course.cup_left_on(self, day: Int, world: World) -> Cup? {
+  if not @days_off.has(weekdays[day % 7]) { return none }
+
+  position = (try world.cups.first_where(cup => cup.day == day - 1)).at
+  var choices: List<List<Cup>> = [[Cup { day, at: position }]]
+  for later in day + 1..@days {
+    if @days_off.has(weekdays[later % 7]) and not world.cups.any(cup => cup.day == later) {
+      choices.append(choices.map(rows => rows + [Cup { day: later, at: position }]))
+    }
+  }
+
+  is_possible = choices.any(rows => {
+    then = World { ..world, cups: world.cups + rows }
+    rows.all(cup => {
+      yesterday = then.cups.filter(other => other.day == cup.day - 1)
+      Set.of(yesterday.map(other => other.at)).keys() == [position]
+        and then.rules_broken_by(cup) == []
+    })
+  })
+
+  if is_possible { Cup { day, at: position } } else { none }
+}
+
+fn with_cup(name: Str, cup: Cup, world: World, note: Str) -> Answer {
+  Cup { day, at: spot } = cup
+  slope = world.slopes_near(spot).filter_map(known => known).max_by(known => known) else 0.0
+  cells = "{name} {exactly(spot.x)} {exactly(spot.y)} {(slope / 100.0).to_fixed(2)}%{note}"
+  measured: List<Text> = ["{name} {world.measurements(spot, hundredths)}{note}"]
+  Answer { day, cells, measured, row: row(name, day, spot) }
+}
+
+fn exactly(millimetres: Int) -> Text {
+  metres(millimetres) + if millimetres % 1000 == 0 { ".0" } else { "" }
+}
 
 fn hundredths(centimetres: Int) -> Text { (F64(centimetres) / 100.0).to_fixed(2) }
 
 fn row(name: Str, day: Int, spot: Point) -> Text {
-  "{date(day)},{name},{tenths(spot.x)},{tenths(spot.y)}\n"
+  "{date(day)},{name},{exactly(spot.x)},{exactly(spot.y)}\n"
 }
 
 fn Course.already_saved(self, name: Str, day: Int, world: World) -> Answer {

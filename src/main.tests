@@ -1,6 +1,6 @@
 // These tests run the real main on a simulated machine.
 import server/scenarios { CommandResult, run_command, write_file }
-import ./course_model { Course, course_from }
+import ./course_model { Course, course_from, course_with_days_off }
 import ./obstacles { Rule }
 
 // A square of 4 m that climbs by 2%. Only its middle is 2 m from the edge.
@@ -323,6 +323,34 @@ test "all that --rotate prints agrees with a slow model" with scenarios {
 
     for rule in Rule.all { expect printed.count("has no spot: {rule.name}") >= 10 }
   })
+}
+
+test "all that --leave prints agrees with a slow model, and its rows can be saved" with scenarios {
+  set_time_limit(120s)
+  with_course(() => {
+    var printed = ""
+    for seed in 0..300 {
+      course = course_with_days_off(u64(seed))
+      printed.add(check_against_model(course, "{seed}", has_approaches: true))
+
+      // Once they're saved, there's nothing more to plan, and the same lines break the same rules.
+      command = "{seed} {course.options()} --csv"
+      before = run_command(command)
+      write_file("{seed}/cups.csv", course.files(true)["cups.csv"] + before.stdout)
+      after = run_command(command)
+      expect after.stdout == "" and after.exit_code == before.exit_code
+      expect warnings_in(after) == warnings_in(before)
+    }
+
+    // The courses have to be varied enough to try every answer.
+    for words in ["%\n", "left in play", "cups.csv\n", "breaks recovery", "qualifies", "is due"] {
+      expect printed.count(words) >= 50
+    }
+  })
+}
+
+fn warnings_in(result: CommandResult) -> List<Text> {
+  result.stderr.lines().filter(line => line.starts_with("warning")).map(line => "{line}")
 }
 
 test "a plan for years is printed whole, with every day that has no spot" with scenarios {
