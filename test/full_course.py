@@ -3,8 +3,10 @@
 
 The course has 18 greens, with 200 corners each, a height for every 10 cm, and ten years of cups.
 It's planned with and without --rotate, and the rotated plan's sheet is checked against its cups.
+Then it's planned with cups left in play on Sundays and Mondays.
 The check uses the formulas that the files were made from, and nothing of the planner's.
 """
+import calendar
 import datetime
 import math
 import os
@@ -72,7 +74,7 @@ def plan(options):
     return subprocess.run(command, check=True, stdout=subprocess.PIPE, text=True).stdout.splitlines()
 
 
-def check_limits(green, rows):
+def check_limits(green, rows, days_off=()):
     assert len(rows) == DAYS * len(GREENS)
     outline = list(corners(green))
     sides = list(zip(outline, outline[1:] + outline[:1]))
@@ -85,10 +87,16 @@ def check_limits(green, rows):
         assert min(distance_to_side(cup, *side) for side in sides) > 3 - 1e-9, row
         assert y <= 1 or y >= 5, row
         assert math.hypot(x + 3, y + 3) >= 2.5, row
-        assert all(math.dist(cup, old) > 2 - 1e-9 for old in cups[-14:]), row
+        others = cups[-14:]
+        if (FIRST + datetime.timedelta(day)).weekday() in days_off:
+            assert cup == cups[-1], row
+            while others[-1] == cup:
+                others.pop()
+
+        assert all(math.dist(cup, old) > 2 - 1e-9 for old in others), row
         cups.append(cup)
 
-    assert len(set(cups)) > 300, f"green {green} reuses too many spots"
+    assert len(set(cups)) > 300 * (7 - len(days_off)) / 7, f"green {green} reuses too many spots"
 
 
 def check_sheet(green, rows, sheet):
@@ -119,7 +127,9 @@ def check_sheet(green, rows, sheet):
 plain, rotated = ([line.split(",") for line in plan(f"{mode} --csv")] for mode in ("", "--rotate"))
 sheet = plan("--rotate --sheet")[1:]
 assert len(sheet) == len(rotated)
+with_days_off = [line.split(",") for line in plan("--leave sun,mon --csv")]
 for green in GREENS:
     check_limits(green, plain)
     check_limits(green, rotated)
+    check_limits(green, with_days_off, (calendar.SUNDAY, calendar.MONDAY))
     check_sheet(green, rotated, sheet)
