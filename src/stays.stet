@@ -1,10 +1,42 @@
 // Works out for how long a cup is left in play, on the days when nobody cuts.
 import time { DayNumber }
 import ./geometry { Point }
-import ./recovery { Cup, is_far_from_other_cups }
-import ./spots { Green, Limits, inspect }
+import ./recovery { Cup, avoids_other_cups, is_far_from_other_cups }
+import ./spots { Green, Limits, inspect, is_good_ground }
 import ./terrain { Terrain }
 import ./weekdays { Weekdays }
+
+// Whether the day before had a cup at this very position, and no other.
+pub spec fn is_yesterdays(cup: Cup, cups: [Cup]) -> Bool {
+  (any other in cups { other.day == cup.day - 1 }) and every other in cups {
+    if other.day == cup.day - 1 { other.at == cup.at }
+  }
+}
+
+pub spec fn may_be_left(
+  cup: Cup,
+  days_off: Weekdays,
+  green: Green,
+  limits: Limits,
+  cups: [Cup],
+) -> Bool {
+  days_off.include(cup.day)
+    and is_yesterdays(cup, cups)
+    and is_good_ground(green, limits, cup.at)
+    and avoids_other_cups(cup, cups, limits)
+}
+
+// Whether the rows keep a position in play from `first` on, and fall on days that have no cup.
+pub spec fn is_unbroken(stay: [Cup], first: Int, last: Int, cups: [Cup]) -> Bool {
+  every cup in stay {
+    first <= cup.day <= last
+      and (every other in cups { other.day != cup.day })
+      and (every other in stay { other.at == cup.at })
+      and every day in first..cup.day {
+        any other in cups + stay { other.day == day and other.at == cup.at }
+      }
+  }
+}
 
 // A row for each day on which the cup of the day before `first` is left in play. There are none if
 // it can't be left on `first`, which has no cup yet. `cups` has the saved ones and those planned.
@@ -20,6 +52,16 @@ pub fn stay_from(
   limits: Limits,
   cups: [Cup],
 ) -> List<Cup> {
+  proved require terrain.survey == green.survey and terrain.limit == limits.max_slope
+  proved require first <= last and every cup in cups { cup.day != first }
+  claim is_unbroken(result, first, last, cups)
+  claim every cup in result { may_be_left(cup, days_off, green, limits, cups + result) }
+  claim if result.is_empty() {
+    every at: Point {
+      not may_be_left(Cup { day: first, at }, days_off, green, limits, cups)
+    }
+  }
+
   at = only_position(cups, first - 1) else return []
   if not (green.outline.contains(at) and inspect(green, terrain, limits, at).is_usable()) {
     return []
@@ -30,8 +72,21 @@ pub fn stay_from(
 
 // Where a day's cup is, unless it has none or several.
 fn only_position(cups: [Cup], day: Int) -> Point? {
+  claim every at: Point {
+    (result == at)
+      == ((any cup in cups { cup.day == day }) and every cup in cups {
+        if cup.day == day { cup.at == at }
+      })
+  }
+
   found = try cups.first_where(cup => cup.day == day)
   if cups.all(cup => cup.day != day or cup.at == found.at) { found.at } else { none }
+}
+
+spec fn is_in_order(stay: [Cup]) -> Bool {
+  every later in 0..stay.size {
+    every earlier in 0..later { stay[earlier].day < stay[later].day }
+  }
 }
 
 // The stay as it would be with no rule on recovery. It goes on past days that have its cup saved.
@@ -42,8 +97,35 @@ fn longest_stay(
   days_off: Weekdays,
   cups: [Cup],
 ) -> List<Cup> {
+  proved require first <= last and every cup in cups { cup.day != first }
+  proved require is_yesterdays(Cup { day: first, at }, cups)
+  claim is_unbroken(result, first, last, cups) and is_in_order(result)
+  claim every cup in result {
+    cup.at == at and days_off.include(cup.day) and every other in cups {
+      if other.day == cup.day - 1 { other.at == at }
+    }
+  }
+
+  claim if days_off.include(first) { result.first() == Cup { day: first, at } }
+
   var stay = List<Cup>()
   for day in first..last + 1 {
+    invariant is_in_order(stay)
+    invariant every cup in stay {
+      first <= cup.day < day
+        and cup.at == at
+        and days_off.include(cup.day)
+        and every other in cups {
+          other.day != cup.day and if other.day == cup.day - 1 { other.at == at }
+        }
+    }
+
+    invariant every earlier in first..day {
+      any other in cups + stay { other.day == earlier and other.at == at }
+    }
+
+    invariant if day > first { stay.first() == Cup { day: first, at } }
+
     if cups.has(Cup { day, at }) { continue }
 
     has_other_cup = cups.any(cup => day - 1 <= cup.day <= day and cup.at != at)
@@ -57,7 +139,23 @@ fn longest_stay(
 // Ends a stay before any day that breaks recovery. This goes backward, since ending it sooner can
 // part its earlier days from a saved row at the same position, and so make them break recovery too.
 fn cut_short(take stay: List<Cup>, cups: [Cup], limits: Limits) -> List<Cup> {
+  claim result.size <= (old stay).size and result == (old stay)[..result.size]
+  claim every cup in result { avoids_other_cups(cup, cups + result, limits) }
+  claim if result.is_empty() and (old stay).size > 0 {
+    any size in 1..(old stay).size + 1 {
+      not avoids_other_cups((old stay)[0], cups + (old stay)[..size], limits)
+    }
+  }
+
   for index in reverse 0..stay.size {
+    invariant index <= stay.size <= (old stay).size and stay == (old stay)[..stay.size]
+    invariant every cup in stay[index..] { avoids_other_cups(cup, cups + stay, limits) }
+    invariant if stay.is_empty() and (old stay).size > 0 {
+      any size in 1..(old stay).size + 1 {
+        not avoids_other_cups((old stay)[0], cups + (old stay)[..size], limits)
+      }
+    }
+
     if not is_far_from_other_cups(stay[index], cups + copy stay, limits) { stay.truncate(index) }
   }
 
