@@ -7,8 +7,12 @@ import zone
 import ./breaches { are_the_breaches, find_breaches }
 import ./course { NamedGreen, Refusal, read_course }
 import ./fields { Metres }
-import ./planner { is_free, is_right, left_cups, plan }
-import ./recovery { avoids_other_cups }
+import ./geometry { Point }
+import ./planner {
+  is_right, leaves_only_what_may_be, leaves_what_it_can, left_cups, once_saved, plan,
+  planned_cups_meet_the_limits,
+}
+import ./recovery { Cup, avoids, avoids_other_cups, clash }
 import ./report {
   GreenPlan, Percent, breach_warning, cutting_sheet, explanations, position_table, record_rows,
 }
@@ -64,7 +68,11 @@ fn Options.limits(self) -> Limits {
   }
 }
 
-fn Options.days_off(self) -> Weekdays { @leave else Weekdays {} }
+fn Options.days_off(self) -> Weekdays {
+  claim if @leave is some(given) { result == given } else { result.list.is_empty() }
+
+  @leave else Weekdays {}
+}
 
 // The rotation of a green that has `place` others listed before it.
 fn Options.rotation(self, green: Green, place: Size) -> Rotation? {
@@ -85,7 +93,8 @@ fn today() -> Date {
 
 // Whether the plan has the days that were asked for, and each is right for the limits that were
 // given and for all of the green's recorded cups, whatever their dates. The saved cups on those
-// days are judged by the same. It's rotated just if that was asked for.
+// days are judged by the same. It's rotated just if that was asked for, and cups are left in play
+// on the days that were given.
 spec fn is_plan_for(
   green_plan: GreenPlan,
   named: NamedGreen,
@@ -97,6 +106,7 @@ spec fn is_plan_for(
   entries = green_plan.entries
   (start, end) = (first.day_number(), first.day_number() + options.days - 1)
   rotation = options.rotation(named.green, place)
+  (limits, days_off) = (options.limits(), options.days_off())
   green_plan.name == named.name
     and (rotation is not none) == options.rotate
     and green_plan.green == named.green
@@ -105,20 +115,28 @@ spec fn is_plan_for(
     and are_the_breaches(
       green_plan.breaches,
       named.green,
-      options.limits(),
+      limits,
       named.rows,
       left_cups(entries),
       start,
       end,
     )
+    and leaves_only_what_may_be(
+      entries,
+      days_off,
+      named.green,
+      limits,
+      once_saved(recorded, entries),
+    )
     and every index, entry in entries {
       entry.day == start + index
-        and is_right(entry, named.green, options.limits(), recorded, entries[..index], rotation)
+        and is_right(entry, named.green, limits, recorded, entries[..index], rotation)
+        and leaves_what_it_can(entry, days_off, named.green, limits, recorded, entries[..index])
     }
 }
 
-// What exit code 0 stands for: each day has a cup, and no saved cup on those days is on bad ground
-// or too near another, whether that's recorded or new. `is_right` says the same of the new cups.
+// What exit code 0 stands for: each day has a cup, and no cup on those days is on bad ground or too
+// near another, whether they're saved, new or left in play.
 pub proof fn sound_plan_meets_the_limits(
   green_plan: GreenPlan,
   named: NamedGreen,
@@ -130,16 +148,69 @@ pub proof fn sound_plan_meets_the_limits(
 
   spec limits = options.limits()
   spec recorded = named.rows.map(row => row.cup)
+  spec cups = once_saved(recorded, green_plan.entries)
   claim every entry in green_plan.entries {
     entry.outcome is :cut(_) | :left(_) or any cup in recorded { cup.day == entry.day }
   }
 
+  claim every cup in cups {
+    if 0 <= cup.day - first.day_number() < options.days {
+      is_good_ground(named.green, limits, cup.at) and avoids_other_cups(cup, cups, limits)
+    }
+  }
+
+  // A saved cup can only be one cup with its own rows and those that are left in play.
   claim every row in named.rows {
     if 0 <= row.cup.day - first.day_number() < options.days {
-      is_good_ground(named.green, limits, row.cup.at)
-        and avoids_other_cups(row.cup, recorded, limits)
-        and is_free(row.cup, [], green_plan.entries, limits)
+      avoids_other_cups(row.cup, recorded + left_cups(green_plan.entries), limits)
+        and every entry in green_plan.entries {
+          if entry.outcome is :cut(at) { not clash(row.cup, Cup { day: entry.day, at }, limits) }
+        }
     }
+  }
+
+  spec entries = green_plan.entries
+  spec rotation = options.rotation(named.green, place)
+  planned_cups_meet_the_limits(entries, options.days_off(), named.green, limits, recorded, rotation)
+  spec kept = recorded + left_cups(entries)
+  prove every cup in kept { cups.has(cup) }
+  prove every cup in cups { kept.has(cup) or avoids(cup, recorded, limits) }
+  prove every cup in recorded {
+    if 0 <= cup.day - first.day_number() < options.days {
+      is_good_ground(named.green, limits, cup.at) and avoids_other_cups(cup, kept, limits)
+    }
+  }
+
+  prove every cup in recorded {
+    if avoids_other_cups(cup, kept, limits) { avoids_other_cups(cup, cups, limits) }
+  }
+}
+
+// Nobody has to move a cup that's said to be left in play, and without --leave, none is said to be.
+pub proof fn left_cup_is_the_one_from_the_day_before(
+  green_plan: GreenPlan,
+  named: NamedGreen,
+  place: Size,
+  options: Options,
+  first: Date,
+  index: Size,
+  at: Point,
+) {
+  spec entries = green_plan.entries
+
+  require is_plan_for(green_plan, named, place, options, first)
+  require index < entries.size and entries[index].outcome == :left(at)
+
+  spec day = entries[index].day
+  claim options.leave is some(weekdays) and weekdays.include(day)
+  claim if index > 0 and entries[index - 1].outcome is not :already_recorded {
+    entries[index - 1].outcome is :cut(same) | :left(same) and same == at
+  } else {
+    any row in named.rows { row.cup.day == day - 1 and row.cup.at == at }
+  }
+
+  claim every row in named.rows {
+    row.cup.day != day and if row.cup.day == day - 1 { row.cup.at == at }
   }
 }
 

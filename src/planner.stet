@@ -5,9 +5,9 @@ import ./obstacles {
   Faults, Obstacle, explain, faults_of, is_less_than, is_part_of, named, obstacles_to,
 }
 import ./outline { keeps_clear }
-import ./recovery { Cup, avoids, clash, is_far_from, recovering }
-import ./spots { Green, Limits, Spot, is_judged_right, is_spot, spots_on, suits }
-import ./stays { stay_from }
+import ./recovery { Cup, avoids, avoids_other_cups, clash, is_far_from, recovering }
+import ./spots { Green, Limits, Spot, is_good_ground, is_judged_right, is_spot, spots_on, suits }
+import ./stays { is_unbroken, may_be_left, stay_from }
 import ./survey { is_gentle, is_surveyed }
 import ./terrain { Terrain }
 import ./thirds { Extent, Rotation, Third, extent_of }
@@ -29,11 +29,22 @@ pub fn Entry.cup(self) -> Cup? {
 }
 
 pub fn left_cups(entries: [Entry]) -> List<Cup> {
+  claim every cup: Cup {
+    result.has(cup)
+      == any entry in entries { entry.day == cup.day and entry.outcome == :left(cup.at) }
+  }
+
   entries.filter(entry => entry.outcome is :left(_)).filter_map(entry => entry.cup())
 }
 
 // What the record would hold if these entries were saved.
+pub spec fn once_saved(recorded: [Cup], planned: [Entry]) -> [Cup] {
+  recorded + planned.filter_map(entry => entry.cup())
+}
+
 fn with_planned(recorded: [Cup], planned: [Entry]) -> List<Cup> {
+  claim result == once_saved(recorded, planned)
+
   recorded + planned.filter_map(entry => entry.cup())
 }
 
@@ -143,6 +154,42 @@ pub spec fn is_right(
   }
 }
 
+// Whether each cup that's left in play may be, given all of the green's `cups`.
+pub spec fn leaves_only_what_may_be(
+  entries: [Entry],
+  days_off: Weekdays,
+  green: Green,
+  limits: Limits,
+  cups: [Cup],
+) -> Bool {
+  every entry in entries {
+    if entry.outcome is :left(at) {
+      may_be_left(Cup { day: entry.day, at }, days_off, green, limits, cups)
+    }
+  }
+}
+
+// Whether a day is planned afresh only if it has no cup that may be left, after the `earlier`
+// entries.
+pub spec fn leaves_what_it_can(
+  entry: Entry,
+  days_off: Weekdays,
+  green: Green,
+  limits: Limits,
+  recorded: [Cup],
+  earlier: [Entry],
+) -> Bool {
+  entry.outcome is :left(_) | :already_recorded or every at: Point {
+    not may_be_left(
+      Cup { day: entry.day, at },
+      days_off,
+      green,
+      limits,
+      once_saved(recorded, earlier),
+    )
+  }
+}
+
 // Returns an entry for each day from `first` through `last`. `recorded` may be in any order.
 pub fn plan(
   green: Green,
@@ -158,7 +205,10 @@ pub fn plan(
   claim every index, entry in result {
     entry.day == first + index
       and is_right(entry, green, limits, recorded, result[..index], rotation)
+      and leaves_what_it_can(entry, days_off, green, limits, recorded, result[..index])
   }
+
+  claim leaves_only_what_may_be(result, days_off, green, limits, once_saved(recorded, result))
 
   terrain = Terrain(green.survey, limits.max_slope)
   spots = spots_on(green, terrain, limits)
@@ -173,22 +223,30 @@ pub fn plan(
     invariant every index, entry in entries {
       entry.day == first + index
         and is_right(entry, green, limits, recorded, entries[..index], rotation)
+        and leaves_what_it_can(entry, days_off, green, limits, recorded, entries[..index])
     }
 
+    // But a cup that's left may count on the rest of its stay, which is kept until it's used up.
+    invariant is_under_way(stay, day, last, days_off, green, limits, recorded, entries)
+
     var in_play = recorded.filter(cup => cup.day == day).map(cup => cup.at)
-    if in_play.is_empty() and days_off.include(day) and not stay.any(cup => cup.day == day) {
+    if in_play.is_empty() and stay.is_empty() and days_off.include(day) {
       stay = stay_from(day, last, days_off, green, terrain, limits, with_planned(recorded, entries))
+      proof stay_begins(stay, day, last, days_off, green, limits, recorded, entries)
     }
 
     entry = if not in_play.is_empty() {
       Entry { day, outcome: :already_recorded }
-    } else if stay.first_where(cup => cup.day == day) is some(cup) {
+    } else if stay.first() is some(cup) {
       Entry { day, outcome: :left(cup.at) }
     } else {
       plan_day(day, green, limits, recorded, entries, rotation, spots, wear)
     }
 
+    spec (earlier, whole) = (entries, stay)
     entries.push(entry)
+    stay.retain(cup => cup.day > day)
+    proof stay_goes_on(whole, stay, entry, last, days_off, green, limits, recorded, earlier)
     if entry.cup() is some(cup) { in_play.push(cup.at) }
     wear.pass_day(in_play)
   }

@@ -47,3 +47,189 @@ proof fn blame_is_right(
       == faults_at(Cup { day, at: spot.at }, green, limits, recorded, earlier)
   }
 }
+
+// Whether the rest of a stay can still be kept from `day` on, and keeping it puts the cups that
+// have been left so far in the right.
+spec fn is_under_way(
+  stay: [Cup],
+  day: Int,
+  last: Int,
+  days_off: Weekdays,
+  green: Green,
+  limits: Limits,
+  recorded: [Cup],
+  entries: [Entry],
+) -> Bool {
+  cups = once_saved(recorded, entries)
+  (every entry in entries { entry.day < day })
+    and is_unbroken(stay, day, last, cups)
+    and (every cup in stay { may_be_left(cup, days_off, green, limits, cups + stay) })
+    and leaves_only_what_may_be(entries, days_off, green, limits, cups + stay)
+}
+
+// A cup may still be left once later cups are added, if none of them is too near it.
+proof fn later_cups_spoil_nothing(
+  cup: Cup,
+  days_off: Weekdays,
+  green: Green,
+  limits: Limits,
+  before: [Cup],
+  after: [Cup],
+) {
+  require may_be_left(cup, days_off, green, limits, before) and before.has(cup)
+  require every other in before { after.has(other) }
+  require every other in after {
+    before.has(other)
+      or (other.day > cup.day
+        and (not clash(other, cup, limits) or avoids_other_cups(other, after, limits)))
+  }
+
+  claim may_be_left(cup, days_off, green, limits, after)
+}
+
+proof fn stay_begins(
+  stay: [Cup],
+  day: Int,
+  last: Int,
+  days_off: Weekdays,
+  green: Green,
+  limits: Limits,
+  recorded: [Cup],
+  entries: [Entry],
+) {
+  spec cups = once_saved(recorded, entries)
+
+  require is_under_way([], day, last, days_off, green, limits, recorded, entries)
+  require is_unbroken(stay, day, last, cups)
+  require every cup in stay { may_be_left(cup, days_off, green, limits, cups + stay) }
+
+  claim is_under_way(stay, day, last, days_off, green, limits, recorded, entries)
+
+  prove every entry in entries {
+    if entry.outcome is :left(at) {
+      may_be_left(Cup { day: entry.day, at }, days_off, green, limits, cups + stay)
+    }
+  } by {
+    if entry.outcome is :left(at) {
+      later_cups_spoil_nothing(
+        Cup { day: entry.day, at },
+        days_off,
+        green,
+        limits,
+        cups,
+        cups + stay,
+      )
+    }
+  }
+}
+
+proof fn stay_goes_on(
+  stay: [Cup],
+  rest: [Cup],
+  next: Entry,
+  last: Int,
+  days_off: Weekdays,
+  green: Green,
+  limits: Limits,
+  recorded: [Cup],
+  entries: [Entry],
+) {
+  require is_under_way(stay, next.day, last, days_off, green, limits, recorded, entries)
+  require every cup: Cup { rest.has(cup) == (stay.has(cup) and cup.day > next.day) }
+  require match next.outcome {
+    :already_recorded => any cup in recorded { cup.day == next.day }
+    :left(at) => (every cup in recorded { cup.day != next.day })
+      and any cup in stay { cup.at == at }
+    :cut(at) => stay.size == 0 and is_free(Cup { day: next.day, at }, recorded, entries, limits)
+    :no_spot(_) => stay.size == 0
+  }
+
+  claim is_under_way(rest, next.day + 1, last, days_off, green, limits, recorded, entries + [next])
+
+  spec before = once_saved(recorded, entries) + stay
+  spec after = once_saved(recorded, entries + [next]) + rest
+  prove if next.outcome is :left(at) { stay.has(Cup { day: next.day, at }) }
+  prove every cup in before { after.has(cup) }
+  prove every cup in after {
+    before.has(cup) or (next.outcome is :cut(_) and next.cup() == cup)
+  }
+
+  prove every cup in stay { may_be_left(cup, days_off, green, limits, after) } by {
+    later_cups_spoil_nothing(cup, days_off, green, limits, before, after)
+  }
+
+  prove every entry in entries {
+    if entry.outcome is :left(at) {
+      may_be_left(Cup { day: entry.day, at }, days_off, green, limits, after)
+    }
+  } by {
+    if entry.outcome is :left(at) {
+      later_cups_spoil_nothing(Cup { day: entry.day, at }, days_off, green, limits, before, after)
+    }
+  }
+}
+
+// Each cup of a plan is on good ground, and keeps away from the later ones as well as the earlier.
+pub proof fn planned_cups_meet_the_limits(
+  entries: [Entry],
+  days_off: Weekdays,
+  green: Green,
+  limits: Limits,
+  recorded: [Cup],
+  rotation: Rotation?,
+) {
+  spec cups = once_saved(recorded, entries)
+
+  require leaves_only_what_may_be(entries, days_off, green, limits, cups)
+  require every index, entry in entries {
+    is_right(entry, green, limits, recorded, entries[..index], rotation)
+  }
+
+  claim every entry in entries {
+    if entry.outcome is :cut(at) { avoids(Cup { day: entry.day, at }, recorded, limits) }
+  }
+
+  claim every cup in cups {
+    recorded.has(cup)
+      or (is_good_ground(green, limits, cup.at) and avoids_other_cups(cup, cups, limits))
+  }
+
+  prove every index, entry in entries {
+    if entry.outcome is :cut(at) {
+      is_good_ground(green, limits, at)
+        and is_free(Cup { day: entry.day, at }, recorded, entries[..index], limits)
+    }
+  }
+
+  prove every index, entry in entries {
+    every other_index, other in entries {
+      if entry.outcome is :cut(at) and other.outcome is :cut(other_at) and index != other_index {
+        not clash(Cup { day: entry.day, at }, Cup { day: other.day, at: other_at }, limits)
+      }
+    }
+  }
+
+  prove every entry in entries {
+    every other in cups {
+      if entry.outcome is :cut(at) {
+        cup = Cup { day: entry.day, at }
+        other == cup or not clash(cup, other, limits) or avoids_other_cups(other, cups, limits)
+      }
+    }
+  }
+
+  prove every entry in entries {
+    if entry.outcome is :cut(at) { avoids_other_cups(Cup { day: entry.day, at }, cups, limits) }
+  } by {
+    if entry.outcome is :cut(at) { avoiding_is_mutual(Cup { day: entry.day, at }, cups, limits) }
+  }
+}
+
+proof fn avoiding_is_mutual(cup: Cup, cups: [Cup], limits: Limits) {
+  require cups.has(cup)
+  require every other in cups {
+    other == cup or not clash(cup, other, limits) or avoids_other_cups(other, cups, limits)
+  }
+
+  claim avoids_other_cups(cup, cups, limits)
+}
