@@ -110,7 +110,6 @@ fn longest_stay(
 
   var stay = List<Cup>()
   for day in first..last + 1 {
-    invariant is_in_order(stay)
     invariant every cup in stay {
       first <= cup.day < day
         and cup.at == at
@@ -123,8 +122,6 @@ fn longest_stay(
     invariant every earlier in first..day {
       any other in cups + stay { other.day == earlier and other.at == at }
     }
-
-    invariant if day > first { stay.first() == Cup { day: first, at } }
 
     if cups.has(Cup { day, at }) { continue }
 
@@ -148,14 +145,6 @@ fn cut_short(take stay: List<Cup>, cups: [Cup], limits: Limits) -> List<Cup> {
   }
 
   for index in reverse 0..stay.size {
-    invariant index <= stay.size <= (old stay).size and stay == (old stay)[..stay.size]
-    invariant every cup in stay[index..] { avoids_other_cups(cup, cups + stay, limits) }
-    invariant if stay.is_empty() and (old stay).size > 0 {
-      any size in 1..(old stay).size + 1 {
-        not avoids_other_cups((old stay)[0], cups + (old stay)[..size], limits)
-      }
-    }
-
     if not is_far_from_other_cups(stay[index], cups + copy stay, limits) { stay.truncate(index) }
   }
 

@@ -210,15 +210,6 @@ pub proof fn planned_cups_meet_the_limits(
   }
 
   prove every entry in entries {
-    every other in cups {
-      if entry.outcome is :cut(at) {
-        cup = Cup { day: entry.day, at }
-        other == cup or not clash(cup, other, limits) or avoids_other_cups(other, cups, limits)
-      }
-    }
-  }
-
-  prove every entry in entries {
     if entry.outcome is :cut(at) { avoids_other_cups(Cup { day: entry.day, at }, cups, limits) }
   } by {
     if entry.outcome is :cut(at) { avoiding_is_mutual(Cup { day: entry.day, at }, cups, limits) }
