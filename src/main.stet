@@ -12,7 +12,7 @@ import ./planner {
   is_right, leaves_only_what_may_be, leaves_what_it_can, left_cups, once_saved, plan,
   planned_cups_meet_the_limits,
 }
-import ./recovery { Cup, avoids, avoids_other_cups, clash }
+import ./recovery { Cup, avoids, avoids_other_cups, clash, distant_cups_spoil_nothing }
 import ./report {
   GreenPlan, Percent, breach_warning, cutting_sheet, explanations, position_table, record_rows,
 }
@@ -183,6 +183,8 @@ pub proof fn sound_plan_meets_the_limits(
 
   prove every cup in recorded {
     if avoids_other_cups(cup, kept, limits) { avoids_other_cups(cup, cups, limits) }
+  } by {
+    if avoids_other_cups(cup, kept, limits) { distant_cups_spoil_nothing(cup, kept, cups, limits) }
   }
 }
 

@@ -43,6 +43,14 @@ pub spec fn avoids_other_cups(saved: Cup, recorded: [Cup], limits: Limits) -> Bo
   }
 }
 
+// More cups can only join a cup's rows together, so they matter only if they're too near it.
+pub proof fn distant_cups_spoil_nothing(saved: Cup, before: [Cup], after: [Cup], limits: Limits) {
+  require avoids_other_cups(saved, before, limits)
+  require every cup in before { after.has(cup) }
+  require every cup in after { before.has(cup) or not clash(cup, saved, limits) }
+  claim avoids_other_cups(saved, after, limits)
+}
+
 // Judges a cup that's in the record, whose own rows don't count against it.
 pub fn is_far_from_other_cups(saved: Cup, recorded: [Cup], limits: Limits) -> Bool {
   claim result == avoids_other_cups(saved, recorded, limits)

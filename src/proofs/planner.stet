@@ -1,4 +1,5 @@
-// Why the obstacles to a list of spots are the rules that are responsible for a green or its third.
+// Why the obstacles to a list of spots are the rules that are responsible for a green or its third,
+// and why no later day of a plan spoils a cup that was cut or left in play.
 part of planner
 
 // Whether these are just the spots that are due, each with the rules that its ground breaks.
