@@ -21,9 +21,10 @@ Build it with `stet build`, which writes tmp/main. Copy that onto your PATH as `
 | `--recovery-days N` | For how many days after its date a hole is recovering |
 | `--slope-radius METRES` | How far around a cup the ground has to be surveyed and gentle (default 1) |
 | `--from YYYY-MM-DD`, `--days N` | The days to plan (default 7, from today) |
+| `--leave DAYS` | Leave the cups where they are on these weekdays, such as `sun,mon` |
 | `--rotate` | Take the front, middle and back of each green in turn |
 | `--sheet` | Print distances from the front and the side, in place of x and y. Not with `--csv` |
-| `--csv` | Print the new cups as rows for cups.csv, with no header |
+| `--csv` | Print the planned cups as rows for cups.csv, with no header |
 
 The first four are required. The planner never changes your files, so to keep a plan, run it again
 with `--csv >> example/cups.csv`. Give the same options and the same first day, or you'll save a
@@ -53,6 +54,34 @@ Each line is a rule, or a set of rules, that's all that stands in the way of som
 The exit code is 0 if every green has a cup for every day, and they all meet your limits. It's 1 if a
 day has no spot or a saved cup breaks a rule, 2 for a mistake in the options or files, and 3 if the
 output couldn't be written.
+
+## Days when nobody cuts
+`--leave` takes one or more of `mon`, `tue`, `wed`, `thu`, `fri`, `sat` and `sun`, in any order, with
+commas between them and none repeated. On those days, each green keeps its cup from the day before,
+whether that was saved, newly planned or itself left. That goes for the plan's first day too.
+
+    $ cupplan example --max-slope 3 --edge 3 --recovery-distance 2 --recovery-days 14 \
+        --from 2027-05-01 --days 3 --leave sun
+    date        green  x (m)  y (m)  slope
+    2027-05-01  1       17.2    7.9  1.55%
+    2027-05-01  2        4.8   21.0  1.97%
+    2027-05-02  1       17.2    7.9  1.55%  left in play
+    2027-05-02  2        4.8   21.0  1.97%  left in play
+    2027-05-03  1        4.9   14.3  1.58%
+    2027-05-03  2        4.4   13.0  2.37%
+
+- `--csv` prints a row for each day that a cup is left. It counts for wear and recovery on each of
+  them, as if those rows were saved, also when a saved cup is checked.
+- A saved cup is left at its exact position, so its x and y may have two or three decimals.
+- With `--rotate`, it stays whichever third is due, with no note about that. The cycle doesn't shift.
+- A day that's already in cups.csv keeps its saved cups.
+
+Where a green has no cup that can be left, its day is planned like any other, so **look for rows on
+those days that don't say `left in play`.** That happens if the day before has no cup, or has several
+different positions. It also happens if the cup would break one of your limits by staying, judged as a
+saved cup is. It may have been saved too near the edge, or one more day may bring it within the
+recovery days of a cup that's booked beside it. If its own position is saved again within the recovery
+days, it's left only if this plan keeps it in play until then.
 
 ## Front, middle and back
 A green's depth is its outline's extent in the direction of play, from its frontmost point to its
@@ -159,22 +188,28 @@ the plan is put into words.
   is no steeper than the limit. The estimate passes through those heights, and a square is only
   judged too steep if it's over the limit at one of its corners.
 - It's at least the recovery distance from every cup within the recovery days, whether that was
-  recorded or planned.
+  recorded or planned. For a cup that's left in play, its own rows are excepted.
 - A day's answer is "no spot qualifies" only if no spot meets all the rules, given the cups that were
   planned before it. Positions between the spots aren't considered.
 - Easing all the rules on one line of its explanation would free a spot. Easing only some of them
   wouldn't, and no way of freeing a spot is left out.
 - Each saved cup on the planned days is found to break just the rules that it does break. No cup
   that's dated outside the plan is said to break one.
-- With exit code 0, every green has a cup on each planned day, and each of those cups, saved or new,
-  meets all your limits.
+- With exit code 0, every green has a cup on each planned day, and each of those cups, whether saved,
+  new or left in play, meets all your limits.
+- A cup that's left in play is at the very position that its green had the day before, and that day
+  had no other. It's left only on a weekday that you gave, and never on a saved day or without
+  `--leave`.
+- Such a weekday is planned like any other only if it has no cup that can be left within your limits,
+  given the saved cups and the days before it.
 - All of that holds with `--rotate` too. Each green's due third follows the cycle, by its place in the
   list. A new cup is outside it only if no spot there meets all the rules, and the rules that are then
   blamed are chosen as for a day with no spot, from that third alone.
 - Just the positions inside the outline are measured. Before rounding, `front` and `side` lead to the
   position that was measured, and to no other. `side` is from the nearer of the two outermost meetings
   with the outline, and from the left in a tie.
-- A distance is rounded to the nearest centimetre, with halves up.
+- A distance is rounded to the nearest centimetre, with halves up. Writing out an x or a y never
+  rounds it.
 
 **Only tested:**
 - Reading the options and files: that each number is read as written, that no row is skipped, that
@@ -182,19 +217,22 @@ the plan is put into words.
   accepted. The test of whether two sides touch, which refuses an outline that crosses itself, is
   tried on every pair of sides in a small grid.
 - The choice by wear, and that it spreads the cups over the green.
+- Which weekday a date falls on, and the wear from a cup that's left in play.
+- That a cup is left where it keeps to recovery only by staying on later days too, until a saved row
+  at the same position.
 - The order in which greens are listed, that the rotation's first day is 1 January 2027, and that
   ahead, left and right are the golfer's.
 - That the sheet has a row for each cup, with that cup's measurements and note, and that `--sheet`
   refuses a green with no approach.
 - That without `--rotate` or `--sheet`, an `approach` line changes nothing.
 - What's printed: the table and its slopes, the rows for cups.csv, the wording and the counts of
-  spots in an explanation, the notes on saved days and due thirds, the warnings, the exit code for a
-  mistake, and which day is today.
+  spots in an explanation, the notes on saved days, cups left in play and due thirds, the warnings,
+  the exit code for a mistake, and which day is today.
 
 Besides examples, the tests read back generated files, cut them short at every byte, and compare all
-that the command prints for 200 made-up courses with a slow model, and for 300 with `--rotate`. Scripts
-check a year's plan for 18 greens, a rotated one and its sheet, and the time that a green takes when
-it's surveyed every 2 cm.
+that the command prints for 200 made-up courses with a slow model, for 300 with `--rotate`, and for 300
+with `--leave`. Scripts check a year's plan for 18 greens, a rotated one and its sheet, one with days
+off, and the time that a green takes when it's surveyed every 2 cm.
 
-**Checked on every run:** an x or a y is never rounded for printing, the line through a measured cup
-does meet the outline, and no distance on the sheet is negative. The planner would stop otherwise.
+**Checked on every run:** the line through a measured cup does meet the outline, and no distance on the
+sheet is negative. The planner would stop otherwise.

@@ -25,6 +25,17 @@ date        green  third   depth (m)  front (m)  side (m)
 2027-05-03  2      front       27.95       3.45    4.41 R
 END
 
+"$PROGRAM" course --max-slope 3 $rules --days 3 --leave sun > out
+diff - out <<'END'
+date        green  x (m)  y (m)  slope
+2027-05-01  1       17.2    7.9  1.55%
+2027-05-01  2        4.8   21.0  1.97%
+2027-05-02  1       17.2    7.9  1.55%  left in play
+2027-05-02  2        4.8   21.0  1.97%  left in play
+2027-05-03  1        4.9   14.3  1.58%
+2027-05-03  2        4.4   13.0  2.37%
+END
+
 code=0
 "$PROGRAM" course --max-slope 1.5 $rules --days 2 > out 2> err || code=$?
 test "$code" = 1
