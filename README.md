@@ -172,54 +172,62 @@ been cut short, as by a full disk.
   worn spot that meets every rule. The planner doesn't go back on a day to make room for a later one.
 
 ## How far it's been checked
-The proofs begin once the options and each file's text have been turned into numbers, and end before
-the plan is put into words.
+The proofs cover the planning. Reading your options and files, and printing the answer, are only tested,
+except where this list says otherwise.
+
+The proofs take your survey on trust, so a filler that goes unnoticed counts as a real height. They also
+judge slope by whole squares of the grid. So **a spot or a saved cup can fail on slope because of ground
+beyond the slope radius,** in a square that reaches within it. That matters most with a coarse survey.
 
 **Proved,** for any course and limits:
-- Every `.green` file that isn't hidden gets a plan, with one answer for each day that you asked for.
-  It's made with the limits as you gave them, and with all the cups that name that green, whatever
-  their dates, and no others. No plan is printed if a file can't be read or is refused.
-- No survey is accepted in which two heights next to each other in a row or a column differ by more
-  than 2 m plus the spacing. Every number in an accepted survey counts as measured.
-- Each planned cup is inside the outline through your corners, and at least the clearance from every
-  point of it. Inside means that a line from the cup toward greater x crosses the outline an odd
-  number of times. All the ground within the clearance is then inside too.
-- All the ground within the slope radius of it lies between four measured heights, and as estimated,
-  is no steeper than the limit. The estimate passes through those heights, and a square is only
-  judged too steep if it's over the limit at one of its corners.
-- It's at least the recovery distance from every cup within the recovery days, whether that was
-  recorded or planned. For a cup that's left in play, its own rows are excepted.
-- A day's answer is "no spot qualifies" only if no spot meets all the rules, given the cups that were
-  planned before it. Positions between the spots aren't considered.
-- Easing all the rules on one line of its explanation would free a spot. Easing only some of them
-  wouldn't, and no way of freeing a spot is left out.
-- Each saved cup on the planned days is found to break just the rules that it does break. No cup
-  that's dated outside the plan is said to break one.
-- With exit code 0, every green has a cup on each planned day, and each of those cups, whether saved,
-  new or left in play, meets all your limits.
-- A cup that's left in play is at the very position that its green had the day before, and that day
-  had no other. It's left only on a weekday that you gave, and never on a saved day or without
-  `--leave`.
-- Such a weekday is planned like any other only if it has no cup that can be left within your limits,
-  given the saved cups and the days before it.
-- All of that holds with `--rotate` too. Each green's due third follows the cycle, by its place in the
-  list. A new cup is outside it only if no spot there meets all the rules, and the rules that are then
-  blamed are chosen as for a day with no spot, from that third alone.
-- Just the positions inside the outline are measured. Before rounding, `front` and `side` lead to the
-  position that was measured, and to no other. `side` is from the nearer of the two outermost meetings
-  with the outline, and from the left in a tie.
-- A distance is rounded to the nearest centimetre, with halves up. Writing out an x or a y never
-  rounds it.
+- The course
+  - Every `.green` file that isn't hidden gets an answer for each day that you asked for. It's made with
+    your limits, and with all of that green's cups and no others.
+  - No plan is printed if a file can't be read or is refused.
+  - No survey is accepted in which neighbouring heights in a row or a column differ by more than 2 m
+    plus the spacing.
+  - With exit code 0, every green has a cup on each planned day, and each of those cups meets all your
+    limits, whether it's saved, new or left in play.
+- Each cup that's new or left in play
+  - It's inside the outline, and at least your clearance from every point of it.
+  - All the ground within the slope radius lies between four surveyed heights. As estimated from them,
+    it's no steeper than your limit.
+  - It's at least the recovery distance from every other cup within the recovery days, saved or planned.
+    A cup that stays in play for several days is one cup.
+- Days with no spot
+  - "No spot qualifies" is said only if no spot meets all the rules, given the saved cups and the days
+    already planned. Positions between the spots aren't considered.
+  - Each set of rules that's blamed is all that stops some spot, and no spot is stopped by only a part of
+    it. No such set is left out.
+- Saved cups
+  - Each one on the planned days is found to break just the rules that it does break. Those on other days
+    aren't reported.
+- `--leave`
+  - A cup that's left in play is exactly where its green's only cup was the day before.
+  - A cup is left only on a day off, and never on a saved day or without `--leave`. Which dates fall on
+    the weekdays that you gave is only tested.
+  - On a day off that isn't saved, the day before's only cup is left if it meets your limits there, given
+    the saved cups and the days already planned.
+- `--rotate`
+  - Everything above still holds.
+  - Each green's due third follows the cycle, by its place in the list.
+  - A new cup is outside its due third only if no spot there meets all the rules. The rules are then
+    blamed as for a day with no spot, from that third alone.
+- Measurements
+  - A cup is measured if it's inside the outline, and not otherwise.
+  - Before rounding, `front` and `side` lead to that cup, and to no other point. The rounded distances on
+    the sheet can miss it by metres where the line just grazes the outline.
+  - `side` is from the nearer side of the green, and from the left in a tie.
+  - A distance is rounded to the nearest centimetre, with halves up. An x or a y is never rounded.
 
 **Only tested:**
 - Reading the options and files: that each number is read as written, that no row is skipped, that
   mistakes are noticed, that each green gets its own file's ground, and that a valid course is
   accepted. The test of whether two sides touch, which refuses an outline that crosses itself, is
   tried on every pair of sides in a small grid.
-- The choice by wear, and that it spreads the cups over the green.
-- Which weekday a date falls on, and the wear from a cup that's left in play.
-- That a cup is left where it keeps to recovery only by staying on later days too, until a saved row
-  at the same position.
+- The choice by wear, including the wear from a cup that's left in play, and that it spreads the cups
+  over the green.
+- That a cup is left over several days off when its position is saved again for the day after them.
 - The order in which greens are listed, that the rotation's first day is 1 January 2027, and that
   ahead, left and right are the golfer's.
 - That the sheet has a row for each cup, with that cup's measurements and note, and that `--sheet`
