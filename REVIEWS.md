@@ -80,3 +80,64 @@ Each was seen. README.md or NOTES.md names all but 4 and 8, and they aren't coun
 8. **A repeated row wears the turf twice,** though for recovery it's one cup. Repeat
    `2027-04-30,1,8.5,20.5` in the example, and with LIMITS from 2027-05-01, green 1's second cup moves from
    4.9, 14.3 to 5.1, 13.1.
+
+## 2027-01-07, a second review, of 72a241b
+The code is the same as above, and this review looked where that one didn't. One more small bug was
+found. No cup was planned that breaks a limit, and nothing panicked or lost data.
+
+### What was tried
+All of it was run on the built program.
+- 3,000 random greens without `--leave`, half of them with `--rotate`, against a separate model. They
+  had irregular outlines, tilted and rough surveys with holes, slanting approaches, and origins up to
+  100 km away. The choice by wear, the slopes, the rules blamed and their counts, the notes, the sheet
+  and the exit code all agreed.
+- The order of named greens, and file names that aren't UTF-8. Odd paths to the course, numbers in
+  options, quotes and exponents in cups.csv, the line numbers in warnings, and a file joined to itself.
+- Saving a plan twice, which adds nothing. Saving two different plans at once, which keeps both, and
+  the next run reports the cups that clash. A closed standard output, and a full or closed standard error.
+- Size, for one green: 250 m across, a survey every 1 cm over 40 m, 18 cups a day for two years, a plan
+  for 10 years, and a sheet of 20 years' saved cups. None took over 11 s, or much over 500 MB.
+
+### Bug: some greens aren't listed by name, and so get the wrong due third
+Copy `example/1.green` to `course/Practice.green` and to `course/Practice 2.green`. Give
+`course/cups.csv` just its first line. Run `cupplan course LIMITS --from 2027-01-01 --days 1 --rotate
+--sheet`.
+
+- **Right answer:** `Practice` comes first, in the front third, and then `Practice 2`, in the middle.
+  NOTES.md says that greens are listed by number and then by name. README.md says that the first one
+  listed is due front on that day.
+- **What it did:** the reverse.
+
+      2027-01-01  Practice 2  front       24.20       3.10    5.95 L
+      2027-01-01  Practice    middle      24.20       8.10    3.20 L
+
+`Putting-east` comes before `Putting` too, but `Practice2` rightly comes after `Practice`. The harm is
+slight, since every cup meets the limits, and each green still takes its thirds in turn. Note that
+mending the order will shift such greens' rotation once.
+
+### More gaps for the owner to decide
+Each was seen, and they aren't counted as bugs. README.md or NOTES.md names 9, 12 and 13. The level
+green is the 10 m one in the first review's bug.
+
+9. **A hole that stays in play for want of a spot is taken to have recovered.** On the level green, save
+   `2027-05-01,1,5,5`, and use LIMITS but with `--edge 4`. No spot qualifies from 2 to 15 May, so that
+   cup has to stay. A plan for 16 May then cuts 1.41 m from it, with no warning and exit code 0. It's
+   avoided only if she adds a row by hand for each day, and the "no spot" message doesn't say so.
+10. **A cup with the wrong year isn't avoided, and gets no warning.** Add `2026-04-30,1,17.2,7.9` to the
+    example, as a slip for 2027, or the same with 2072. With LIMITS from 2027-05-01, green 1's cup goes
+    in that very hole, with exit code 0. Nor is it noticed if cups.csv has lost its last whole lines.
+    Nothing says that a green has no cup on record for the day before the plan.
+11. **Rounded heights in a fine survey read as steep ground.** Take a 20 m green that's a plane at 1%.
+    Surveyed every 25 cm to the centimetre, or every 2 cm to the millimetre, it has no spot with LIMITS:
+    "19,881 spots fail only on slope". One more decimal cures both. This errs on the safe side, but
+    nothing tells her that the survey is the cause, so she may raise `--max-slope`.
+12. **One day's choice can leave a small green with no spot for days.** On the level green, save cups at
+    (3, 3), (7, 7), (7, 3) and (3, 7) for 1 to 4 April 2027. Plan 4 days from 1 May, with LIMITS but with
+    `--recovery-distance 3`. It takes the centre, and the other three days have no spot. Those four
+    corners, saved for the four days, pass with exit code 0.
+13. **Removing a green shifts the rotation of those after it, with no warning.** Take green 1 and its
+    rows out of the example, as for a rebuild. With `--rotate`, green 2 is then due front on 2027-05-01,
+    where it was due middle. Its front was due the day before, too.
+14. **A saved plan no longer shows which cups are left in play.** Save two days from 2027-05-01 with
+    LIMITS and `--leave sun`, and reprint them. Sunday's rows say only "already in cups.csv", as a new
+    cup's do. The table has no x or y for them, so it can't show a cut on a day off, as in gap 1.
