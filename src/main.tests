@@ -787,6 +787,16 @@ fn write_sloping_green(name: Str, corners: Str) {
 
 const from_sunday = tilted_rules.replace("05-01", "05-02")
 
+fn cut_on_sunday(green: Str, old_cup_breaks: Str = "") -> Text {
+  reason = if old_cup_breaks.is_empty() {
+    ""
+  } else {
+    ", since the old cup would break {old_cup_breaks}"
+  }
+
+  "warning: green {green}, 2027-05-02: cut on a day off{reason}\n"
+}
+
 test "--leave keeps a new cup in play" with scenarios {
   with_course(() => {
     write_sloping_green("1", uneven)
@@ -835,9 +845,9 @@ test "a saved day keeps its cups, and one with no cup to leave is planned" with 
     ])
     stdout = """
       date        green  x (m)  y (m)  slope
-      2027-05-02  1        9.7    9.5  1.03%
-      2027-05-02  2        7.7    7.6  1.03%
-      2027-05-02  3          -      -      -  already in cups.csv
+      2027-05-02  1        9.7    9.5  1.03%  cut on a day off
+      2027-05-02  2        7.7    7.6  1.03%  cut on a day off
+      2027-05-02  3          -      -      -  already in cups.csv; cut on a day off
       2027-05-03  1        9.7    9.5  1.03%  left in play
       2027-05-03  2        7.7    7.6  1.03%  left in play
       2027-05-03  3        7.0    6.5  1.03%  left in play
@@ -846,7 +856,9 @@ test "a saved day keeps its cups, and one with no cup to leave is planned" with 
       2027-05-04  3        2.0    8.3  1.03%
 
       """
-    expect run_command("c {from_sunday} --days 3 --leave sun,mon") == CommandResult { stdout }
+    stderr = ["1", "2", "3"].map(green => cut_on_sunday(green)).join("")
+    expect run_command("c {from_sunday} --days 3 --leave sun,mon")
+      == CommandResult { stdout, stderr }
   })
 }
 
@@ -936,18 +948,23 @@ test "a saved cup between the spots is left at its exact position" with scenario
   })
 }
 
-test "a cup that would break a limit by staying is moved, as on any other day" with scenarios {
+test "a cup that would break a limit by staying is moved, and the rule is named" with scenarios {
   with_course(() => {
-    (rows, changed) = each(
-      ("2027-05-01,1,1.999,4", tilted_row),
-      ("2027-05-01,1,20,4", tilted_row),
-      ("2027-05-01,1,3,2", tilted_row.replace("40.03", "40.13")),
-      ("2027-05-01,1,3,2", tilted_row.replace("40.03", "?")),
-      ("2027-05-01,1,3,2\n2027-04-18,1,3,3", tilted_row),
-      ("2027-05-01,1,3,2\n2027-05-16,1,3,3", tilted_row),
+    (rows, changed, broken) = each(
+      ("2027-05-01,1,1.999,4", tilted_row, "edge"),
+      ("2027-05-01,1,20,4", tilted_row, "unsurveyed + edge"),
+      ("2027-05-01,1,3,2", tilted_row.replace("40.03", "40.13"), "slope"),
+      ("2027-05-01,1,3,2", tilted_row.replace("40.03", "?"), "unsurveyed"),
+      ("2027-05-01,1,3,2\n2027-04-18,1,3,3", tilted_row, "recovery"),
+      ("2027-05-01,1,3,2\n2027-05-16,1,3,3", tilted_row, "recovery"),
     )
     result = run_with_saved([rows], "{from_sunday} --days 1 --leave sun", [(11, changed)])
-    expect result.exit_code == 0 and result == run_command("c {from_sunday} --days 1")
+    on_a_workday = run_command("c {from_sunday} --days 1")
+    expect on_a_workday.exit_code == 0
+      and result == CommandResult {
+        stdout: "{on_a_workday.stdout.trim_end()}  cut on a day off\n",
+        stderr: on_a_workday.stderr + cut_on_sunday("1", broken),
+      }
   })
 }
 
@@ -967,6 +984,110 @@ test "a cup that's left between two of its saved rows makes them one cup" with s
 
     // If it had to move on Monday, Tuesday's cup would be cut in its hole again.
     parted = run_command("c {tilted_rules} --days 4 --leave sun")
-    expect parted.exit_code == 1 and parted == run_command("c {tilted_rules} --days 4")
+    daily = run_command("c {tilted_rules} --days 4")
+    expect daily.exit_code == 1
+      and parted == CommandResult {
+        exit_code: 1,
+        stdout: daily.stdout.replace("\n2027-05-03", "  cut on a day off\n2027-05-03"),
+        stderr: daily.stderr + cut_on_sunday("1", "recovery"),
+      }
+  })
+}
+
+test "a new cup on a day off is marked, and the warning says why it's needed" with scenarios {
+  with_course(() => {
+    write_sloping_green("1", uneven)
+    write_sloping_green("2", narrow)
+    write_cups(["2027-05-01,1,1.95,4.2", "2027-05-01,2,3.5,7"])
+    stdout = """
+      date        green  x (m)  y (m)  slope
+      2027-05-02  1        9.7    9.5  1.03%  cut on a day off
+      2027-05-02  2        3.5    7.0  1.03%  left in play
+      2027-05-03  1        9.7    9.5  1.03%  left in play
+      2027-05-03  2        3.5    7.0  1.03%  left in play
+      2027-05-04  1        9.1    2.0  1.03%
+      2027-05-04  2        7.2    2.8  1.03%
+
+      """
+    stderr = "warning: green 1, 2027-05-02: cut on a day off, since the old cup would break edge\n"
+    expect run_command("c {from_sunday} --days 3 --leave sun,mon")
+      == CommandResult { stdout, stderr }
+  })
+}
+
+test "--csv warns of a cut on a day off, with each rule that the old cup breaks" with scenarios {
+  with_course(() => {
+    write_sloping_green("1", uneven)
+    write_cups(["2027-05-01,1,1.95,4.2", "2027-05-16,1,2.5,4.2"])
+    expect run_command("c {from_sunday} --days 2 --leave sun,mon --csv") == CommandResult {
+      stdout: "2027-05-02,1,9.7,9.5\n2027-05-03,1,9.7,9.5\n",
+      stderr: cut_on_sunday("1", "recovery + edge"),
+    }
+  })
+}
+
+test "an old cup isn't blamed on a later row of its own that it would stay until" with scenarios {
+  with_course(() => {
+    write_sloping_green("1", uneven)
+    write_cups(["2027-05-01,1,1.95,4.2", "2027-05-04,1,1.95,4.2"])
+    (days_off, broken) = each(("sun,mon", "edge"), ("sun", "recovery + edge"))
+    expect run_command("c {from_sunday} --days 2 --leave {days_off}").stderr
+      == cut_on_sunday("1", broken)
+  })
+}
+
+test "--sheet marks just the cups that are cut on a day off, saved or new" with scenarios {
+  with_course(() => {
+    write_sloping_green("1", "{uneven}\napproach 0 1")
+    write_sloping_green("2", "{narrow}\napproach 0 1")
+    write_file(
+      "c/3.green",
+      """
+        outline
+        {uneven}
+        approach 0 1
+        origin 0 0
+        spacing 4
+        heights 4 4
+        40 40.01 40.02 40.03
+        40.04 40.05 40.06 40.07
+        40.8 40.81 40.82 40.83
+        41.2 41.21 41.22 41.23
+
+        """,
+    )
+    write_cups([
+      "2027-05-02,1,7,6.5",
+      "2027-05-03,1,7,6.5",
+      "2027-05-01,2,3.5,7",
+      "2027-05-02,2,3.5,7",
+      "2027-05-02,2,6,1.5",
+      "2027-05-03,2,3.5,7",
+      "2027-05-01,3,1,2",
+    ])
+    stdout = """
+      date        green  third   depth (m)  front (m)  side (m)
+      2027-05-01  1      front       12.00       2.00    2.00 L
+      2027-05-01  2      middle      12.00       7.00    3.08 L  already in cups.csv
+      2027-05-01  3      front       12.00       2.00    1.00 L  already in cups.csv, but breaks edge
+      2027-05-02  1      middle      12.00       6.50    4.54 R  already in cups.csv; cut on a day off
+      2027-05-02  2      middle      12.00       7.00    3.08 L  already in cups.csv
+      2027-05-02  2      front       12.00       1.50    3.06 R  already in cups.csv, but breaks edge; cut on a day off
+      2027-05-02  3      front       12.00       3.00    2.05 R  cut on a day off
+      2027-05-03  1      middle      12.00       6.50    4.54 R  already in cups.csv
+      2027-05-03  2      middle      12.00       7.00    3.08 L  already in cups.csv
+      2027-05-03  3      front       12.00       3.00    2.05 R  left in play
+
+      """
+    stderr = """
+      warning: green 1, 2027-05-02: cut on a day off
+      warning: cups.csv, line 6: this cup breaks edge (under 2 m from the outline)
+      warning: green 2, 2027-05-02: cut on a day off
+      warning: cups.csv, line 8: this cup breaks edge (under 2 m from the outline)
+      warning: green 3, 2027-05-02: cut on a day off, since the old cup would break edge
+
+      """
+    expect run_command("c {tilted_rules} --days 3 --leave sun,mon --rotate --sheet")
+      == CommandResult { exit_code: 1, stdout, stderr }
   })
 }
