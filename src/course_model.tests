@@ -122,17 +122,27 @@ pub data Expected {
 }
 
 // A green's day. `measured` has its rows in the sheet, and `reasons` is empty unless it has no
-// spot.
-data Answer { day: Int, cells: Text, measured: List<Text> = [], row: Text = "", reasons: Text = "" }
+// spot. Its `warnings` don't affect the exit code.
+data Answer {
+  day: Int,
+  cells: Text,
+  measured: List<Text> = [],
+  row: Text = "",
+  reasons: Text = "",
+  warnings: Text = "",
+}
 
 // Spots can tie on wear, so this takes the command's choice from `printed_rows`, if it's as good as
 // any. Where it isn't, or there's none, the answer asks for a better one.
 pub fn Course.expected(self, printed_rows: Str) -> Expected {
-  var answers = List<Answer>(), explanations = ""
+  var answers = List<Answer>(), explanations = "", exit_code = 0
   for name, world in @greens {
     var planned = copy world
     own = @answers_for(name, edit planned, printed_rows)
-    explanations.add(@breach_warnings(name, planned))
+    breaches = @breach_warnings(name, planned)
+    if not breaches.is_empty() or own.any(answer => not answer.reasons.is_empty()) { exit_code = 1 }
+
+    explanations.add(breaches)
     for run in own.chunks_by(answer => answer.reasons) {
       if run[0].reasons.is_empty() { continue }
       through = if run.size > 1 { " to {date(run[0].day + run.size - 1)}" } else { "" }
@@ -140,6 +150,7 @@ pub fn Course.expected(self, printed_rows: Str) -> Expected {
       explanations.add(run[0].reasons)
     }
 
+    for answer in own { explanations.add(answer.warnings) }
     answers.append(own)
   }
 
@@ -153,7 +164,7 @@ pub fn Course.expected(self, printed_rows: Str) -> Expected {
   }
 
   Expected {
-    exit_code: if explanations.is_empty() { 0 } else { 1 },
+    exit_code,
     positions,
     sheet,
     rows: answers.map(answer => answer.row).join(""),
@@ -173,7 +184,7 @@ fn Course.answers_for(self, name: Str, edit world: World, printed_rows: Str) -> 
       due = due_third(place, days_into_2027(day))
       in_third = verdicts.filter(verdict => world.third_of(verdict.spot) == due)
       if open_spots(in_third).is_empty() {
-        note = " {due} is due, but has no spot: {blame(least_broken(in_third))}"
+        note = "{due} is due, but has no spot: {blame(least_broken(in_third))}"
       } else {
         open = open_spots(in_third)
       }
@@ -181,14 +192,14 @@ fn Course.answers_for(self, name: Str, edit world: World, printed_rows: Str) -> 
 
     if world.cups.any(cup => cup.day == day) {
       saved_days.push(day)
-    } else if @cup_left_on(day, world) is some(cup) {
-      answers.push(with_cup(name, cup, world, " left in play"))
+    } else if @staying_on(day, world) is some((cup, [])) {
+      answers.push(with_cup(name, cup, world, "left in play"))
       world.cups.push(cup)
     } else if open.is_empty() {
       answers.push(no_spot(name, day, least_broken(verdicts), world.limits))
     } else if open.first_where(spot => printed_rows.contains(row(name, day, spot))) is some(spot)
         and world.is_least_worn(spot, open, day) {
-      answers.push(with_cup(name, Cup { day, at: spot }, world, note))
+      answers.push(@newly_cut(name, Cup { day, at: spot }, world, note))
       world.cups.push(Cup { day, at: spot })
     } else {
       answers.push(Answer { day, cells: "", row: "{date(day)},{name},the least worn open spot\n" })
@@ -199,9 +210,9 @@ fn Course.answers_for(self, name: Str, edit world: World, printed_rows: Str) -> 
   answers
 }
 
-// Yesterday's cup is left if that keeps every rule, along with leaving it on some choice of the
-// plan's later days. This tries every choice.
-fn Course.cup_left_on(self, day: Int, world: World) -> Cup? {
+// Yesterday's only cup on a day off, and the fewest rules that it breaks by staying, along with
+// leaving it on some choice of the plan's later days. This tries every choice.
+fn Course.staying_on(self, day: Int, world: World) -> (Cup, List<Rule>)? {
   if not @days_off.has(weekdays[day % 7]) { return none }
 
   position = (try world.cups.first_where(cup => cup.day == day - 1)).at
@@ -212,23 +223,51 @@ fn Course.cup_left_on(self, day: Int, world: World) -> Cup? {
     }
   }
 
-  is_possible = choices.any(rows => {
+  outcomes = choices.filter_map(rows => {
     then = World { ..world, cups: world.cups + rows }
-    rows.all(cup => {
+    for cup in rows {
       yesterday = then.cups.filter(other => other.day == cup.day - 1)
-      Set.of(yesterday.map(other => other.at)).keys() == [position]
-        and then.rules_broken_by(cup) == []
-    })
+      if Set.of(yesterday.map(other => other.at)).keys() != [position] { return none }
+    }
+
+    broken = rows.flat_map(cup => then.rules_broken_by(cup))
+    some(Rule.all.filter(rule => broken.has(rule)))
   })
 
-  if is_possible { Cup { day, at: position } } else { none }
+  (Cup { day, at: position }, try outcomes.min_by(broken => broken.size))
+}
+
+fn Course.is_cut_on_day_off(self, cup: Cup, world: World) -> Bool {
+  @days_off.has(weekdays[cup.day % 7]) and not world.cups.has(Cup { ..cup, day: cup.day - 1 })
+}
+
+fn marked(note: Str, is_cut_on_day_off: Bool) -> Text {
+  if not is_cut_on_day_off { return note }
+  if note.is_empty() { "cut on a day off" } else { "{note}; cut on a day off" }
+}
+
+fn Course.newly_cut(self, name: Str, cup: Cup, world: World, note: Str) -> Answer {
+  is_marked = @is_cut_on_day_off(cup, world)
+  var answer = with_cup(name, cup, world, marked(note, is_marked))
+  if is_marked {
+    answer.warnings.add("warning: green {name}, {date(cup.day)}: cut on a day off")
+    if @staying_on(cup.day, world) is some((_, broken)) {
+      answer.warnings.add(", since the old cup would break ")
+      answer.warnings.add(broken.map(rule => rule.name).join(" + "))
+    }
+
+    answer.warnings.add("\n")
+  }
+
+  answer
 }
 
 fn with_cup(name: Str, cup: Cup, world: World, note: Str) -> Answer {
   Cup { day, at: spot } = cup
   slope = world.slopes_near(spot).filter_map(known => known).max_by(known => known) else 0.0
-  cells = "{name} {exactly(spot.x)} {exactly(spot.y)} {(slope / 100.0).to_fixed(2)}%{note}"
-  measured: List<Text> = ["{name} {world.measurements(spot, hundredths)}{note}"]
+  ending = if note.is_empty() { "" } else { " {note}" }
+  cells = "{name} {exactly(spot.x)} {exactly(spot.y)} {(slope / 100.0).to_fixed(2)}%{ending}"
+  measured: List<Text> = ["{name} {world.measurements(spot, hundredths)}{ending}"]
   Answer { day, cells, measured, row: row(name, day, spot) }
 }
 
@@ -250,11 +289,14 @@ fn Course.already_saved(self, name: Str, day: Int, world: World) -> Answer {
 
   measured = saved.map(cup => {
     cells = if world.holds(cup.at) { world.measurements(cup.at, hundredths) } else { "- - - -" }
-    "{name} {cells} {saved_note(world.rules_broken_by(cup))}"
+    note = marked(saved_note(world.rules_broken_by(cup)), @is_cut_on_day_off(cup, world))
+    "{name} {cells} {note}"
   })
 
   broken = saved.flat_map(cup => world.rules_broken_by(cup))
-  Answer { day, cells: "{name} - - - {saved_note(broken)}", measured }
+  is_marked = saved.any(cup => @is_cut_on_day_off(cup, world))
+  warnings = if is_marked { "warning: green {name}, {date(day)}: cut on a day off\n" } else { "" }
+  Answer { day, cells: "{name} - - - {marked(saved_note(broken), is_marked)}", measured, warnings }
 }
 
 fn saved_note(broken: [Rule]) -> Text {

@@ -334,17 +334,22 @@ test "all that --leave prints agrees with a slow model, and its rows can be save
       printed.add(check_against_model(course, "{seed}", has_approaches: true))
 
       // Once they're saved, there's nothing more to plan, and the same lines break the same rules.
+      // The same days off need a cut, but only a new cup is given a reason.
       command = "{seed} {course.options()} --csv"
       before = run_command(command)
       write_file("{seed}/cups.csv", course.files(true)["cups.csv"] + before.stdout)
       after = run_command(command)
       expect after.stdout == "" and after.exit_code == before.exit_code
-      expect warnings_in(after) == warnings_in(before)
+      expect warnings_in(after) == warnings_in(before).map(line => "{line.cut_text(", since").0}")
     }
 
     // The courses have to be varied enough to try every answer.
     for words in ["%\n", "left in play", "cups.csv\n", "breaks recovery", "qualifies", "is due"] {
       expect printed.count(words) >= 50
+    }
+
+    for words in ["%  cut on", "csv; cut on", "edge; cut on", "since", "would break recovery"] {
+      expect printed.count(words) >= 10
     }
   })
 }
