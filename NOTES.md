@@ -1,12 +1,7 @@
 # Notes
 
 ## Open questions about the spec
-- With `--leave`, what should happen if yesterday's cup would break a limit by staying? It may have been
-  saved on steep ground or near the edge, or one more day may bring it within the recovery days of a
-  booked cup. The ticket says that each green keeps its cup, but rules 1 to 4 and 8 forbid that one. So
-  it counts as a cup that can't be left, and its day is planned like any other, with no note or warning.
-  Someone then has to cut a cup on a day off. Would you rather have it left, with a warning and exit
-  code 1?
+None.
 
 ## Rules that must always hold
 1. No cup is planned where the ground around it is steeper than I allow.
@@ -28,6 +23,7 @@
 13. A cup that's `left in play` is the very cup that its green had the day before. Rules 1 to 4 and 8
     hold for it too, though its own rows don't count against it.
 14. Without `--leave`, no cup is left in play, and the option changes no answer.
+15. With `--leave`, every cut on a day off is marked, and nothing else is.
 
 ## Other rules that a user would notice
 - Recovery counts from a cup's date. With 14 days of recovery, a cup of 1 May is avoided through
@@ -52,7 +48,7 @@
 - Each row of a cup that's left in play is judged by its own date, so it may break recovery on some
   of its days and not on others.
 - Warnings of saved cups that break a rule come after the plan, by green and then by line, and before
-  that green's "no spot" explanations.
+  that green's "no spot" explanations. Its warnings of cuts on days off come after those, by date.
 - A file that's a link to somewhere outside the course's folder is refused.
 - Greens are listed by number, and then by name. Hidden files, and those that don't end in `.green`,
   aren't taken for greens. A name that begins or ends with a space is refused.
@@ -73,3 +69,5 @@
 - Only the days being planned can be left. If a plan starts on Monday and Sunday has no row, Saturday's
   cup isn't carried over, even with `--leave sun,mon`.
 - A cup is chosen for the day that it's cut, with no thought for whether it can then be left.
+- The rules that an old cup would break by staying are judged over the whole stay. So a later row at
+  its own position isn't blamed if the plan's days off would have kept it in play until then.

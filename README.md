@@ -76,12 +76,20 @@ whether that was saved, newly planned or itself left. That goes for the plan's f
 - With `--rotate`, it stays whichever third is due, with no note about that. The cycle doesn't shift.
 - A day that's already in cups.csv keeps its saved cups.
 
-Where a green has no cup that can be left, its day is planned like any other, so **look for rows on
-those days that don't say `left in play`.** That happens if the day before has no cup, or has several
-different positions. It also happens if the cup would break one of your limits by staying, judged as a
-saved cup is. It may have been saved too near the edge, or one more day may bring it within the
-recovery days of a cup that's booked beside it. If its own position is saved again within the recovery
-days, it's left only if this plan keeps it in play until then.
+Where a green has no cup that can be left, its day is planned like any other. That happens if the day
+before has no cup, or has several different positions. It also happens if the cup would break one of
+your limits by staying, judged as a saved cup is. It may have been saved too near the edge, or one more
+day may bring it within the recovery days of a cup that's booked beside it. If its own position is saved
+again within the recovery days, it's left only if this plan keeps it in play until then.
+
+On a day off, **any cup that's where its green had none the day before is noted as `cut on a day off`,**
+whether it's new or saved. That follows any other note, after `; `, and on the sheet it's on that cup's
+row alone. Each such green and day also gets a line on standard error, even with `--csv` or `--sheet`:
+
+    warning: green 1, 2027-05-02: cut on a day off, since the old cup would break recovery + edge
+
+The reason is given if the cup is new and the day before had just one position. The warning doesn't
+affect the exit code.
 
 ## Front, middle and back
 A green's depth is its outline's extent in the direction of play, from its frontmost point to its

@@ -70,7 +70,7 @@ pub fn find_breaches(
     .filter(breach => not breach.rules.is_empty())
 }
 
-fn rules_broken(
+pub fn rules_broken(
   cup: Cup,
   green: Green,
   terrain: Terrain,

@@ -6,15 +6,17 @@ import time { Date }
 import zone
 import ./breaches { are_the_breaches, find_breaches }
 import ./course { NamedGreen, Refusal, read_course }
+import ./cuts { are_the_cuts_on_days_off, cuts_on_days_off, reasons_for_cuts }
 import ./fields { Metres }
 import ./geometry { Point }
 import ./planner {
   is_right, leaves_only_what_may_be, leaves_what_it_can, left_cups, once_saved, plan,
-  planned_cups_meet_the_limits,
+  planned_cups_meet_the_limits, with_planned,
 }
 import ./recovery { Cup, avoids, avoids_other_cups, clash, distant_cups_spoil_nothing }
 import ./report {
-  GreenPlan, Percent, breach_warning, cutting_sheet, explanations, position_table, record_rows,
+  GreenPlan, Percent, breach_warning, cutting_sheet, day_warnings, explanations, position_table,
+  record_rows,
 }
 import ./spots { Green, Limits, is_good_ground }
 import ./thirds { Rotation }
@@ -94,7 +96,7 @@ fn today() -> Date {
 // Whether the plan has the days that were asked for, and each is right for the limits that were
 // given and for all of the green's recorded cups, whatever their dates. The saved cups on those
 // days are judged by the same. It's rotated just if that was asked for, and cups are left in play
-// on the days that were given.
+// on the days that were given. Any cut on those days is found.
 spec fn is_plan_for(
   green_plan: GreenPlan,
   named: NamedGreen,
@@ -118,6 +120,13 @@ spec fn is_plan_for(
       limits,
       named.rows,
       left_cups(entries),
+      start,
+      end,
+    )
+    and are_the_cuts_on_days_off(
+      green_plan.cuts_on_days_off,
+      days_off,
+      once_saved(recorded, entries),
       start,
       end,
     )
@@ -245,6 +254,7 @@ fn plan_course(options: Options) -> List<GreenPlan> {
   if options.sheet { check_approaches(course, "--sheet") }
 
   (start, end) = (first.day_number(), last.day_number())
+  (limits, days_off) = (options.limits(), options.days_off())
   var plans = List<GreenPlan>()
   for place, named in course {
     invariant plans.size == place
@@ -254,15 +264,16 @@ fn plan_course(options: Options) -> List<GreenPlan> {
 
     cups = named.rows.map(row => row.cup)
     rotation = options.rotation(named.green, place)
-    entries = plan(named.green, options.limits(), cups, start, end, rotation, options.days_off())
-    breaches =
-      find_breaches(named.green, options.limits(), named.rows, left_cups(entries), start, end)
+    entries = plan(named.green, limits, cups, start, end, rotation, days_off)
+    breaches = find_breaches(named.green, limits, named.rows, left_cups(entries), start, end)
     plans.push(GreenPlan {
       name: named.name,
       green: named.green,
       recorded: cups,
       entries,
       breaches,
+      cuts_on_days_off: cuts_on_days_off(days_off, with_planned(cups, entries), start, end),
+      reasons_for_cuts: reasons_for_cuts(entries, end, days_off, named.green, limits, cups),
     })
   }
 
@@ -322,6 +333,7 @@ fn main() -> u8 {
   for green_plan in plans {
     for breach in green_plan.breaches { io.print_error(breach_warning(breach, options.limits())) }
     for line in explanations(green_plan, options.limits()) { io.print_error(line) }
+    for line in day_warnings(green_plan) { io.print_error(line) }
   }
 
   if plans.all(green_plan => green_plan.is_sound()) { 0 } else { 1 }

@@ -42,7 +42,7 @@ pub spec fn once_saved(recorded: [Cup], planned: [Entry]) -> [Cup] {
   recorded + planned.filter_map(entry => entry.cup())
 }
 
-fn with_planned(recorded: [Cup], planned: [Entry]) -> List<Cup> {
+pub fn with_planned(recorded: [Cup], planned: [Entry]) -> List<Cup> {
   claim result == once_saved(recorded, planned)
 
   recorded + planned.filter_map(entry => entry.cup())

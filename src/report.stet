@@ -24,11 +24,17 @@ pub data GreenPlan {
   recorded: List<Cup>,  // in the order of cups.csv
   entries: List<Entry>,
   breaches: List<Breach>,
+  cuts_on_days_off: List<Cup>,
+  reasons_for_cuts: Map<DayNumber, List<Rule>>,
 }
 
 // Whether every day has a cup, and no saved cup breaks a rule.
 pub fn GreenPlan.is_sound(self) -> Bool {
   @breaches.is_empty() and @entries.all(entry => entry.outcome is not :no_spot(_))
+}
+
+fn GreenPlan.has_cut_on_day_off(self, day: DayNumber) -> Bool {
+  @cuts_on_days_off.any(cup => cup.day == day)
 }
 
 // A table with a row for each green on each day.
@@ -41,9 +47,9 @@ pub fn position_table(plans: [GreenPlan], limits: Limits) -> Text {
     cells: List<Text> = match entry.outcome {
       :cut(at) | :left(at) => {
         slope = plan.green.survey.percent_near(at, limits.slope_radius)
-        [position(at.x), position(at.y), "{slope.to_fixed(2)}%"] + cup_note(entry)
+        [position(at.x), position(at.y), "{slope.to_fixed(2)}%"] + cup_note(plan, entry)
       }
-      :already_recorded => ["-", "-", "-", saved_note(plan.breaches, cup => cup.day == entry.day)]
+      :already_recorded => ["-", "-", "-", saved_note(plan, cup => cup.day == entry.day)]
       :no_spot(obstacles) => ["-", "-", "-", no_spot_note(obstacles)]
     }
 
@@ -59,9 +65,9 @@ pub fn cutting_sheet(plans: [GreenPlan]) -> Text {
   each_by_day(plans, (plan, entry) => {
     start: List<Text> = [date(entry.day), plan.name]
     match entry.outcome {
-      :cut(at) | :left(at) => rows.push(start + measured(plan.green, at) + cup_note(entry))
+      :cut(at) | :left(at) => rows.push(start + measured(plan.green, at) + cup_note(plan, entry))
       :already_recorded => for saved in Set.of(plan.recorded.filter(cup => cup.day == entry.day)) {
-        note = saved_note(plan.breaches, cup => cup == saved)
+        note = saved_note(plan, cup => cup == saved)
         rows.push(start + measured(plan.green, saved.at) + [note])
       }
       :no_spot(obstacles) => rows.push(start + unmeasured + [no_spot_note(obstacles)])
@@ -105,23 +111,31 @@ fn each_by_day(plans: [GreenPlan], visit: fn(GreenPlan, Entry)) {
   }
 }
 
+const cut_on_day_off = "cut on a day off"
+
 // The note for a row that stands for some saved cups.
-fn saved_note(breaches: [Breach], is_shown: fn(Cup) -> Bool) -> Text {
+fn saved_note(plan: GreenPlan, is_shown: fn(Cup) -> Bool) -> Text {
   broken = Rule.all.filter(
-    rule => breaches.any(breach => is_shown(breach.row.cup) and breach.rules.has(rule))
+    rule => plan.breaches.any(breach => is_shown(breach.row.cup) and breach.rules.has(rule))
   )
-  if broken.is_empty() { return "already in cups.csv" }
-  "already in cups.csv, but breaks {name_all(broken)}"
+  var note = "already in cups.csv"
+  if not broken.is_empty() { note.add(", but breaks {name_all(broken)}") }
+  if plan.cuts_on_days_off.any(is_shown) { note.add("; {cut_on_day_off}") }
+  note
 }
 
 fn no_spot_note(obstacles: [Obstacle]) -> Text { "no spot qualifies: {names_of(obstacles)}" }
 
-// A cell if the entry's cup is left in play or outside the third that was due, and otherwise none.
-fn cup_note(entry: Entry) -> List<Text> {
-  if entry.outcome is :left(_) { return ["left in play"] }
+// A cell if there's anything to say of the entry's cup, and otherwise none.
+fn cup_note(plan: GreenPlan, entry: Entry) -> List<Text> {
+  var notes = List<Text>()
+  if entry.outcome is :left(_) { notes.push("left in play") }
+  if entry.miss is some(miss) {
+    notes.push("{miss.due.name} is due, but has no spot: {names_of(miss.obstacles)}")
+  }
 
-  miss = entry.miss else return []
-  ["{miss.due.name} is due, but has no spot: {names_of(miss.obstacles)}"]
+  if plan.has_cut_on_day_off(entry.day) { notes.push(cut_on_day_off) }
+  if notes.is_empty() { [] } else { [notes.join("; ")] }
 }
 
 // With no obstacles, the outline or its third has no spot inside it, which is the edge's doing.
@@ -134,6 +148,20 @@ fn name_all(rules: [Rule]) -> Text { rules.map(rule => rule.name).join(" + ") }
 
 pub fn breach_warning(breach: Breach, limits: Limits) -> Text {
   "warning: cups.csv, line {breach.row.line}: this cup breaks {describe_all(breach.rules, limits)}"
+}
+
+// The warnings about a green's days that don't affect the exit code.
+pub fn day_warnings(plan: GreenPlan) -> List<Text> {
+  var lines = List<Text>()
+  for Entry { day, .. } in plan.entries {
+    if plan.has_cut_on_day_off(day) {
+      reason = plan.reasons_for_cuts.get(day)
+        .map(rules => ", since the old cup would break {name_all(rules)}")
+      lines.push("warning: green {plan.name}, {date(day)}: {cut_on_day_off}{reason else ""}")
+    }
+  }
+
+  lines
 }
 
 // The lines that say why some days have no spot. Days in a row with the same reasons share theirs.

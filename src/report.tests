@@ -10,6 +10,8 @@ fn plan_of(name: Str, outcomes: [Outcome]) -> GreenPlan {
     recorded: [],
     entries,
     breaches: [],
+    cuts_on_days_off: [],
+    reasons_for_cuts: Map(),
   }
 }
 

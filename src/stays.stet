@@ -1,6 +1,8 @@
 // Works out for how long a cup is left in play, on the days when nobody cuts.
 import time { DayNumber }
+import ./breaches { rules_broken }
 import ./geometry { Point }
+import ./obstacles { Rule }
 import ./recovery { Cup, avoids_other_cups, is_far_from_other_cups }
 import ./spots { Green, Limits, inspect, is_good_ground }
 import ./terrain { Terrain }
@@ -68,6 +70,25 @@ pub fn stay_from(
   }
 
   cut_short(longest_stay(at, first, last, days_off, cups), cups, limits)
+}
+
+// The rules for which `stay_from` doesn't leave the cup of the day before `first`. There are none
+// if that day has no cup, or several.
+pub fn rules_against_staying(
+  first: DayNumber,
+  last: DayNumber,
+  days_off: Weekdays,
+  green: Green,
+  terrain: Terrain,
+  limits: Limits,
+  cups: [Cup],
+) -> List<Rule> {
+  proved require terrain.survey == green.survey and terrain.limit == limits.max_slope
+  require first <= last and every cup in cups { cup.day != first }
+
+  at = only_position(cups, first - 1) else return []
+  stay = cut_short(longest_stay(at, first, last, days_off, cups), cups, limits)
+  rules_broken(Cup { day: first, at }, green, terrain, limits, cups + stay)
 }
 
 // Where a day's cup is, unless it has none or several.
