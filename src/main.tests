@@ -1096,3 +1096,65 @@ test "--sheet marks just the cups that are cut on a day off, saved or new" with 
       == CommandResult { exit_code: 1, stdout, stderr }
   })
 }
+
+// A level square of 10 m.
+const level_square = """
+  outline
+  0 0
+  10 0
+  10 10
+  0 10
+  origin 0 0
+  spacing 10
+  heights 2 2
+  40 40
+  40 40
+
+  """
+
+// Only the middle 2 m of that square are usable, so a cup at its centre leaves no spot.
+const from_mid_may = tilted_rules.replace("edge 2", "edge 4").replace("05-01", "05-16")
+
+test "a new cup beside one that may have stayed in play is kept, with a warning" with scenarios {
+  with_course(() => {
+    write_file("c/1.green", level_square)
+    write_cups(["2027-05-01,1,5,5"])
+    stdout = """
+      date        green  x (m)  y (m)  slope
+      2027-05-16  1        4.0    4.0  0.00%
+      2027-05-17  1        6.0    6.0  0.00%
+
+      """
+    stderr = """
+      warning: green 1, 2027-05-16: too near the cup of 2027-05-01, if that stayed in play
+      warning: green 1, 2027-05-17: too near the cup of 2027-05-01, if that stayed in play
+
+      """
+    expect run_command("c {from_mid_may} --days 2") == CommandResult { stdout, stderr }
+  })
+}
+
+test "a cup may have stayed until the day before its green's next, and no longer" with scenarios {
+  with_course(() => {
+    write_file("c/1.green", level_square)
+    warning = "warning: green 1, 2027-05-16: too near the cup of 2027-04-20, if that stayed in play"
+    (next, stderr) = each(("2027-05-02", ""), ("2027-05-03", "{warning}\n"))
+    write_cups(["{next},1,1,1", "2027-04-20,1,5,5", "2027-04-19,1,5,5"])
+    expect run_command("c {from_mid_may} --days 1 --csv")
+      == CommandResult { stdout: "2027-05-16,1,6.0,6.0\n", stderr }
+  })
+}
+
+test "a hole that's cut again gets the warning, but not once it's left or saved" with scenarios {
+  with_course(() => {
+    write_cups(["2027-04-01,1,2,2"])
+    command = "c {rules} --from 2027-05-01 --days 2 --leave sun --csv"
+    stdout = "2027-05-01,1,2.0,2.0\n2027-05-02,1,2.0,2.0\n"
+    stderr =
+      "warning: green 1, 2027-05-01: too near the cup of 2027-04-01, if that stayed in play\n"
+    expect run_command(command) == CommandResult { stdout, stderr }
+
+    write_cups(["2027-04-01,1,2,2", stdout])
+    expect run_command(command) == CommandResult {}
+  })
+}
