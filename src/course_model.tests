@@ -259,6 +259,11 @@ fn Course.newly_cut(self, name: Str, cup: Cup, world: World, note: Str) -> Answe
     answer.warnings.add("\n")
   }
 
+  if world.latest_too_near_if_stayed(cup) is some(day) {
+    answer.warnings.add("warning: green {name}, {date(cup.day)}: too near the cup of {date(day)}")
+    answer.warnings.add(", if that stayed in play\n")
+  }
+
   answer
 }
 

@@ -303,7 +303,10 @@ test "all that the command prints agrees with a slow model" with scenarios {
       expect printed.count(words) >= 20
     }
 
-    for words in ["cups.csv\n", "isn't inside"] { expect printed.count(words) >= 20 }
+    for words in ["cups.csv\n", "isn't inside", "if that stayed"] {
+      expect printed.count(words) >= 20
+    }
+
     for rule in Rule.all { expect printed.count("breaks {rule.name}") >= 10 }
   })
 }
@@ -334,13 +337,17 @@ test "all that --leave prints agrees with a slow model, and its rows can be save
       printed.add(check_against_model(course, "{seed}", has_approaches: true))
 
       // Once they're saved, there's nothing more to plan, and the same lines break the same rules.
-      // The same days off need a cut, but only a new cup is given a reason.
+      // The same days off need a cut, but only a new cup is given a reason, or said to be too near
+      // one that may have stayed.
       command = "{seed} {course.options()} --csv"
       before = run_command(command)
       write_file("{seed}/cups.csv", course.files(true)["cups.csv"] + before.stdout)
       after = run_command(command)
       expect after.stdout == "" and after.exit_code == before.exit_code
-      expect warnings_in(after) == warnings_in(before).map(line => "{line.cut_text(", since").0}")
+      expect warnings_in(after)
+        == warnings_in(before)
+          .filter(line => not line.ends_with("if that stayed in play"))
+          .map(line => "{line.cut_text(", since").0}")
     }
 
     // The courses have to be varied enough to try every answer.

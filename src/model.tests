@@ -152,6 +152,20 @@ pub fn World.rules_broken_by(self, saved: Cup) -> List<Rule> {
   broken
 }
 
+// Walks back a day at a time through a new cup's recovery days. On each, the cups in play are those
+// of the last date that had any.
+pub fn World.latest_too_near_if_stayed(self, new: Cup) -> Int? {
+  for day in reverse new.day - @limits.recovery_days..new.day {
+    last = try @cups.filter(cup => cup.day <= day).map(cup => Int(cup.day)).max()
+    in_play = @cups.filter(cup => cup.day == last)
+    if in_play.any(cup => is_under(apart(new.at, cup.at), F64(@limits.recovery_distance))) {
+      return last
+    }
+  }
+
+  none
+}
+
 // Every plan here starts on day 0.
 fn World.wear(self, spot: Point, day: Int) -> F64 {
   var total = 0.0
