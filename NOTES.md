@@ -27,8 +27,9 @@ None.
 
 ## Other rules that a user would notice
 - Recovery counts from a cup's date. With 14 days of recovery, a cup of 1 May is avoided through
-  15 May, and a day with no spot doesn't extend that. A cup that stayed in play for several days needs
-  a row for each of them.
+  15 May, and a day with no spot doesn't extend that.
+- Each new cup that's too near one that may have stayed in play gets its own warning. That gives the date
+  of the old cup's last row, however long ago it was.
 - A booked cup, such as one kept for a tournament, is avoided for as many days before its date as after.
 - The slope radius is 1 m by default, and ground beyond the outline counts if it's that near.
 - Days are chosen in turn, with no going back. So one day's cup may leave no spot for the next, where
@@ -48,7 +49,8 @@ None.
 - Each row of a cup that's left in play is judged by its own date, so it may break recovery on some
   of its days and not on others.
 - Warnings of saved cups that break a rule come after the plan, by green and then by line, and before
-  that green's "no spot" explanations. Its warnings of cuts on days off come after those, by date.
+  that green's "no spot" explanations. Its warnings of cuts on days off, and of cups that may have
+  stayed in play, come after those, by date.
 - A file that's a link to somewhere outside the course's folder is refused.
 - Greens are listed by number, and then by name. Hidden files, and those that don't end in `.green`,
   aren't taken for greens. A name that begins or ends with a space is refused.

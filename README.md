@@ -55,6 +55,18 @@ The exit code is 0 if every green has a cup for every day, and they all meet you
 day has no spot or a saved cup breaks a rule, 2 for a mistake in the options or files, and 3 if the
 output couldn't be written.
 
+## A cup that stayed in play
+**A hole is avoided only for the recovery days after its last row,** since the record can't show whether
+it stayed in play on the days that have none, as when no spot qualified. So the planner supposes that
+each earlier cup, saved or planned, stayed until the day before its green's next. A new cup that would
+then break recovery, even at the very same position, is still planned, with a line on standard error:
+
+    warning: green 1, 2027-05-16: too near the cup of 2027-05-01, if that stayed in play
+
+If it did stay, add a row to cups.csv for each further day that it was in play, with the same green, x
+and y, and plan again. Here those are 2 to 15 May. The warning doesn't affect the exit code, and a cup
+that's saved or left in play doesn't get it.
+
 ## Days when nobody cuts
 `--leave` takes one or more of `mon`, `tue`, `wed`, `thu`, `fri`, `sat` and `sun`, in any order, with
 commas between them and none repeated. On those days, each green keeps its cup from the day before,

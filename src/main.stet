@@ -333,7 +333,7 @@ fn main() -> u8 {
   for green_plan in plans {
     for breach in green_plan.breaches { io.print_error(breach_warning(breach, options.limits())) }
     for line in explanations(green_plan, options.limits()) { io.print_error(line) }
-    for line in day_warnings(green_plan) { io.print_error(line) }
+    for line in day_warnings(green_plan, options.limits()) { io.print_error(line) }
   }
 
   if plans.all(green_plan => green_plan.is_sound()) { 0 } else { 1 }

@@ -236,8 +236,11 @@ test "a long recovery reaches cups from long before the plan, and long after it"
     write_file("c/cups.csv", "date,green,x,y\n{date},1,2,2\n")
     resting = run_command("c {one_day.replace("-days 2", "-days {days_apart}")}")
     expect resting.exit_code == 1 and resting.stdout.contains("qualifies: recovery")
+
+    warning = "warning: green 1, 2027-05-01: too near the cup of {date}, if that stayed in play\n"
+    stderr: Text = if date < "2027-05-01" { warning } else { "" }
     expect run_command("c {one_day.replace("-days 2", "-days {days_apart - 1}")} --csv")
-      == CommandResult { stdout: "2027-05-01,1,2.0,2.0\n" }
+      == CommandResult { stdout: "2027-05-01,1,2.0,2.0\n", stderr }
   })
 }
 

@@ -30,6 +30,43 @@ pub fn is_far_from(at: Point, cups: [Cup], distance: Distance) -> Bool {
   cups.all(cup => distance_squared(at, cup.at) >= distance * distance)
 }
 
+// Whether a new cup would clash with an older one, had that stayed in play until its green's next.
+spec fn clashes_if_stayed(new: Cup, older: Cup, cups: [Cup], limits: Limits) -> Bool {
+  any day: DayNumber {
+    older.day <= day < new.day
+      and (every cup in cups { not older.day < cup.day <= day })
+      and clash(new, Cup { day, at: older.at }, limits)
+  }
+}
+
+// The date of the latest cup that a new one is too near, if that stayed in play on the days after
+// it that have no cup.
+pub fn latest_too_near_if_stayed(new: Cup, cups: [Cup], limits: Limits) -> DayNumber? {
+  claim if result is some(day) {
+    any cup in cups { cup.day == day and clashes_if_stayed(new, cup, cups, limits) }
+  }
+
+  claim every cup in cups {
+    if clashes_if_stayed(new, cup, cups, limits) { result is some(day) and cup.day <= day }
+  }
+
+  if limits.recovery_days == 0 { return none }
+
+  // A cup has recovered if another had taken its place by the first of the recovery days.
+  first = new.day - limits.recovery_days
+  since = cups.filter(cup => cup.day <= first).max_by(cup => cup.day).map(cup => Int(cup.day))
+  near = cups.filter(
+    cup => (since else first) <= cup.day < new.day
+      and not is_far_from(new.at, [cup], limits.recovery_distance)
+  )
+  latest = try near.max_by(cup => cup.day)
+  spec day: DayNumber = max(latest.day, first)
+  prove every cup in cups { not latest.day < cup.day <= day }
+  prove clash(new, Cup { day, at: latest.at }, limits)
+  prove clashes_if_stayed(new, latest, cups, limits)
+  latest.day
+}
+
 // Whether two rows are one cup left in play: at one position, with a row for each day between them.
 spec fn is_one_cup(a: Cup, b: Cup, recorded: [Cup]) -> Bool {
   a.at == b.at and every day in min(a.day, b.day) + 1..max(a.day, b.day) {

@@ -9,8 +9,8 @@ import ./geometry { Point }
 import ./lengths { Length }
 import ./measurements { measure }
 import ./obstacles { Obstacle, Rule }
-import ./planner { Entry }
-import ./recovery { Cup }
+import ./planner { Entry, with_planned }
+import ./recovery { Cup, latest_too_near_if_stayed }
 import ./spots { Green, Limits }
 import ./survey { Survey }
 
@@ -151,13 +151,20 @@ pub fn breach_warning(breach: Breach, limits: Limits) -> Text {
 }
 
 // The warnings about a green's days that don't affect the exit code.
-pub fn day_warnings(plan: GreenPlan) -> List<Text> {
+pub fn day_warnings(plan: GreenPlan, limits: Limits) -> List<Text> {
+  cups = with_planned(plan.recorded, plan.entries)
   var lines = List<Text>()
-  for Entry { day, .. } in plan.entries {
+  for Entry { day, outcome, .. } in plan.entries {
+    start = "warning: green {plan.name}, {date(day)}"
     if plan.has_cut_on_day_off(day) {
       reason = plan.reasons_for_cuts.get(day)
         .map(rules => ", since the old cup would break {name_all(rules)}")
-      lines.push("warning: green {plan.name}, {date(day)}: {cut_on_day_off}{reason else ""}")
+      lines.push("{start}: {cut_on_day_off}{reason else ""}")
+    }
+
+    :cut(at) = outcome else continue
+    if latest_too_near_if_stayed(Cup { day, at }, cups, limits) is some(older) {
+      lines.push("{start}: too near the cup of {date(older)}, if that stayed in play")
     }
   }
 
