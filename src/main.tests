@@ -1168,3 +1168,29 @@ test "a hole that's cut again gets the warning, but not once it's left or saved"
     expect run_command(command) == CommandResult {}
   })
 }
+
+fn fine_survey_warning(spacing: Str) -> Text {
+  "warning: green 1 is surveyed every {spacing} m, so rounded or noisy heights may read as slope\n"
+}
+
+test "a gentle green that fails on rounded heights gets a hint, once" with scenarios {
+  with_course(() => {
+    // It climbs by 1%, so each height is rounded to the same centimetre for four rows.
+    rows = List.filled_by(17, row => List.filled(17, "40.0{(row + 2) / 4}").join(" "))
+    survey = "spacing 0.25\nheights 17 17\n{rows.join("\n")}\n"
+    write_file("c/1.green", small_green.cut_text("spacing").0 + survey)
+    stdout = """
+      date        green  x (m)  y (m)  slope
+      2027-05-01  1          -      -      -  no spot qualifies: slope
+      2027-05-02  1          -      -      -  no spot qualifies: slope
+
+      """
+    explanation = """
+      green 1, 2027-05-01 to 2027-05-02: no spot qualifies
+        441 spots fail only on slope (over 3% within 1 m)
+
+      """
+    expect run_command("c {tilted_rules.replace("edge 2", "edge 1")} --days 2")
+      == CommandResult { exit_code: 1, stdout, stderr: explanation + fine_survey_warning("0.25") }
+  })
+}
