@@ -150,6 +150,12 @@ pub fn Course.expected(self, printed_rows: Str) -> Expected {
       explanations.add(run[0].reasons)
     }
 
+    // Every world is surveyed at the same spacing.
+    if own.any(answer => answer.reasons.contains("slope")) {
+      explanations.add("warning: green {name} is surveyed every 0.25 m, so rounded or noisy")
+      explanations.add(" heights may read as slope\n")
+    }
+
     for answer in own { explanations.add(answer.warnings) }
     answers.append(own)
   }

@@ -2,6 +2,8 @@
 import server/scenarios { CommandResult, run_command, write_file }
 import ./course_model { Course, course_from, course_with_days_off }
 import ./obstacles { Rule }
+import ./samples { at, green_text, metres }
+import ./survey { Survey }
 
 // A square of 4 m that climbs by 2%. Only its middle is 2 m from the edge.
 const small_green = """
@@ -306,7 +308,7 @@ test "all that the command prints agrees with a slow model" with scenarios {
       expect printed.count(words) >= 20
     }
 
-    for words in ["cups.csv\n", "isn't inside", "if that stayed"] {
+    for words in ["cups.csv\n", "isn't inside", "if that stayed", "surveyed every"] {
       expect printed.count(words) >= 20
     }
 
@@ -1192,5 +1194,22 @@ test "a gentle green that fails on rounded heights gets a hint, once" with scena
       """
     expect run_command("c {tilted_rules.replace("edge 2", "edge 1")} --days 2")
       == CommandResult { exit_code: 1, stdout, stderr: explanation + fine_survey_warning("0.25") }
+  })
+}
+
+type Spacing = Int where 1 <= it <= 2000
+
+test "steep ground gets that hint at any spacing under 1 m, and at no other" (drawn: Spacing)
+    with scenarios {
+  with_course(() => {
+    for spacing in [drawn, 999, 1000] {
+      survey = Survey { origin: at(0, 0), spacing, heights: [[0, 1000], [0, 1000]] }
+      write_file("c/1.green", green_text([at(0, 0), at(400, 0), at(0, 400)], survey))
+      result = run_command("c {one_day} --csv")
+      expect result.exit_code == 1 and result.stderr.contains("only on slope")
+
+      hints = warnings_in(result).map(line => "{line}\n").join("")
+      expect hints == if spacing < 1000 { fine_survey_warning(metres(spacing)) } else { "" }
+    }
   })
 }
