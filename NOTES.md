@@ -49,8 +49,8 @@ None.
 - Each row of a cup that's left in play is judged by its own date, so it may break recovery on some
   of its days and not on others.
 - Warnings of saved cups that break a rule come after the plan, by green and then by line, and before
-  that green's "no spot" explanations. Its warnings of cuts on days off, and of cups that may have
-  stayed in play, come after those, by date.
+  that green's "no spot" explanations. After those comes its warning of a fine survey, and then, by date,
+  those of cuts on days off and of cups that may have stayed in play.
 - A file that's a link to somewhere outside the course's folder is refused.
 - Greens are listed by number, and then by name. Hidden files, and those that don't end in `.green`,
   aren't taken for greens. A name that begins or ends with a space is refused.

@@ -172,6 +172,16 @@ spacing. Heights that are diagonal, or have a `?` between them, aren't compared.
 that limit goes unnoticed,** such as 0 on a green that lies at 1 m, and so does one with only `?`
 between it and the real heights. A patch of them looks level, and may get a cup.
 
+**In a fine survey, rounded or noisy heights read as slope,** since each square is judged by its own four
+corners. A step of 1 cm is 4% across 25 cm, so a 1% green can fail a 3% limit everywhere. If a day has
+no spot, slope is among the rules blamed and the spacing is under 1 m, the green gets one warning:
+
+    warning: green 1 is surveyed every 0.25 m, so rounded or noisy heights may read as slope
+
+Don't raise `--max-slope` for that, as it would let in ground that's really too steep. Give the heights
+with more decimals, up to 4, if they were measured that well. Otherwise use a spacing of 1 m or more, as
+by keeping every fourth row and column here. There's no warning if rounding only rules out some spots.
+
 A name such as `3.green.txt` or `3.GREEN` isn't read. Unless it's hidden, any such name with `.green`
 in it gets a warning on standard error, which changes neither the plan nor the exit code.
 

@@ -16,7 +16,7 @@ import ./planner {
 import ./recovery { Cup, avoids, avoids_other_cups, clash, distant_cups_spoil_nothing }
 import ./report {
   GreenPlan, Percent, breach_warning, cutting_sheet, day_warnings, explanations, position_table,
-  record_rows,
+  record_rows, survey_warning,
 }
 import ./spots { Green, Limits, is_good_ground }
 import ./thirds { Rotation }
@@ -333,6 +333,7 @@ fn main() -> u8 {
   for green_plan in plans {
     for breach in green_plan.breaches { io.print_error(breach_warning(breach, options.limits())) }
     for line in explanations(green_plan, options.limits()) { io.print_error(line) }
+    if survey_warning(green_plan) is some(line) { io.print_error(line) }
     for line in day_warnings(green_plan, options.limits()) { io.print_error(line) }
   }
 

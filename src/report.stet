@@ -191,6 +191,22 @@ pub fn explanations(plan: GreenPlan, limits: Limits) -> List<Text> {
   lines
 }
 
+// Below this many millimetres of spacing, a centimetre of rounding reads as a slope of over 1%.
+const fine_spacing = 1000
+
+// A hint that the survey may be why some day has no spot.
+pub fn survey_warning(plan: GreenPlan) -> Text? {
+  spacing = plan.green.survey.spacing
+  is_slope_blamed = plan.entries.any(
+    entry => entry.outcome is :no_spot(obstacles)
+      and obstacles.any(obstacle => obstacle.rules.has(:slope))
+  )
+  if spacing >= fine_spacing or not is_slope_blamed { return none }
+
+  hint = "so rounded or noisy heights may read as slope"
+  "warning: green {plan.name} is surveyed every {distance(spacing)}, {hint}"
+}
+
 fn describe_all(rules: [Rule], limits: Limits) -> Text {
   rules.map(rule => describe(rule, limits)).join(" and ")
 }
