@@ -791,7 +791,7 @@ const uneven = "0 0\n11 0\n12 12\n0 10"
 const narrow = "1 0\n9 1\n10 9\n0 12"
 
 // A green with these corners, on ground that climbs by 1.03%.
-fn write_sloping_green(name: Str, corners: Str) {
+fn sloping_green(corners: Str) -> Text {
   heights = """
     40 40.01 40.02 40.03
     40.04 40.05 40.06 40.07
@@ -799,7 +799,11 @@ fn write_sloping_green(name: Str, corners: Str) {
     40.12 40.13 40.14 40.15
     """
   survey = "origin 0 0\nspacing 4\nheights 4 4\n{heights}\n"
-  write_file("c/{name}.green", "outline\n{corners}\n{survey}")
+  "outline\n{corners}\n{survey}"
+}
+
+fn write_sloping_green(name: Str, corners: Str) {
+  write_file("c/{name}.green", sloping_green(corners))
 }
 
 const from_sunday = tilted_rules.replace("05-01", "05-02")
@@ -1211,5 +1215,27 @@ test "steep ground gets that hint at any spacing under 1 m, and at no other" (dr
       hints = warnings_in(result).map(line => "{line}\n").join("")
       expect hints == if spacing < 1000 { fine_survey_warning(metres(spacing)) } else { "" }
     }
+  })
+}
+
+test "a name comes before a longer one that begins with it, also in the rotation" with scenarios {
+  with_course(() => {
+    for name in ["9", "10", "Practice", "Practice 2", "Putting", "Putting-east"] {
+      write_file("named/{name}.green", sloping_green("{uneven}\napproach 0 1"))
+    }
+
+    write_file("named/cups.csv", "date,green,x,y\n")
+    stdout = """
+      date        green         third   depth (m)  front (m)  side (m)
+      2027-01-01  9             front       12.00       2.00    2.00 L
+      2027-01-01  10            middle      12.00       4.00    2.00 L
+      2027-01-01  Practice      back        12.00       8.10    2.00 L
+      2027-01-01  Practice 2    front       12.00       2.00    2.00 L
+      2027-01-01  Putting       middle      12.00       4.00    2.00 L
+      2027-01-01  Putting-east  back        12.00       8.10    2.00 L
+
+      """
+    expect run_command("named {tilted_rules.replace("05-01", "01-01")} --days 1 --rotate --sheet")
+      == CommandResult { stdout }
   })
 }
