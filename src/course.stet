@@ -92,11 +92,23 @@ spec fn is_file_of(file: Str, name: Str) -> Bool {
   file == name + ".green" and not file.starts_with(".")
 }
 
+// Numbered greens come first, by their numbers. Otherwise the names decide.
+spec fn may_come_before(a: Str, b: Str) -> Bool {
+  match (a.to_int(), b.to_int()) {
+    (some(one), some(other)) => one < other or (one == other and a <= b)
+    (some(_), none) => true
+    (none, some(_)) => false
+    (none, none) => a <= b
+  }
+}
+
 fn greens_among(files: [Text]) -> List<Text> {
   // No green is left out of the plan, and no other file is taken for one.
   claim every name: Text {
     result.has(name) == any file in files { is_file_of(file, name) }
   }
+
+  claim every index in 1..result.size { may_come_before(result[index - 1], result[index]) }
 
   var names = List<Text>()
   for file in files {
