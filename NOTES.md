@@ -52,8 +52,10 @@ None.
   that green's "no spot" explanations. After those comes its warning of a fine survey, and then, by date,
   those of cuts on days off and of cups that may have stayed in play.
 - A file that's a link to somewhere outside the course's folder is refused.
-- Greens are listed by number, and then by name. Hidden files, and those that don't end in `.green`,
-  aren't taken for greens. A name that begins or ends with a space is refused.
+- Numbered greens are listed first, by number. The rest go by name, character by character in Unicode's
+  order, so capitals come before small letters, and a name before any longer one that begins with it.
+- Hidden files, and those that don't end in `.green`, aren't taken for greens. A name that begins or ends
+  with a space is refused.
 - A misnamed green gets its warning even if the course is then refused. So does a folder or a backup
   with such a name.
 - Cups from over 365 days before the plan add no wear. They still count for recovery.

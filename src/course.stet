@@ -116,7 +116,7 @@ fn greens_among(files: [Text]) -> List<Text> {
     if not file.starts_with(".") and file.strip_suffix(".green") is some(name) { names.push(name) }
   }
 
-  names.sorted_by(name => name.to_int() else Int.max_value())
+  names.sorted_by(name => (name.to_int() is none, name.to_int() else 0, name[..]))
 }
 
 // Whether a file looks meant for a green, but isn't taken for one.
