@@ -1239,3 +1239,33 @@ test "a name comes before a longer one that begins with it, also in the rotation
       == CommandResult { stdout }
   })
 }
+
+test "a tie in wear goes to the least x, whichever row comes first" with scenarios {
+  with_course(() => {
+    for name in ["1", "2"] { write_file("c/{name}.green", level_square) }
+    write_cups([
+      "2027-04-29,1,5,3",
+      "2027-04-30,1,7,3",
+      "2027-04-30,1,3,3",
+      "2027-04-29,2,5,3",
+      "2027-04-30,2,3,3",
+      "2027-04-30,2,7,3",
+    ])
+    stdout = """
+      date        green  x (m)  y (m)  slope
+      2027-05-01  1        2.0    8.0  0.00%
+      2027-05-01  2        2.0    8.0  0.00%
+
+      """
+    expect run_command("c {tilted_rules} --days 1") == CommandResult { stdout }
+  })
+}
+
+test "a tie in wear goes to the least y, also when the rows are in order" with scenarios {
+  with_course(() => {
+    write_file("c/1.green", level_square)
+    write_cups(["2027-04-29,1,4,2", "2027-04-29,1,4,8", "2027-04-30,1,4,4", "2027-04-30,1,4,6"])
+    expect run_command("c {tilted_rules} --days 1 --csv")
+      == CommandResult { stdout: "2027-05-01,1,8.0,2.0\n" }
+  })
+}
