@@ -132,13 +132,11 @@ data Answer {
   warnings: Text = "",
 }
 
-// Spots can tie on wear, so this takes the command's choice from `printed_rows`, if it's as good as
-// any. Where it isn't, or there's none, the answer asks for a better one.
-pub fn Course.expected(self, printed_rows: Str) -> Expected {
+pub fn Course.expected(self) -> Expected {
   var answers = List<Answer>(), explanations = "", exit_code = 0
   for name, world in @greens {
     var planned = copy world
-    own = @answers_for(name, edit planned, printed_rows)
+    own = @answers_for(name, edit planned)
     breaches = @breach_warnings(name, planned)
     if not breaches.is_empty() or own.any(answer => not answer.reasons.is_empty()) { exit_code = 1 }
 
@@ -179,7 +177,7 @@ pub fn Course.expected(self, printed_rows: Str) -> Expected {
 }
 
 // Adds each planned cup to the world, as if it were saved.
-fn Course.answers_for(self, name: Str, edit world: World, printed_rows: Str) -> List<Answer> {
+fn Course.answers_for(self, name: Str, edit world: World) -> List<Answer> {
   place = @greens.keys().find_where(other => other == name) else panic("the course has this green")
   ground = world.ground_verdicts()
   var answers = List<Answer>(), saved_days = List<Int>()
@@ -201,14 +199,11 @@ fn Course.answers_for(self, name: Str, edit world: World, printed_rows: Str) -> 
     } else if @staying_on(day, world) is some((cup, [])) {
       answers.push(with_cup(name, cup, world, "left in play"))
       world.cups.push(cup)
-    } else if open.is_empty() {
-      answers.push(no_spot(name, day, least_broken(verdicts), world.limits))
-    } else if open.first_where(spot => printed_rows.contains(row(name, day, spot))) is some(spot)
-        and world.is_least_worn(spot, open, day) {
+    } else if world.least_worn(open, day) is some(spot) {
       answers.push(@newly_cut(name, Cup { day, at: spot }, world, note))
       world.cups.push(Cup { day, at: spot })
     } else {
-      answers.push(Answer { day, cells: "", row: "{date(day)},{name},the least worn open spot\n" })
+      answers.push(no_spot(name, day, least_broken(verdicts), world.limits))
     }
   }
 

@@ -272,7 +272,7 @@ fn check_against_model(course: Course, folder: Str, has_approaches: Bool) -> Tex
 
   rows = run_command("{folder} {course.options()} --csv")
   positions = run_command("{folder} {course.options()}")
-  expected = course.expected(rows.stdout)
+  expected = course.expected()
   expect rows == CommandResult {
     exit_code: expected.exit_code,
     stdout: expected.rows,

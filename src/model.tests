@@ -263,9 +263,12 @@ pub fn open_spots(verdicts: [Verdict]) -> List<Point> {
   verdicts.filter(verdict => verdict.broken.is_empty()).map(verdict => verdict.spot)
 }
 
-pub fn World.is_least_worn(self, chosen: Point, open: [Point], day: Int) -> Bool {
-  least = @wear(chosen, day)
-  open.has(chosen) and not open.any(spot => @wear(spot, day) < least * (1.0 - 1e-12))
+// Of spots that tie, it's the one with the least y, and then the least x.
+pub fn World.least_worn(self, open: [Point], day: Int) -> Point? {
+  scored = open.map(spot => (spot, @wear(spot, day)))
+  (_, least) = try scored.min_by(((_, wear)) => wear)
+  tied = scored.filter(((_, wear)) => wear * (1.0 - 1e-12) <= least).map(((spot, _)) => spot)
+  tied.min_by(spot => (spot.y, spot.x))
 }
 
 test "plans agree with a slow model" {
@@ -283,7 +286,7 @@ test "plans agree with a slow model" {
         :already_recorded => {}
         :left(_) => panic("somebody cuts every day")
         :cut(chosen) => {
-          expect world.is_least_worn(chosen, open, day)
+          expect world.least_worn(open, day) == chosen
           world.cups.push(Cup { day, at: chosen })
           cut_count += 1
         }
@@ -319,11 +322,11 @@ test "rotated plans agree with a slow model" {
         :left(_) => panic("somebody cuts every day")
         :cut(chosen) => {
           if entry.miss is some(miss) {
-            expect world.is_least_worn(chosen, open_spots(verdicts), day)
+            expect world.least_worn(open_spots(verdicts), day) == chosen
             expect miss.due.name == due and counts_of(miss.obstacles) == least_broken(in_third)
             for obstacle in miss.obstacles { blamed.extend(obstacle.rules) }
           } else {
-            expect world.is_least_worn(chosen, open_spots(in_third), day)
+            expect world.least_worn(open_spots(in_third), day) == chosen
             due_count += 1
           }
 

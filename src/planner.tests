@@ -1,3 +1,4 @@
+import random
 import ./approach { Approach }
 import ./samples { at, level_green, usual }
 
@@ -52,6 +53,48 @@ test "of equally worn spots, the one with the least y wins, and then the least x
   // These leave two opposite corners tied.
   recorded = [Cup { day: 0, at: at(2000, 2000) }, Cup { day: 0, at: at(4000, 4000) }]
   expect plan(level_green(6), usual, recorded, 1, 1)[0].outcome == :cut(at(4000, 2000))
+}
+
+// Each of these maps a green of 6 m onto itself.
+type Symmetry = left_right | front_back | diagonal | half_turn
+
+fn Symmetry.image_of(self, point: Point) -> Point {
+  match self {
+    :left_right => at(6000 - point.x, point.y)
+    :front_back => at(point.x, 6000 - point.y)
+    :diagonal => at(point.y, point.x)
+    :half_turn => at(6000 - point.x, 6000 - point.y)
+  }
+}
+
+const no_recovery = Limits { ..usual, recovery_distance: 0 }
+
+test "on a symmetric green the first of two twin spots wins, in any order of cups" (seed: u64) {
+  var rng = random.new(seed), recorded = List<Cup>()
+  symmetry = each(Symmetry.all)
+  for _ in 0..[2, 5, 200][rng.below(3)] {
+    // Some are saved on the plan's first days. Two cups wear as much as one that's 30 days newer.
+    day = rng.below(6) - [3, 3, 300][rng.below(3)]
+    cup = Cup { day, at: at(rng.below(6001), rng.below(6001)) }
+    twin = Cup { day, at: symmetry.image_of(cup.at) }
+    older = Cup { ..twin, day: day - 30 }
+    recorded.extend(if day < 0 and rng.below(4) == 0 { [cup, older, older] } else { [cup, twin] })
+  }
+
+  entries = plan(level_green(6), no_recovery, recorded, 0, 5)
+  chosen = entries.filter_map(entry => entry.cup())[0].at
+  twin = symmetry.image_of(chosen)
+  expect (chosen.y, chosen.x) <= (twin.y, twin.x)
+
+  rng.shuffle(edit recorded)
+  expect plan(level_green(6), no_recovery, recorded, 0, 5) == entries
+}
+
+test "a spot that's less worn by a hair doesn't tie" {
+  // The old cup is a millimetre off the middle, and 50 m away.
+  (x, farther) = each((2999, 4000), (3001, 2000))
+  recorded = [Cup { day: 0, at: at(3000, 2000) }, Cup { day: -200, at: at(x, -50_000) }]
+  expect plan(level_green(6), no_recovery, recorded, 1, 1)[0].outcome == :cut(at(farther, 4000))
 }
 
 test "a patch that was used heavily is passed over after it has recovered" {

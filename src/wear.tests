@@ -1,3 +1,4 @@
+import random
 import ./samples { at }
 
 fn is_close(a: F64, b: F64) -> Bool { (a - b).abs() < 1e-12 }
@@ -24,4 +25,18 @@ test "passing the days one by one gives the same wear as starting after them" {
   }
 
   for index, score in Wear(points, cups, 4).scores { expect is_close(wear.scores[index], score) }
+}
+
+test "the order of the cups doesn't change a score, even in its last digit" (seed: u64) {
+  var rng = random.new(seed)
+  var cups = List.filled_by(12, _ => Cup { day: -rng.below(3), at: at(rng.below(9000), 0) })
+  points = List.filled_by(9, index => at(1000 * index, 500))
+  scores = List.filled_by(2, _ => {
+    rng.shuffle(edit cups)
+    var wear = Wear(points, cups, 0)
+    wear.pass_day(cups.filter(cup => cup.day == 0).map(cup => cup.at))
+    copy wear.scores
+  })
+
+  expect scores[0] == scores[1]
 }
