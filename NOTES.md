@@ -24,6 +24,7 @@ None.
     hold for it too, though its own rows don't count against it.
 14. Without `--leave`, no cup is left in play, and the option changes no answer.
 15. With `--leave`, every cut on a day off is marked, and nothing else is.
+16. The order of rows in cups.csv never changes where a cup is planned.
 
 ## Other rules that a user would notice
 - Recovery counts from a cup's date. With 14 days of recovery, a cup of 1 May is avoided through
@@ -59,7 +60,9 @@ None.
 - A misnamed green gets its warning even if the course is then refused. So does a folder or a backup
   with such a name.
 - Cups from over 365 days before the plan add no wear. They still count for recovery.
-- Of equally worn spots, the one with the least y wins, and then the least x.
+- Of equally worn spots, the one with the least y wins, and then the least x. Wear counts as equal if it
+  differs by no more than the arithmetic's rounding could, which is under one part in 10^14 for a few
+  cups and days, and under one in 10^12 for a year's plan.
 - A mistake in an `approach` line stops the plan even if neither option is given.
 - If several greens lack an approach, the first that's listed is named. Other mistakes in the files
   are reported before that.

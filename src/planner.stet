@@ -318,12 +318,13 @@ fn least_worn(wear: Wear, is_open: fn(Point) -> Bool) -> Point? {
     none => every at in wear.points { not is_open(at) }
   }
 
-  var best: Point? = none, least = 0.0
-  for index, at in wear.points {
+  // This goes backward, so that a point that ties with the least worn so far takes its place.
+  var best: Point? = none, limit = F64.infinity()
+  for index, at in reverse wear.points {
     score = wear.scores[index]
-    if (best is none or score < least) and is_open(at) {
+    if (best is none or score <= limit) and is_open(at) {
       best = at
-      least = score
+      limit = min(limit, wear.greatest_tie(score))
     }
   }
 

@@ -13,13 +13,21 @@ const forgotten_after_days = 365
 // At this many millimetres from a cup, its wear is a quarter of what it is at the cup.
 const traffic_radius = 1000.0
 
-// `scores` has the wear at each of `points`, on one day.
-pub type Wear { pub readonly points: List<Point>, pub readonly scores: List<F64> }
+// Working out one cup's wear at a point loses no more than this many roundings would.
+const roundings_in_a_term = 20
+
+// `scores` has the wear at each of `points`, on one day. Cups are added in a fixed order, so that
+// the order of the record can't change how a score is rounded.
+pub type Wear {
+  pub readonly points: List<Point>,
+  pub readonly scores: List<F64>,
+  roundings: Size = roundings_in_a_term,  // the most that any score has been through
+}
 
 // The wear on `day` from the cups before it.
 pub fn Wear.new(take points: List<Point>, cups: [Cup], day: DayNumber) -> Wear {
   var wear = Wear { scores: List.filled(points.size, 0.0), points }
-  for cup in cups {
+  for cup in cups.sorted_by(cup => (cup.day, cup.at.y, cup.at.x)) {
     age = day - cup.day
     if 0 < age <= forgotten_after_days { wear.add(cup.at, share_left(age)) }
   }
@@ -29,16 +37,25 @@ pub fn Wear.new(take points: List<Point>, cups: [Cup], day: DayNumber) -> Wear {
 
 // Moves on to the next day, after one on which these cups were in play.
 pub fn Wear.pass_day(edit self, cups: [Point]) {
-  for cup in cups { @add(cup, 1.0) }
+  for cup in cups.sorted_by(cup => (cup.y, cup.x)) { @add(cup, 1.0) }
 
   share = share_left(1)
   for edit score in @scores { score *= share }
+  @roundings += 3  // The share may be off by two, and the product by one.
+}
+
+// The greatest score that may stand for the same wear as this one. Equally worn points add up their
+// terms in different orders, and each rounding can move either score by half an epsilon.
+pub fn Wear.greatest_tie(self, score: F64) -> F64 {
+  score * (1.0 + F64(@roundings) * F64.epsilon())
 }
 
 fn Wear.add(edit self, cup: Point, weight: F64) {
   for index, point in @points {
     @scores[index] += weight * traffic(distance_squared(point, cup))
   }
+
+  @roundings += 1
 }
 
 fn share_left(age_days: Int) -> F64 { F64.pow(0.5, F64(age_days) / half_life_days) }
