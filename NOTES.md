@@ -60,9 +60,8 @@ None.
 - A misnamed green gets its warning even if the course is then refused. So does a folder or a backup
   with such a name.
 - Cups from over 365 days before the plan add no wear. They still count for recovery.
-- Of equally worn spots, the one with the least y wins, and then the least x. Wear counts as equal if it
-  differs by no more than the arithmetic's rounding could, which is under one part in 10^14 for a few
-  cups and days, and under one in 10^12 for a year's plan.
+- Two spots tie if their wear differs by no more than the arithmetic's rounding could. That's under one
+  part in 10^14 for a few cups and days, and under one in 10^12 for a year's plan.
 - A mistake in an `approach` line stops the plan even if neither option is given.
 - If several greens lack an approach, the first that's listed is named. Other mistakes in the files
   are reported before that.

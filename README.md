@@ -199,7 +199,8 @@ been cut short, as by a full disk.
   part of it is within the slope radius, and it's judged by its steepest point. It's unsurveyed if
   any of its corners is, or if it's beyond the grid.
 - **Wear** from a cup falls to a quarter at 1 m, and halves every 30 days. Each day gets the least
-  worn spot that meets every rule. The planner doesn't go back on a day to make room for a later one.
+  worn spot that meets every rule. In a tie, the least y wins, and then the least x. The planner doesn't
+  go back on a day to make room for a later one.
 
 ## How far it's been checked
 The proofs cover the planning. Reading your options and files, and printing the answer, are only tested,
@@ -213,6 +214,7 @@ beyond the slope radius,** in a square that reaches within it. That matters most
 - The course
   - Every `.green` file that isn't hidden gets an answer for each day that you asked for. It's made with
     your limits, and with all of that green's cups and no others.
+  - Numbered greens are planned first, by number, and then the rest by name.
   - No plan is printed if a file can't be read or is refused.
   - No survey is accepted in which neighbouring heights in a row or a column differ by more than 2 m
     plus the spacing.
@@ -238,6 +240,11 @@ beyond the slope radius,** in a square that reaches within it. That matters most
     the weekdays that you gave is only tested.
   - On a day off that isn't saved, the day before's only cup is left if it meets your limits there, given
     the saved cups and the days already planned.
+  - The cups that are found to be cut on a day off are just those, saved or planned, that are on a day
+    off in the plan and where their green had no cup the day before.
+- Cups that may have stayed in play
+  - When a cup is checked, the latest one that it would be too near is found, and none if there's none.
+    That each new cup is checked, against all of its green's cups, is only tested.
 - `--rotate`
   - Everything above still holds.
   - Each green's due third follows the cycle, by its place in the list.
@@ -256,16 +263,16 @@ beyond the slope radius,** in a square that reaches within it. That matters most
   accepted. The test of whether two sides touch, which refuses an outline that crosses itself, is
   tried on every pair of sides in a small grid.
 - The choice by wear, including the wear from a cup that's left in play, and that it spreads the cups
-  over the green.
+  over the green. So are ties, and that the order of rows in cups.csv moves no cup.
+- The rules that an old cup would break by staying, and when a fine survey gets its warning.
 - That a cup is left over several days off when its position is saved again for the day after them.
-- The order in which greens are listed, that the rotation's first day is 1 January 2027, and that
-  ahead, left and right are the golfer's.
+- That the rotation's first day is 1 January 2027, and that ahead, left and right are the golfer's.
 - That the sheet has a row for each cup, with that cup's measurements and note, and that `--sheet`
   refuses a green with no approach.
 - That without `--rotate` or `--sheet`, an `approach` line changes nothing.
 - What's printed: the table and its slopes, the rows for cups.csv, the wording and the counts of
-  spots in an explanation, the notes on saved days, cups left in play and due thirds, the warnings,
-  the exit code for a mistake, and which day is today.
+  spots in an explanation, the notes on saved days, cups left in play, cuts on days off and due thirds,
+  the warnings, the exit code for a mistake, and which day is today.
 
 Besides examples, the tests read back generated files, cut them short at every byte, and compare all
 that the command prints for 200 made-up courses with a slow model, for 300 with `--rotate`, and for 300
