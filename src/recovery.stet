@@ -60,10 +60,12 @@ pub fn latest_too_near_if_stayed(new: Cup, cups: [Cup], limits: Limits) -> DayNu
       and not is_far_from(new.at, [cup], limits.recovery_distance)
   )
   latest = try near.max_by(cup => cup.day)
+
+  // It's too near on the first of the recovery days on which it would be in play.
   spec day: DayNumber = max(latest.day, first)
   prove every cup in cups { not latest.day < cup.day <= day }
   prove clash(new, Cup { day, at: latest.at }, limits)
-  prove clashes_if_stayed(new, latest, cups, limits)
+  prove clashes_if_stayed(new, latest, cups, limits)  // That day is the one that the claim needs.
   latest.day
 }
 
