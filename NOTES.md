@@ -4,27 +4,24 @@
 None.
 
 ## Rules that must always hold
-1. No cup is planned where the ground around it is steeper than I allow.
-2. No cup is planned on or beside ground that nobody surveyed.
-3. Every cup is on the green, and at least my clearance from its edge.
-4. No cup is planned too near a hole that's still recovering, whether I recorded that hole or the
-   same plan chose it.
-5. I'm told that no spot qualifies only when none does, and I'm told which rules are responsible.
-   No rule is ever loosened to fill a day.
-6. A mistake in my files stops the plan. No past cup or survey point is silently dropped or moved.
-7. The cups move around the whole usable green, and don't keep to one patch.
-8. With exit code 0, every cup on the planned days, saved or new, meets all my limits.
-9. A saved cup is said to break just the rules that it does break.
-10. Rotation never loosens a limit. A new cup is outside its due third only if no spot there
-    qualifies.
-11. Before rounding, the sheet's measurements lead to the very cup that was checked, and to no other
-    point.
-12. Without `--rotate` or `--sheet`, an `approach` line changes nothing, and no green needs one.
-13. A cup that's `left in play` is the very cup that its green had the day before. Rules 1 to 4 and 8
-    hold for it too, though its own rows don't count against it.
-14. Without `--leave`, no cup is left in play, and the option changes no answer.
-15. With `--leave`, every cut on a day off is marked, and nothing else is.
-16. The order of rows in cups.csv never changes where a cup is planned.
+1. Every cup that's new or left in play meets all my limits. With exit code 0, so does every saved cup
+   on the planned days.
+   - The ground around it is no steeper than I allow.
+   - It isn't on or beside ground that nobody surveyed.
+   - It's on the green, and at least my clearance from its edge.
+   - It isn't too near a hole that's still recovering, whether I saved that hole or the same plan chose
+     it. A cup that's `left in play` is the very cup that its green had the day before, so its own rows
+     don't count against it.
+2. No rule is ever loosened, to fill a day or to follow the rotation. I'm told that no spot qualifies,
+   on a green or in its due third, only when none does, and I'm told which rules are responsible. Only
+   then does a new cup go outside its due third.
+3. A mistake in my files stops the plan. No past cup or survey point is silently dropped or moved.
+4. The cups move around the whole usable green, and don't keep to one patch.
+5. A saved cup is said to break just the rules that it does break.
+6. Before rounding, the sheet's measurements lead to the very cup that was checked, and to no other
+   point.
+7. With `--leave`, every cut on a day off is marked, and nothing else is.
+8. The order of rows in cups.csv never changes where a cup is planned.
 
 ## Other rules that a user would notice
 - Recovery counts from a cup's date. With 14 days of recovery, a cup of 1 May is avoided through
