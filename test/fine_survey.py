@@ -2,11 +2,14 @@
 """Plans greens that were scanned every 2 cm with the built program, and checks the time it takes.
 
 On any ground, the time may grow with the slope radius, but not with the number of squares inside it.
-Times are the program's own processor time, which other work on the machine hardly changes.
+Times are the program's own processor time. Other work on the machine can still double that or more
+for a run, but can't shorten it, so each time is the least of several runs.
 """
 import os
 import resource
 import subprocess
+
+RUNS = 5
 
 # Each kind of ground has a height for each column, and the x at which it stops being fit for a cup.
 GROUNDS = {
@@ -43,7 +46,11 @@ def seconds_to_plan(radius, greatest_x):
 
 for name, (height, ends_at) in GROUNDS.items():
     write_course(height)
-    narrow, wide = (seconds_to_plan(radius, min(21.0, ends_at - radius)) for radius in (0.3, 3.0))
+    runs = [
+        [seconds_to_plan(radius, min(21.0, ends_at - radius)) for radius in (0.3, 3.0)]
+        for _ in range(RUNS)
+    ]
+    narrow, wide = map(min, zip(*runs))
     report = f"{name} ground took {narrow:.1f} s at 0.3 m, and {wide:.1f} s at 3 m"
     print(report)
     assert wide < 10 and wide < 10 * narrow, report
