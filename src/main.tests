@@ -23,7 +23,13 @@ const small_green = """
 const rules = "--max-slope 2 --edge 2 --recovery-distance 1.5 --recovery-days 2"
 const one_day = "{rules} --from 2027-05-01 --days 1"
 
-fn with_course(scene: fn()) {
+// Runs a scene in which the folder c has no greens yet, and a cups.csv with no cups.
+pub fn with_course(scene: fn()) {
+  files: [(Str, [u8]); 1] = [("c/cups.csv", "date,green,x,y\n")]
+  scenarios.run(main, autostart: false, files: files, scene)
+}
+
+fn with_green_1(scene: fn()) {
   files: [(Str, [u8]); 2] = [("c/1.green", small_green), ("c/cups.csv", "date,green,x,y\n")]
   scenarios.run(main, autostart: false, files: files, scene)
 }
@@ -33,7 +39,7 @@ fn refused(message: Str) -> CommandResult {
 }
 
 test "greens are planned in the order that they're played" with scenarios {
-  with_course(() => {
+  with_green_1(() => {
     for name in ["practice", "10", "2"] { write_file("c/{name}.green", small_green) }
     for other in ["._1.green", "1.green.bak", "2.green~", "notes.txt"] {
       write_file("c/{other}", "junk")
@@ -52,52 +58,8 @@ test "greens are planned in the order that they're played" with scenarios {
   })
 }
 
-test "a green with no spot is explained, and the others are still planned" with scenarios {
-  with_course(() => {
-    write_file("c/2.green", small_green)
-    write_file("c/cups.csv", "date,green,x,y\n2027-04-29,1,2,2\n")
-    stdout = """
-      date        green  x (m)  y (m)  slope
-      2027-05-01  1          -      -      -  no spot qualifies: recovery, unsurveyed + edge
-      2027-05-01  2        2.0    2.0  2.00%
-
-      """
-    stderr = """
-      green 1, 2027-05-01: no spot qualifies
-        1 spot fails only on recovery (under 1.5 m from another cup within 2 days)
-        824 spots fail only on unsurveyed (ground of unknown height within 1 m) and edge (under 2 m from the outline)
-
-      """
-    expect run_command("c {one_day}") == CommandResult { exit_code: 1, stdout, stderr }
-  })
-}
-
-test "each limit reaches the planner at its full precision" with scenarios {
-  with_course(() => {
-    expect run_command("c {one_day.replace("slope 2", "slope 1.99")}").stdout
-      .contains("qualifies: slope")
-    expect run_command("c {one_day.replace("edge 2", "edge 2.001")}").stdout
-      .contains("qualifies: edge")
-    expect run_command("c {one_day} --slope-radius 2").exit_code == 0
-    expect run_command("c {one_day} --slope-radius 2.001").stdout.contains("qualifies: unsurveyed")
-
-    write_file("c/cups.csv", "date,green,x,y\n2027-04-29,1,0.5,2\n")
-    expect run_command("c {one_day}").exit_code == 0
-    expect run_command("c {one_day.replace("1.5", "1.501")}").stdout.contains("qualifies: recovery")
-  })
-}
-
-test "a plan starts today by the local clock, and runs for a week" with scenarios {
-  with_course(() => {
-    (zone_rule, offset) = each(("EAST-12", 12h), ("WEST12", -12h))
-    lines = run_command("TZ={zone_rule} c {rules}").stdout
-    expect lines.lines().size == 8
-    expect lines.lines()[1].starts_with("{time.date(Clock.now() + offset)}")
-  })
-}
-
 test "a mistake in a file stops the whole plan" with scenarios {
-  with_course(() => {
+  with_green_1(() => {
     write_file("c/2.green", small_green.replace("heights 2", "heights 3"))
     expect run_command("c {one_day}") == refused("2.green, line 9: expected 3 heights, but found 2")
 
@@ -108,7 +70,7 @@ test "a mistake in a file stops the whole plan" with scenarios {
 }
 
 test "a missing file is never taken for an empty one" with scenarios {
-  with_course(() => {
+  with_green_1(() => {
     write_file("a/1.green", small_green)
     expect run_command("a {one_day}") == refused(`"a/cups.csv": no such file or folder`)
 
@@ -118,7 +80,7 @@ test "a missing file is never taken for an empty one" with scenarios {
 }
 
 test "a file that's empty, or isn't text, stops the plan" with scenarios {
-  with_course(() => {
+  with_green_1(() => {
     write_file("c/2.green", "")
     expect run_command("c {one_day}") == refused(`2.green: the file ends before its line "outline"`)
 
@@ -136,7 +98,7 @@ fn cut_short(file: Str) -> CommandResult {
 }
 
 test "a cup whose row was cut short isn't moved out of the way" with scenarios {
-  with_course(() => {
+  with_green_1(() => {
     write_file("c/cups.csv", "date,green,x,y\n2027-04-30,1,0.6,1.9\n")
     expect run_command("c {one_day}").stdout.contains("qualifies: recovery")
 
@@ -146,7 +108,7 @@ test "a cup whose row was cut short isn't moved out of the way" with scenarios {
 }
 
 test "a height that was cut short doesn't make steep ground gentle" with scenarios {
-  with_course(() => {
+  with_green_1(() => {
     write_file("c/1.green", small_green.trim_end() + "9\n")
     expect run_command("c {one_day}").stdout.contains("qualifies: slope")
 
@@ -156,41 +118,14 @@ test "a height that was cut short doesn't make steep ground gentle" with scenari
 }
 
 test "--csv prints no rows that would be joined to the record's last line" with scenarios {
-  with_course(() => {
+  with_green_1(() => {
     write_file("c/cups.csv", each("date,green,x,y", "date,green,x,y\n2027-04-01,1,2.0,2.0"))
     expect run_command("c {one_day} --csv") == cut_short("cups.csv")
   })
 }
 
-test "a green that's too small for any spot is blamed on its edge" with scenarios {
-  with_course(() => {
-    write_file("c/1.green", small_green.replace("4 0\n4 4\n0 4", "0.1 0\n0 0.1"))
-    result = run_command("c {one_day}")
-    expect result.exit_code == 1 and result.stdout.ends_with("no spot qualifies: edge\n")
-    expect result.stderr.ends_with("  edge: the outline is too small to hold any spot\n")
-  })
-}
-
-test "a limit that's missing, repeated or out of range is refused" with scenarios {
-  with_course(() => {
-    arguments = each(
-      one_day.replace("--edge 2", ""),
-      one_day.replace("--edge 2", "--edge=-1"),
-      one_day.replace("--edge 2", "--edge 2 --edge 1"),
-      one_day.replace("slope 2", "slope 2.001"),
-      one_day.replace("days 2", "days=-1"),
-      "{one_day} --slope-radius 0",
-      "{rules} --days 0",
-      "{rules} --days 9223372036854775807",
-      "{rules} --from 9999-12-31 --days 2",
-    )
-    result = run_command("c {arguments}")
-    expect result.exit_code == 2 and result.stdout == ""
-  })
-}
-
 test "rows from --csv can be added to the record, and the next plan honours them" with scenarios {
-  with_course(() => {
+  with_green_1(() => {
     write_file("c/a, b.green", small_green)
     rows = "2027-05-01,1,2.0,2.0\n2027-05-01,\"a, b\",2.0,2.0\n"
     expect run_command("c {one_day} --csv") == CommandResult { stdout: rows }
@@ -205,7 +140,7 @@ test "rows from --csv can be added to the record, and the next plan honours them
 }
 
 test "a recovering cup that's off its green gets a warning, and is still avoided" with scenarios {
-  with_course(() => {
+  with_green_1(() => {
     write_file("c/cups.csv", "date,green,x,y\n2027-04-28,1,20,2\n2027-04-29,1,4.1,2\n")
     stderr = "warning: cups.csv, line 3: this cup isn't inside green 1's outline\n"
     expect run_command("c {one_day} --csv")
@@ -214,51 +149,8 @@ test "a recovering cup that's off its green gets a warning, and is still avoided
   })
 }
 
-test "a cup counts for its own green alone, however alike the names are" with scenarios {
-  with_course(() => {
-    names: List<Text> = ["01", "1", "10", "21", "1A", "1a"]
-    for name in names { write_file("c/{name}.green", small_green) }
-    for used in names {
-      write_file("c/cups.csv", "date,green,x,y\n2027-04-30,{used},2,2\n")
-      expect run_command("c {one_day} --csv").stdout
-        == names.filter(name => name != used).map(name => "2027-05-01,{name},2.0,2.0\n").join("")
-    }
-  })
-}
-
-test "a long recovery reaches cups from long before the plan, and long after it" with scenarios {
-  with_course(() => {
-    (date, days_apart) = each(
-      ("2027-04-16", 15),
-      ("2027-03-01", 61),
-      ("2017-05-01", 3652),
-      ("2027-05-02", 1),
-      ("2037-05-01", 3653),
-    )
-    write_file("c/cups.csv", "date,green,x,y\n{date},1,2,2\n")
-    resting = run_command("c {one_day.replace("-days 2", "-days {days_apart}")}")
-    expect resting.exit_code == 1 and resting.stdout.contains("qualifies: recovery")
-
-    warning = "warning: green 1, 2027-05-01: too near the cup of {date}, if that stayed in play\n"
-    stderr: Text = if date < "2027-05-01" { warning } else { "" }
-    expect run_command("c {one_day.replace("-days 2", "-days {days_apart - 1}")} --csv")
-      == CommandResult { stdout: "2027-05-01,1,2.0,2.0\n", stderr }
-  })
-}
-
-test "the slope that's shown is the steepest within the slope radius" with scenarios {
-  with_course(() => {
-    // The ground is level to 0.5 m from the middle, climbs by 1% to 1.5 m, and then by 2%.
-    row = "0 0 0 0 0.01 0.03\n"
-    survey = "origin -0.5 0\nspacing 1\nheights 6 5\n{row.repeat(5)}"
-    write_file("c/1.green", small_green.cut_text("origin").0 + survey)
-    (radius, slope) = each(("0.5", "0.00%"), ("0.501", "1.00%"), ("1.501", "2.00%"))
-    expect run_command("c {one_day} --slope-radius {radius}").stdout.ends_with("2.0  {slope}\n")
-  })
-}
-
 test "a green whose name cups.csv can't hold is refused, or its cups would move" with scenarios {
-  with_course(() => {
+  with_green_1(() => {
     name = each("1 ", " 1")
     write_file("c/{name}.green", small_green)
     expect run_command("c {one_day} --csv")
@@ -296,7 +188,7 @@ fn single_spaced(text: Str) -> List<Text> {
 }
 
 test "all that the command prints agrees with a slow model" with scenarios {
-  with_course(() => {
+  with_green_1(() => {
     has_approaches = each(false, true)
     var printed = ""
     for seed in 0..200 {
@@ -317,7 +209,7 @@ test "all that the command prints agrees with a slow model" with scenarios {
 }
 
 test "all that --rotate prints agrees with a slow model" with scenarios {
-  with_course(() => {
+  with_green_1(() => {
     var printed = ""
     for seed in 0..300 {
       course = course_from(u64(seed), is_rotated: true)
@@ -335,7 +227,7 @@ test "all that --rotate prints agrees with a slow model" with scenarios {
 
 test "all that --leave prints agrees with a slow model, and its rows can be saved" with scenarios {
   set_time_limit(120s)
-  with_course(() => {
+  with_green_1(() => {
     var printed = ""
     for seed in 0..300 {
       course = course_with_days_off(u64(seed))
@@ -370,15 +262,6 @@ fn warnings_in(result: CommandResult) -> List<Text> {
   result.stderr.lines().filter(line => line.starts_with("warning")).map(line => "{line}")
 }
 
-test "a plan for years is printed whole, with every day that has no spot" with scenarios {
-  with_course(() => {
-    // The one usable spot is open on every third day.
-    result = run_command("c {rules} --from 2027-05-01 --days 1200")
-    expect result.exit_code == 1 and result.stdout.lines().size == 1201
-    expect result.stdout.count("2.0    2.0") == 400 and result.stderr.count("no spot") == 400
-  })
-}
-
 const tilted_row = "40 40.01 40.02 40.03 40.04 40.05 40.06 40.07 40.08"
 
 const tilted_rules =
@@ -400,7 +283,7 @@ fn refused_jump(line: Int, heights: Str) -> CommandResult {
 }
 
 test "a patch of 0 for no data doesn't get a cup" with scenarios {
-  with_course(() => {
+  with_green_1(() => {
     row = "40 0 0 0 0 40.05 40.06 40.07 40.08"
     write_file("c/1.green", tilted_green([(10, row), (11, row), (12, row), (13, row)]))
     expect run_command("c {tilted_rules} --days 1") == refused_jump(10, "40 and 0")
@@ -408,7 +291,7 @@ test "a patch of 0 for no data doesn't get a cup" with scenarios {
 }
 
 test "heights may differ by the limit, and by more across a diagonal or a ?" with scenarios {
-  with_course(() => {
+  with_green_1(() => {
     write_file("c/1.green", tilted_green([
       (16, "? 40.01 40.02 40.03 40.04 40.05 40.06 39.9 41.5"),
       (17, "-999 ? 40.02 40.03 40.04 40.05 40.06 40.07 43.07"),
@@ -418,7 +301,7 @@ test "heights may differ by the limit, and by more across a diagonal or a ?" wit
 }
 
 test "a row that's just over the limit above the one before it is refused" with scenarios {
-  with_course(() => {
+  with_green_1(() => {
     row = "43.0001 43.0101 43.0201 43.0301 43.0401 43.0501 43.0601 43.0701 43.0801"
     write_file("c/1.green", tilted_green([(17, row)]))
     expect run_command("c {tilted_rules} --days 1") == refused_jump(17, "40 and 43.0001")
@@ -434,7 +317,7 @@ fn run_with_saved(rows: [Str], options: Str, changed: [(Int, Str)] = []) -> Comm
 const breaks_recovery = "this cup breaks recovery (under 2 m from another cup within 14 days)"
 
 test "a saved cup is reported once a hole has been cut beside it" with scenarios {
-  with_course(() => {
+  with_green_1(() => {
     stdout = """
       date        green  x (m)  y (m)  slope
       2027-05-01  1          -      -      -  already in cups.csv, but breaks recovery
@@ -448,7 +331,7 @@ test "a saved cup is reported once a hole has been cut beside it" with scenarios
 }
 
 test "a saved cup is judged at its exact position, by every rule" with scenarios {
-  with_course(() => {
+  with_green_1(() => {
     rows = ["2027-05-01,1,2,2", "2027-05-02,1,4,2", "2027-05-03,1,1.999,6", "2027-05-04,1,6.5,6"]
     changed = [
       (14, "40 40.01 40.02 40.03 40.04 40.05 40.16 40.07 40.08"),
@@ -474,7 +357,7 @@ test "a saved cup is judged at its exact position, by every rule" with scenarios
 
 test "a cup that's left in play breaks nothing, and one before the plan isn't checked"
     with scenarios {
-  with_course(() => {
+  with_green_1(() => {
     rows = [
       "2027-04-30,1,3,2.5",
       "2027-05-01,1,3,2.5",
@@ -494,7 +377,7 @@ test "a cup that's left in play breaks nothing, and one before the plan isn't ch
 }
 
 test "a hole that's used again after a gap breaks recovery, also with --csv" with scenarios {
-  with_course(() => {
+  with_green_1(() => {
     rows = ["2027-04-29,1,3,2.5", "2027-05-01,1,3,2.5"]
     stderr = "warning: cups.csv, line 3: {breaks_recovery}\n"
     expect run_with_saved(rows, "{tilted_rules} --days 2 --csv")
@@ -503,7 +386,7 @@ test "a hole that's used again after a gap breaks recovery, also with --csv" wit
 }
 
 test "a saved cup on or outside the outline breaks edge, even with no clearance" with scenarios {
-  with_course(() => {
+  with_green_1(() => {
     position = each("0,4", "8,8", "8.001,4", "-100000,100000")
     options = "{tilted_rules.replace("edge 2", "edge 0")} --days 1 --csv"
     stderr = """
@@ -517,7 +400,7 @@ test "a saved cup on or outside the outline breaks edge, even with no clearance"
 }
 
 test "a day's note has each rule that any of its cups breaks, once and in order" with scenarios {
-  with_course(() => {
+  with_green_1(() => {
     rows = ["2027-05-01,1,1.5,6", "2027-05-01,1,5,3", "2027-05-01,1,5,3.001"]
     result = run_with_saved(rows, "{tilted_rules} --days 1")
     expect result.stdout.ends_with("already in cups.csv, but breaks recovery + edge\n")
@@ -530,7 +413,7 @@ fn unread(file: Str) -> Text {
 }
 
 test "a misnamed green gets a warning, and the others are planned" with scenarios {
-  with_course(() => {
+  with_green_1(() => {
     file = each("3.green.txt", "3.GREEN")
     for name in ["1.green", file] { write_file("c/{name}", tilted_green([])) }
     expect run_command("c {tilted_rules} --days 1")
@@ -540,7 +423,7 @@ test "a misnamed green gets a warning, and the others are planned" with scenario
 
 test "a misnamed green gets its warning even if the course is refused for lack of it"
     with scenarios {
-  with_course(() => {
+  with_green_1(() => {
     (folder, message) = each(
       ("b", "the course's folder has no .green files"),
       ("c", `cups.csv, line 2: there's no file "3.green" for this cup's green`),
@@ -554,7 +437,7 @@ test "a misnamed green gets its warning even if the course is refused for lack o
 
 test "each visible name with .green in it is either planned or warned of, and no other is"
     with scenarios {
-  with_course(() => {
+  with_green_1(() => {
     var spellings: List<Text> = ["."]
     for letter in ["g", "r", "e", "e", "n"] {
       spellings = spellings.map(start => start + letter)
@@ -612,7 +495,7 @@ fn write_tiered_green() {
 }
 
 test "--rotate gives each green a different third, and moves them on each day" with scenarios {
-  with_course(() => {
+  with_green_1(() => {
     write_three_greens(["2027-04-30,2,3,6.5", "2027-04-11,10,9,3"])
     stdout = """
       date        green  x (m)  y (m)  slope
@@ -632,7 +515,7 @@ test "--rotate gives each green a different third, and moves them on each day" w
 }
 
 test "--csv prints the rotated cups, also for dates before 2027" with scenarios {
-  with_course(() => {
+  with_green_1(() => {
     write_three_greens(["2026-12-29,2,3,6.5"])
     options = tilted_rules.replace("2027-05-01", "2026-12-30")
     stdout = """
@@ -649,7 +532,7 @@ test "--csv prints the rotated cups, also for dates before 2027" with scenarios 
 }
 
 test "a due third with no spot gets a note, and the cup goes elsewhere" with scenarios {
-  with_course(() => {
+  with_green_1(() => {
     write_tiered_green()
     options = tilted_rules.replace("distance 2", "distance 1")
     stdout = """
@@ -664,7 +547,7 @@ test "a due third with no spot gets a note, and the cup goes elsewhere" with sce
 }
 
 test "a due third that's too small to hold a spot is blamed on the edge" with scenarios {
-  with_course(() => {
+  with_green_1(() => {
     write_file(
       "c/1.green",
       small_green.replace("4 0\n4 4\n0 4", "0.2 0\n0.2 0.2\n0 0.2\napproach 0 1"),
@@ -676,7 +559,7 @@ test "a due third that's too small to hold a spot is blamed on the edge" with sc
 }
 
 test "either option refuses a course in which a green has no approach" with scenarios {
-  with_course(() => {
+  with_green_1(() => {
     option = each("--rotate", "--sheet")
     write_file("c/1.green", oblong_green(9, 12, "0 1"))
     write_file("c/2.green", oblong_green(9, 12, ""))
@@ -686,7 +569,7 @@ test "either option refuses a course in which a green has no approach" with scen
 }
 
 test "an approach of 0 0 stops the plan, even if it isn't needed" with scenarios {
-  with_course(() => {
+  with_green_1(() => {
     write_file("c/1.green", oblong_green(9, 12, "0 0"))
     expect run_command("c {tilted_rules}")
       == refused("1.green, line 6: an approach of 0 0 has no direction")
@@ -694,7 +577,7 @@ test "an approach of 0 0 stops the plan, even if it isn't needed" with scenarios
 }
 
 test "--sheet measures a rotated plan, whose cycle a saved cup doesn't shift" with scenarios {
-  with_course(() => {
+  with_green_1(() => {
     write_three_greens(["2027-04-30,2,3,6.5", "2027-04-11,10,9,3", "2027-05-02,2,6,9.5"])
     stdout = """
       date        green  third   depth (m)  front (m)  side (m)
@@ -714,7 +597,7 @@ test "--sheet measures a rotated plan, whose cycle a saved cup doesn't shift" wi
 }
 
 test "a rotated day with no spot at all is explained as any other is" with scenarios {
-  with_course(() => {
+  with_green_1(() => {
     write_tiered_green()
     options = "{tilted_rules.replace("distance 2", "distance 2.5")} --days 3"
     stdout = """
@@ -732,7 +615,7 @@ test "a rotated day with no spot at all is explained as any other is" with scena
 }
 
 test "--sheet has a row for each different saved cup, with just its own rules" with scenarios {
-  with_course(() => {
+  with_green_1(() => {
     write_file(
       "c/1.green",
       oblong_green(12, 12, "0 1").replace("0 12", "9 12\n9 6\n7 6\n7 12\n0 12"),
@@ -763,7 +646,7 @@ test "--sheet has a row for each different saved cup, with just its own rules" w
 }
 
 test "--sheet measures along the direction of play, at any angle" with scenarios {
-  with_course(() => {
+  with_green_1(() => {
     write_file("c/1.green", oblong_green(9, 12, "3 4"))
     write_file("c/2.green", oblong_green(9, 12, "-1 1"))
     write_cups(["2027-05-01,1,4,5", "2027-05-01,2,6,3"])
@@ -780,7 +663,7 @@ test "--sheet measures along the direction of play, at any angle" with scenarios
 }
 
 test "--sheet with --csv is a mistake" with scenarios {
-  with_course(() => {
+  with_green_1(() => {
     write_file("c/1.green", oblong_green(9, 12, "0 1"))
     expect run_command("c {tilted_rules} --sheet --csv")
       == refused("--sheet and --csv can't be given together (see --help)")
@@ -819,7 +702,7 @@ fn cut_on_sunday(green: Str, old_cup_breaks: Str = "") -> Text {
 }
 
 test "--leave keeps a new cup in play" with scenarios {
-  with_course(() => {
+  with_green_1(() => {
     write_sloping_green("1", uneven)
     stdout = """
       date        green  x (m)  y (m)  slope
@@ -834,7 +717,7 @@ test "--leave keeps a new cup in play" with scenarios {
 }
 
 test "a saved cup is left from the plan's first day, with a row for each day" with scenarios {
-  with_course(() => {
+  with_green_1(() => {
     write_sloping_green("1", uneven)
     write_sloping_green("2", narrow)
     write_cups(["2027-05-01,1,5,4.2", "2027-05-01,2,3.5,7", "2027-05-01,2,3.5,7"])
@@ -852,7 +735,7 @@ test "a saved cup is left from the plan's first day, with a row for each day" wi
 }
 
 test "a saved day keeps its cups, and one with no cup to leave is planned" with scenarios {
-  with_course(() => {
+  with_green_1(() => {
     for (name, corners) in [("1", uneven), ("2", narrow), ("3", uneven)] {
       write_sloping_green(name, corners)
     }
@@ -884,7 +767,7 @@ test "a saved day keeps its cups, and one with no cup to leave is planned" with 
 }
 
 test "a cup is left whichever third is due, and the cycle doesn't shift" with scenarios {
-  with_course(() => {
+  with_green_1(() => {
     write_sloping_green("1", "{uneven}\napproach 0 1")
     write_sloping_green("2", "{narrow}\napproach 1 0")
     stdout = """
@@ -905,7 +788,7 @@ test "a cup is left whichever third is due, and the cycle doesn't shift" with sc
 }
 
 test "a cup recovers from the last day that it's left" with scenarios {
-  with_course(() => {
+  with_green_1(() => {
     write_file("c/1.green", small_green.replace("0 0.08\n0 0.08", "40 40\n40.04 40.04"))
     stdout = """
       date        green  x (m)  y (m)  slope
@@ -922,7 +805,7 @@ test "a cup recovers from the last day that it's left" with scenarios {
 }
 
 test "a cup wears the turf on each day that it's left" with scenarios {
-  with_course(() => {
+  with_green_1(() => {
     write_sloping_green("1", uneven)
     options = tilted_rules.replace("distance 2", "distance 0")
     stdout = """
@@ -946,7 +829,7 @@ test "a cup wears the turf on each day that it's left" with scenarios {
 }
 
 test "--leave takes only a list of different weekdays" with scenarios {
-  with_course(() => {
+  with_green_1(() => {
     leave = each(
       "--leave sunday",
       "--leave sun,mon,sun",
@@ -960,7 +843,7 @@ test "--leave takes only a list of different weekdays" with scenarios {
 }
 
 test "a saved cup between the spots is left at its exact position" with scenarios {
-  with_course(() => {
+  with_green_1(() => {
     write_sloping_green("1", uneven)
     write_cups(["2027-05-01,1,5.25,4.001"])
     options = "{from_sunday} --days 1 --leave sun"
@@ -970,7 +853,7 @@ test "a saved cup between the spots is left at its exact position" with scenario
 }
 
 test "a cup that would break a limit by staying is moved, and the rule is named" with scenarios {
-  with_course(() => {
+  with_green_1(() => {
     (rows, changed, broken) = each(
       ("2027-05-01,1,1.999,4", tilted_row, "edge"),
       ("2027-05-01,1,20,4", tilted_row, "unsurveyed + edge"),
@@ -990,7 +873,7 @@ test "a cup that would break a limit by staying is moved, and the rule is named"
 }
 
 test "a cup that's left between two of its saved rows makes them one cup" with scenarios {
-  with_course(() => {
+  with_green_1(() => {
     rows = ["2027-05-01,1,3,2.5", "2027-05-04,1,3,2.5"]
     stdout = """
       date        green  x (m)  y (m)  slope
@@ -1016,7 +899,7 @@ test "a cup that's left between two of its saved rows makes them one cup" with s
 }
 
 test "a new cup on a day off is marked, and the warning says why it's needed" with scenarios {
-  with_course(() => {
+  with_green_1(() => {
     write_sloping_green("1", uneven)
     write_sloping_green("2", narrow)
     write_cups(["2027-05-01,1,1.95,4.2", "2027-05-01,2,3.5,7"])
@@ -1037,7 +920,7 @@ test "a new cup on a day off is marked, and the warning says why it's needed" wi
 }
 
 test "--csv warns of a cut on a day off, with each rule that the old cup breaks" with scenarios {
-  with_course(() => {
+  with_green_1(() => {
     write_sloping_green("1", uneven)
     write_cups(["2027-05-01,1,1.95,4.2", "2027-05-16,1,2.5,4.2"])
     expect run_command("c {from_sunday} --days 2 --leave sun,mon --csv") == CommandResult {
@@ -1048,7 +931,7 @@ test "--csv warns of a cut on a day off, with each rule that the old cup breaks"
 }
 
 test "an old cup isn't blamed on a later row of its own that it would stay until" with scenarios {
-  with_course(() => {
+  with_green_1(() => {
     write_sloping_green("1", uneven)
     write_cups(["2027-05-01,1,1.95,4.2", "2027-05-04,1,1.95,4.2"])
     (days_off, broken) = each(("sun,mon", "edge"), ("sun", "recovery + edge"))
@@ -1058,7 +941,7 @@ test "an old cup isn't blamed on a later row of its own that it would stay until
 }
 
 test "--sheet marks just the cups that are cut on a day off, saved or new" with scenarios {
-  with_course(() => {
+  with_green_1(() => {
     write_sloping_green("1", "{uneven}\napproach 0 1")
     write_sloping_green("2", "{narrow}\napproach 0 1")
     write_file(
@@ -1132,7 +1015,7 @@ const level_square = """
 const from_mid_may = tilted_rules.replace("edge 2", "edge 4").replace("05-01", "05-16")
 
 test "a new cup beside one that may have stayed in play is kept, with a warning" with scenarios {
-  with_course(() => {
+  with_green_1(() => {
     write_file("c/1.green", level_square)
     write_cups(["2027-05-01,1,5,5"])
     stdout = """
@@ -1151,7 +1034,7 @@ test "a new cup beside one that may have stayed in play is kept, with a warning"
 }
 
 test "a cup may have stayed until the day before its green's next, and no longer" with scenarios {
-  with_course(() => {
+  with_green_1(() => {
     write_file("c/1.green", level_square)
     warning = "warning: green 1, 2027-05-16: too near the cup of 2027-04-20, if that stayed in play"
     (next, stderr) = each(("2027-05-02", ""), ("2027-05-03", "{warning}\n"))
@@ -1162,7 +1045,7 @@ test "a cup may have stayed until the day before its green's next, and no longer
 }
 
 test "a hole that's cut again gets the warning, but not once it's left or saved" with scenarios {
-  with_course(() => {
+  with_green_1(() => {
     write_cups(["2027-04-01,1,2,2"])
     command = "c {rules} --from 2027-05-01 --days 2 --leave sun --csv"
     stdout = "2027-05-01,1,2.0,2.0\n2027-05-02,1,2.0,2.0\n"
@@ -1180,7 +1063,7 @@ fn fine_survey_warning(spacing: Str) -> Text {
 }
 
 test "a gentle green that fails on rounded heights gets a hint, once" with scenarios {
-  with_course(() => {
+  with_green_1(() => {
     // It climbs by 1%, so each height is rounded to the same centimetre for four rows.
     rows = List.filled_by(17, row => List.filled(17, "40.0{(row + 2) / 4}").join(" "))
     survey = "spacing 0.25\nheights 17 17\n{rows.join("\n")}\n"
@@ -1205,7 +1088,7 @@ type Spacing = Int where 1 <= it <= 2000
 
 test "steep ground gets that hint at any spacing under 1 m, and at no other" (drawn: Spacing)
     with scenarios {
-  with_course(() => {
+  with_green_1(() => {
     for spacing in [drawn, 999, 1000] {
       survey = Survey { origin: at(0, 0), spacing, heights: [[0, 1000], [0, 1000]] }
       write_file("c/1.green", green_text([at(0, 0), at(400, 0), at(0, 400)], survey))
@@ -1219,7 +1102,7 @@ test "steep ground gets that hint at any spacing under 1 m, and at no other" (dr
 }
 
 test "a name comes before a longer one that begins with it, also in the rotation" with scenarios {
-  with_course(() => {
+  with_green_1(() => {
     for name in ["9", "10", "Practice", "Practice 2", "Putting", "Putting-east"] {
       write_file("named/{name}.green", sloping_green("{uneven}\napproach 0 1"))
     }
@@ -1237,35 +1120,5 @@ test "a name comes before a longer one that begins with it, also in the rotation
       """
     expect run_command("named {tilted_rules.replace("05-01", "01-01")} --days 1 --rotate --sheet")
       == CommandResult { stdout }
-  })
-}
-
-test "a tie in wear goes to the least x, whichever row comes first" with scenarios {
-  with_course(() => {
-    for name in ["1", "2"] { write_file("c/{name}.green", level_square) }
-    write_cups([
-      "2027-04-29,1,5,3",
-      "2027-04-30,1,7,3",
-      "2027-04-30,1,3,3",
-      "2027-04-29,2,5,3",
-      "2027-04-30,2,3,3",
-      "2027-04-30,2,7,3",
-    ])
-    stdout = """
-      date        green  x (m)  y (m)  slope
-      2027-05-01  1        2.0    8.0  0.00%
-      2027-05-01  2        2.0    8.0  0.00%
-
-      """
-    expect run_command("c {tilted_rules} --days 1") == CommandResult { stdout }
-  })
-}
-
-test "a tie in wear goes to the least y, also when the rows are in order" with scenarios {
-  with_course(() => {
-    write_file("c/1.green", level_square)
-    write_cups(["2027-04-29,1,4,2", "2027-04-29,1,4,8", "2027-04-30,1,4,4", "2027-04-30,1,4,6"])
-    expect run_command("c {tilted_rules} --days 1 --csv")
-      == CommandResult { stdout: "2027-05-01,1,8.0,2.0\n" }
   })
 }
