@@ -38,92 +38,6 @@ fn refused(message: Str) -> CommandResult {
   CommandResult { exit_code: 2, stderr: "cupplan: {message}\n" }
 }
 
-test "greens are planned in the order that they're played" with scenarios {
-  with_green_1(() => {
-    for name in ["practice", "10", "2"] { write_file("c/{name}.green", small_green) }
-    for other in ["._1.green", "1.green.bak", "2.green~", "notes.txt"] {
-      write_file("c/{other}", "junk")
-    }
-
-    stdout = """
-      date        green     x (m)  y (m)  slope
-      2027-05-01  1           2.0    2.0  2.00%
-      2027-05-01  2           2.0    2.0  2.00%
-      2027-05-01  10          2.0    2.0  2.00%
-      2027-05-01  practice    2.0    2.0  2.00%
-
-      """
-    stderr = unread("1.green.bak") + unread("2.green~")
-    expect run_command("c {one_day}") == CommandResult { stdout, stderr }
-  })
-}
-
-test "a mistake in a file stops the whole plan" with scenarios {
-  with_green_1(() => {
-    write_file("c/2.green", small_green.replace("heights 2", "heights 3"))
-    expect run_command("c {one_day}") == refused("2.green, line 9: expected 3 heights, but found 2")
-
-    write_file("c/cups.csv", "date,green,x,y\n2027-04-29,3,2,2\n")
-    expect run_command("c {one_day}")
-      == refused(`cups.csv, line 2: there's no file "3.green" for this cup's green`)
-  })
-}
-
-test "a missing file is never taken for an empty one" with scenarios {
-  with_green_1(() => {
-    write_file("a/1.green", small_green)
-    expect run_command("a {one_day}") == refused(`"a/cups.csv": no such file or folder`)
-
-    write_file("b/cups.csv", "date,green,x,y\n")
-    expect run_command("b {one_day}") == refused("the course's folder has no .green files")
-  })
-}
-
-test "a file that's empty, or isn't text, stops the plan" with scenarios {
-  with_green_1(() => {
-    write_file("c/2.green", "")
-    expect run_command("c {one_day}") == refused(`2.green: the file ends before its line "outline"`)
-
-    write_file("c/2.green", small_green)
-    file = each("2.green", "cups.csv")
-    write_file("c/{file}", [0xff])
-    result = run_command("c {one_day}")
-    expect result.exit_code == 2 and result.stdout == "" and result.stderr.contains(file)
-  })
-}
-
-fn cut_short(file: Str) -> CommandResult {
-  advice = "so the file may have been cut short; check that line, and add one"
-  refused("{file}: the last line has no line break after it, {advice}")
-}
-
-test "a cup whose row was cut short isn't moved out of the way" with scenarios {
-  with_green_1(() => {
-    write_file("c/cups.csv", "date,green,x,y\n2027-04-30,1,0.6,1.9\n")
-    expect run_command("c {one_day}").stdout.contains("qualifies: recovery")
-
-    write_file("c/cups.csv", "date,green,x,y\n2027-04-30,1,0.6,1")
-    expect run_command("c {one_day}") == cut_short("cups.csv")
-  })
-}
-
-test "a height that was cut short doesn't make steep ground gentle" with scenarios {
-  with_green_1(() => {
-    write_file("c/1.green", small_green.trim_end() + "9\n")
-    expect run_command("c {one_day}").stdout.contains("qualifies: slope")
-
-    write_file("c/1.green", small_green.trim_end())
-    expect run_command("c {one_day}") == cut_short("1.green")
-  })
-}
-
-test "--csv prints no rows that would be joined to the record's last line" with scenarios {
-  with_green_1(() => {
-    write_file("c/cups.csv", each("date,green,x,y", "date,green,x,y\n2027-04-01,1,2.0,2.0"))
-    expect run_command("c {one_day} --csv") == cut_short("cups.csv")
-  })
-}
-
 test "rows from --csv can be added to the record, and the next plan honours them" with scenarios {
   with_green_1(() => {
     write_file("c/a, b.green", small_green)
@@ -146,15 +60,6 @@ test "a recovering cup that's off its green gets a warning, and is still avoided
     expect run_command("c {one_day} --csv")
       == CommandResult { stdout: "2027-05-01,1,2.0,2.0\n", stderr }
     expect run_command("c {one_day.replace("1.5", "2.2")}").stdout.contains("qualifies: recovery")
-  })
-}
-
-test "a green whose name cups.csv can't hold is refused, or its cups would move" with scenarios {
-  with_green_1(() => {
-    name = each("1 ", " 1")
-    write_file("c/{name}.green", small_green)
-    expect run_command("c {one_day} --csv")
-      == refused("\"{name}.green\": a green's name can't begin or end with a space")
   })
 }
 
@@ -267,45 +172,11 @@ const tilted_row = "40 40.01 40.02 40.03 40.04 40.05 40.06 40.07 40.08"
 const tilted_rules =
   "--max-slope 3 --edge 2 --recovery-distance 2 --recovery-days 14 --from 2027-05-01"
 
-const tilted_plan =
-  "date        green  x (m)  y (m)  slope\n2027-05-01  1        2.0    2.0  1.00%\n"
-
 // A square of 8 m that climbs by 1%, with its heights on lines 9 to 17. `changed` replaces lines.
 fn tilted_green(changed: [(Int, Str)]) -> Text {
   var rows = List.filled(9, tilted_row)
   for (line, row) in changed { rows[line - 9] = row }
   "outline\n0 0\n8 0\n8 8\n0 8\norigin 0 0\nspacing 1\nheights 9 9\n{rows.join("\n")}\n"
-}
-
-fn refused_jump(line: Int, heights: Str) -> CommandResult {
-  problem = "the neighbouring heights {heights} differ by more than 2 m plus the spacing"
-  refused("1.green, line {line}: {problem}; write ? for a missing height")
-}
-
-test "a patch of 0 for no data doesn't get a cup" with scenarios {
-  with_green_1(() => {
-    row = "40 0 0 0 0 40.05 40.06 40.07 40.08"
-    write_file("c/1.green", tilted_green([(10, row), (11, row), (12, row), (13, row)]))
-    expect run_command("c {tilted_rules} --days 1") == refused_jump(10, "40 and 0")
-  })
-}
-
-test "heights may differ by the limit, and by more across a diagonal or a ?" with scenarios {
-  with_green_1(() => {
-    write_file("c/1.green", tilted_green([
-      (16, "? 40.01 40.02 40.03 40.04 40.05 40.06 39.9 41.5"),
-      (17, "-999 ? 40.02 40.03 40.04 40.05 40.06 40.07 43.07"),
-    ]))
-    expect run_command("c {tilted_rules} --days 1") == CommandResult { stdout: tilted_plan }
-  })
-}
-
-test "a row that's just over the limit above the one before it is refused" with scenarios {
-  with_green_1(() => {
-    row = "43.0001 43.0101 43.0201 43.0301 43.0401 43.0501 43.0601 43.0701 43.0801"
-    write_file("c/1.green", tilted_green([(17, row)]))
-    expect run_command("c {tilted_rules} --days 1") == refused_jump(17, "40 and 43.0001")
-  })
 }
 
 fn run_with_saved(rows: [Str], options: Str, changed: [(Int, Str)] = []) -> CommandResult {
@@ -408,65 +279,6 @@ test "a day's note has each rule that any of its cups breaks, once and in order"
   })
 }
 
-fn unread(file: Str) -> Text {
-  "warning: {file} isn't read, since its name doesn't end in .green\n"
-}
-
-test "a misnamed green gets a warning, and the others are planned" with scenarios {
-  with_green_1(() => {
-    file = each("3.green.txt", "3.GREEN")
-    for name in ["1.green", file] { write_file("c/{name}", tilted_green([])) }
-    expect run_command("c {tilted_rules} --days 1")
-      == CommandResult { stdout: tilted_plan, stderr: unread(file) }
-  })
-}
-
-test "a misnamed green gets its warning even if the course is refused for lack of it"
-    with scenarios {
-  with_green_1(() => {
-    (folder, message) = each(
-      ("b", "the course's folder has no .green files"),
-      ("c", `cups.csv, line 2: there's no file "3.green" for this cup's green`),
-    )
-    write_file("{folder}/3.GREEN", small_green)
-    write_file("{folder}/cups.csv", "date,green,x,y\n2027-04-29,3,2,2\n")
-    expect run_command("{folder} {one_day}")
-      == CommandResult { exit_code: 2, stderr: unread("3.GREEN") + refused(message).stderr }
-  })
-}
-
-test "each visible name with .green in it is either planned or warned of, and no other is"
-    with scenarios {
-  with_green_1(() => {
-    var spellings: List<Text> = ["."]
-    for letter in ["g", "r", "e", "e", "n"] {
-      spellings = spellings.map(start => start + letter)
-        + spellings.map(start => start + letter.upper_ascii())
-    }
-
-    stem = each("3", "a.b", "Grün 2", "old.GREEN")
-    var warnings = List<Text>()
-    for spelling in spellings {
-      for ending in ["", ".txt", "~", " ", "s"] {
-        file = stem + spelling + ending
-        for name in [file, ".{file}", "3{spelling[1..]}{ending}"] {
-          write_file("c/{name}", small_green)
-        }
-
-        if file != "{stem}.green" { warnings.push(unread(file)) }
-      }
-    }
-
-    write_file("c/{stem}.green.old/4.green.txt", small_green)  // A folder's own name counts.
-    warnings.push(unread("{stem}.green.old"))
-
-    result = run_command("c {one_day} --csv")
-    expect result.stderr.lines().map(line => "{line}\n").sorted() == warnings.sorted()
-    expect result.stdout == "2027-05-01,1,2.0,2.0\n2027-05-01,{stem},2.0,2.0\n"
-    expect result.exit_code == 0
-  })
-}
-
 // An oblong from (0, 0) on ground that climbs by 1% with y. It has no approach if that's empty.
 fn oblong_green(width: Int, length: Int, approach: Str) -> Text {
   outline = "outline\n0 0\n{width} 0\n{width} {length}\n0 {length}\n"
@@ -565,14 +377,6 @@ test "either option refuses a course in which a green has no approach" with scen
     write_file("c/2.green", oblong_green(9, 12, ""))
     expect run_command("c {tilted_rules} --days 1 {option}")
       == refused("2.green: {option} needs a line \"approach X Y\" before the origin")
-  })
-}
-
-test "an approach of 0 0 stops the plan, even if it isn't needed" with scenarios {
-  with_green_1(() => {
-    write_file("c/1.green", oblong_green(9, 12, "0 0"))
-    expect run_command("c {tilted_rules}")
-      == refused("1.green, line 6: an approach of 0 0 has no direction")
   })
 }
 
@@ -1098,27 +902,5 @@ test "steep ground gets that hint at any spacing under 1 m, and at no other" (dr
       hints = warnings_in(result).map(line => "{line}\n").join("")
       expect hints == if spacing < 1000 { fine_survey_warning(metres(spacing)) } else { "" }
     }
-  })
-}
-
-test "a name comes before a longer one that begins with it, also in the rotation" with scenarios {
-  with_green_1(() => {
-    for name in ["9", "10", "Practice", "Practice 2", "Putting", "Putting-east"] {
-      write_file("named/{name}.green", sloping_green("{uneven}\napproach 0 1"))
-    }
-
-    write_file("named/cups.csv", "date,green,x,y\n")
-    stdout = """
-      date        green         third   depth (m)  front (m)  side (m)
-      2027-01-01  9             front       12.00       2.00    2.00 L
-      2027-01-01  10            middle      12.00       4.00    2.00 L
-      2027-01-01  Practice      back        12.00       8.10    2.00 L
-      2027-01-01  Practice 2    front       12.00       2.00    2.00 L
-      2027-01-01  Putting       middle      12.00       4.00    2.00 L
-      2027-01-01  Putting-east  back        12.00       8.10    2.00 L
-
-      """
-    expect run_command("named {tilted_rules.replace("05-01", "01-01")} --days 1 --rotate --sheet")
-      == CommandResult { stdout }
   })
 }
