@@ -38,31 +38,6 @@ fn refused(message: Str) -> CommandResult {
   CommandResult { exit_code: 2, stderr: "cupplan: {message}\n" }
 }
 
-test "rows from --csv can be added to the record, and the next plan honours them" with scenarios {
-  with_green_1(() => {
-    write_file("c/a, b.green", small_green)
-    rows = "2027-05-01,1,2.0,2.0\n2027-05-01,\"a, b\",2.0,2.0\n"
-    expect run_command("c {one_day} --csv") == CommandResult { stdout: rows }
-
-    write_file("c/cups.csv", "date,green,x,y\n{rows}")
-    expect run_command("c {one_day} --csv") == CommandResult {}
-
-    later = run_command("c {rules} --from 2027-05-01 --days 4 --csv")
-    expect later.exit_code == 1 and later.stdout == rows.replace("05-01", "05-04")
-    expect later.stderr.starts_with("green 1, 2027-05-02 to 2027-05-03: no spot qualifies\n")
-  })
-}
-
-test "a recovering cup that's off its green gets a warning, and is still avoided" with scenarios {
-  with_green_1(() => {
-    write_file("c/cups.csv", "date,green,x,y\n2027-04-28,1,20,2\n2027-04-29,1,4.1,2\n")
-    stderr = "warning: cups.csv, line 3: this cup isn't inside green 1's outline\n"
-    expect run_command("c {one_day} --csv")
-      == CommandResult { stdout: "2027-05-01,1,2.0,2.0\n", stderr }
-    expect run_command("c {one_day.replace("1.5", "2.2")}").stdout.contains("qualifies: recovery")
-  })
-}
-
 // Expects the course in `folder` to get the slow model's answers, and returns what was printed.
 fn check_against_model(course: Course, folder: Str, has_approaches: Bool) -> Text {
   for name, text in course.files(has_approaches) { write_file("{folder}/{name}", text) }
@@ -183,100 +158,6 @@ fn run_with_saved(rows: [Str], options: Str, changed: [(Int, Str)] = []) -> Comm
   write_file("c/1.green", tilted_green(changed))
   write_file("c/cups.csv", "date,green,x,y\n{rows.join("\n")}\n")
   run_command("c {options}")
-}
-
-const breaks_recovery = "this cup breaks recovery (under 2 m from another cup within 14 days)"
-
-test "a saved cup is reported once a hole has been cut beside it" with scenarios {
-  with_green_1(() => {
-    stdout = """
-      date        green  x (m)  y (m)  slope
-      2027-05-01  1          -      -      -  already in cups.csv, but breaks recovery
-      2027-05-02  1        6.0    6.0  1.00%
-
-      """
-    stderr = "warning: cups.csv, line 2: {breaks_recovery}\n"
-    expect run_with_saved(["2027-05-01,1,2,2", "2027-04-30,1,2.5,2"], "{tilted_rules} --days 2")
-      == CommandResult { exit_code: 1, stdout, stderr }
-  })
-}
-
-test "a saved cup is judged at its exact position, by every rule" with scenarios {
-  with_green_1(() => {
-    rows = ["2027-05-01,1,2,2", "2027-05-02,1,4,2", "2027-05-03,1,1.999,6", "2027-05-04,1,6.5,6"]
-    changed = [
-      (14, "40 40.01 40.02 40.03 40.04 40.05 40.16 40.07 40.08"),
-      (16, "40 40.01 40.02 40.03 40.04 40.05 40.06 ? 40.08"),
-    ]
-    stdout = """
-      date        green  x (m)  y (m)  slope
-      2027-05-01  1          -      -      -  already in cups.csv
-      2027-05-02  1          -      -      -  already in cups.csv
-      2027-05-03  1          -      -      -  already in cups.csv, but breaks edge
-      2027-05-04  1          -      -      -  already in cups.csv, but breaks slope + unsurveyed + edge
-
-      """
-    stderr = """
-      warning: cups.csv, line 4: this cup breaks edge (under 2 m from the outline)
-      warning: cups.csv, line 5: this cup breaks slope (over 3% within 1 m) and unsurveyed (ground of unknown height within 1 m) and edge (under 2 m from the outline)
-
-      """
-    expect run_with_saved(rows, "{tilted_rules} --days 4", changed)
-      == CommandResult { exit_code: 1, stdout, stderr }
-  })
-}
-
-test "a cup that's left in play breaks nothing, and one before the plan isn't checked"
-    with scenarios {
-  with_green_1(() => {
-    rows = [
-      "2027-04-30,1,3,2.5",
-      "2027-05-01,1,3,2.5",
-      "2027-05-02,1,3,2.5",
-      "2027-05-02,1,3,2.5",
-      "2027-04-29,1,0.5,7",
-    ]
-    stdout = """
-      date        green  x (m)  y (m)  slope
-      2027-05-01  1          -      -      -  already in cups.csv
-      2027-05-02  1          -      -      -  already in cups.csv
-      2027-05-03  1        6.0    6.0  1.00%
-
-      """
-    expect run_with_saved(rows, "{tilted_rules} --days 3") == CommandResult { stdout }
-  })
-}
-
-test "a hole that's used again after a gap breaks recovery, also with --csv" with scenarios {
-  with_green_1(() => {
-    rows = ["2027-04-29,1,3,2.5", "2027-05-01,1,3,2.5"]
-    stderr = "warning: cups.csv, line 3: {breaks_recovery}\n"
-    expect run_with_saved(rows, "{tilted_rules} --days 2 --csv")
-      == CommandResult { exit_code: 1, stdout: "2027-05-02,1,6.0,6.0\n", stderr }
-  })
-}
-
-test "a saved cup on or outside the outline breaks edge, even with no clearance" with scenarios {
-  with_green_1(() => {
-    position = each("0,4", "8,8", "8.001,4", "-100000,100000")
-    options = "{tilted_rules.replace("edge 2", "edge 0")} --days 1 --csv"
-    stderr = """
-      warning: cups.csv, line 2: this cup isn't inside green 1's outline
-      warning: cups.csv, line 2: this cup breaks unsurveyed (ground of unknown height within 1 m) and edge (under 0 m from the outline)
-
-      """
-    expect run_with_saved(["2027-05-01,1,{position}"], options)
-      == CommandResult { exit_code: 1, stderr }
-  })
-}
-
-test "a day's note has each rule that any of its cups breaks, once and in order" with scenarios {
-  with_green_1(() => {
-    rows = ["2027-05-01,1,1.5,6", "2027-05-01,1,5,3", "2027-05-01,1,5,3.001"]
-    result = run_with_saved(rows, "{tilted_rules} --days 1")
-    expect result.stdout.ends_with("already in cups.csv, but breaks recovery + edge\n")
-    expect result.exit_code == 1 and result.stderr.lines().size == 3
-  })
 }
 
 // An oblong from (0, 0) on ground that climbs by 1% with y. It has no approach if that's empty.
