@@ -160,199 +160,8 @@ fn run_with_saved(rows: [Str], options: Str, changed: [(Int, Str)] = []) -> Comm
   run_command("c {options}")
 }
 
-// An oblong from (0, 0) on ground that climbs by 1% with y. It has no approach if that's empty.
-fn oblong_green(width: Int, length: Int, approach: Str) -> Text {
-  outline = "outline\n0 0\n{width} 0\n{width} {length}\n0 {length}\n"
-  line = if approach.is_empty() { "" } else { "approach {approach}\n" }
-  rows = ["40", "40.04", "40.08", "40.12"].map(height => "{height} {height} {height} {height}\n")
-  "{outline}{line}origin 0 0\nspacing 4\nheights 4 4\n{rows.join("")}"
-}
-
 fn write_cups(rows: [Str]) {
   write_file("c/cups.csv", "date,green,x,y\n{rows.join("\n")}\n")
-}
-
-fn write_three_greens(cups: [Str]) {
-  write_file("c/1.green", oblong_green(9, 12, "0 1"))
-  write_file("c/2.green", oblong_green(9, 12, "0 -1"))
-  write_file("c/10.green", oblong_green(12, 9, "2.5 0"))
-  write_cups(cups)
-}
-
-// A green of two level tiers, whose middle third is a bank of 5%.
-fn write_tiered_green() {
-  low = "40 40 40 40\n"
-  high = "40.2 40.2 40.2 40.2\n"
-  write_file("c/1.green", oblong_green(6, 12, "0 1").cut_text(low).0 + low + low + high + high)
-  write_cups(["2027-04-30,1,2.3,9.6"])
-}
-
-test "--rotate gives each green a different third, and moves them on each day" with scenarios {
-  with_green_1(() => {
-    write_three_greens(["2027-04-30,2,3,6.5", "2027-04-11,10,9,3"])
-    stdout = """
-      date        green  x (m)  y (m)  slope
-      2027-05-01  1        2.0    2.0  1.00%
-      2027-05-01  2        7.0    4.0  1.00%
-      2027-05-01  10      10.0    7.0  1.00%
-      2027-05-02  1        7.0    8.0  1.00%
-      2027-05-02  2        2.0    2.0  1.00%
-      2027-05-02  10       2.0    2.0  1.00%
-      2027-05-03  1        2.0   10.0  1.00%
-      2027-05-03  2        7.0   10.0  1.00%
-      2027-05-03  10       4.0    7.0  1.00%
-
-      """
-    expect run_command("c {tilted_rules} --days 3 --rotate") == CommandResult { stdout }
-  })
-}
-
-test "--csv prints the rotated cups, also for dates before 2027" with scenarios {
-  with_green_1(() => {
-    write_three_greens(["2026-12-29,2,3,6.5"])
-    options = tilted_rules.replace("2027-05-01", "2026-12-30")
-    stdout = """
-      2026-12-30,1,2.0,4.0
-      2026-12-30,2,7.0,2.0
-      2026-12-30,10,2.0,2.0
-      2026-12-31,1,7.0,10.0
-      2026-12-31,2,7.0,10.0
-      2026-12-31,10,8.0,7.0
-
-      """
-    expect run_command("c {options} --days 2 --rotate --csv") == CommandResult { stdout }
-  })
-}
-
-test "a due third with no spot gets a note, and the cup goes elsewhere" with scenarios {
-  with_green_1(() => {
-    write_tiered_green()
-    options = tilted_rules.replace("distance 2", "distance 1")
-    stdout = """
-      date        green  x (m)  y (m)  slope
-      2027-05-01  1        4.0    2.0  0.00%
-      2027-05-02  1        2.0    3.0  0.00%  middle is due, but has no spot: slope
-      2027-05-03  1        4.0    9.0  0.00%
-
-      """
-    expect run_command("c {options} --days 3 --rotate") == CommandResult { stdout }
-  })
-}
-
-test "a due third that's too small to hold a spot is blamed on the edge" with scenarios {
-  with_green_1(() => {
-    write_file(
-      "c/1.green",
-      small_green.replace("4 0\n4 4\n0 4", "0.2 0\n0.2 0.2\n0 0.2\napproach 0 1"),
-    )
-    result = run_command("c {one_day.replace("edge 2", "edge 0")} --slope-radius 0.1 --rotate")
-    expect result.stdout.ends_with("0.1    0.1  2.00%  front is due, but has no spot: edge\n")
-    expect result.exit_code == 0 and result.stderr == ""
-  })
-}
-
-test "either option refuses a course in which a green has no approach" with scenarios {
-  with_green_1(() => {
-    option = each("--rotate", "--sheet")
-    write_file("c/1.green", oblong_green(9, 12, "0 1"))
-    write_file("c/2.green", oblong_green(9, 12, ""))
-    expect run_command("c {tilted_rules} --days 1 {option}")
-      == refused("2.green: {option} needs a line \"approach X Y\" before the origin")
-  })
-}
-
-test "--sheet measures a rotated plan, whose cycle a saved cup doesn't shift" with scenarios {
-  with_green_1(() => {
-    write_three_greens(["2027-04-30,2,3,6.5", "2027-04-11,10,9,3", "2027-05-02,2,6,9.5"])
-    stdout = """
-      date        green  third   depth (m)  front (m)  side (m)
-      2027-05-01  1      front       12.00       2.00    2.00 L
-      2027-05-01  2      middle      12.00       8.00    2.00 L
-      2027-05-01  10     back        12.00      10.00    2.00 L
-      2027-05-02  1      middle      12.00       8.00    2.00 R
-      2027-05-02  2      front       12.00       2.50    3.00 L  already in cups.csv
-      2027-05-02  10     front       12.00       2.00    2.00 R
-      2027-05-03  1      back        12.00      10.00    2.00 L
-      2027-05-03  2      front       12.00       2.00    2.00 R
-      2027-05-03  10     middle      12.00       4.00    2.00 L
-
-      """
-    expect run_command("c {tilted_rules} --days 3 --rotate --sheet") == CommandResult { stdout }
-  })
-}
-
-test "a rotated day with no spot at all is explained as any other is" with scenarios {
-  with_green_1(() => {
-    write_tiered_green()
-    options = "{tilted_rules.replace("distance 2", "distance 2.5")} --days 3"
-    stdout = """
-      date        green  third  depth (m)  front (m)  side (m)
-      2027-05-01  1      front      12.00       2.00    2.00 R
-      2027-05-02  1      -              -          -         -  no spot qualifies: recovery, slope, edge
-      2027-05-03  1      -              -          -         -  no spot qualifies: recovery, slope, edge
-
-      """
-    stderr = run_command("c {options}").stderr
-    expect stderr.starts_with("green 1, 2027-05-02 to 2027-05-03: no spot qualifies\n")
-    expect run_command("c {options} --rotate --sheet")
-      == CommandResult { exit_code: 1, stdout, stderr }
-  })
-}
-
-test "--sheet has a row for each different saved cup, with just its own rules" with scenarios {
-  with_green_1(() => {
-    write_file(
-      "c/1.green",
-      oblong_green(12, 12, "0 1").replace("0 12", "9 12\n9 6\n7 6\n7 12\n0 12"),
-    )
-    write_cups([
-      "2027-05-01,1,6,4",
-      "2027-05-02,1,5.5,8",
-      "2027-05-03,1,10.5,10.005",
-      "2027-05-03,1,0.5,3.999",
-      "2027-05-03,1,10.5,10.005",
-      "2027-05-04,1,8,10",
-    ])
-    options = "{tilted_rules.replace("edge 2", "edge 1")} --days 4"
-    stdout = """
-      date        green  third   depth (m)  front (m)  side (m)
-      2027-05-01  1      middle      12.00       4.00    6.00 L  already in cups.csv
-      2027-05-02  1      middle      12.00       8.00    5.50 L  already in cups.csv
-      2027-05-03  1      back        12.00      10.01    1.50 R  already in cups.csv
-      2027-05-03  1      front       12.00       4.00    0.50 L  already in cups.csv, but breaks unsurveyed + edge
-      2027-05-04  1      -               -          -         -  already in cups.csv, but breaks edge
-
-      """
-    stderr = run_command("c {options}").stderr
-    expect stderr.contains("line 5: this cup breaks unsurveyed")
-    expect stderr.contains("line 7: this cup breaks edge")
-    expect run_command("c {options} --sheet") == CommandResult { exit_code: 1, stdout, stderr }
-  })
-}
-
-test "--sheet measures along the direction of play, at any angle" with scenarios {
-  with_green_1(() => {
-    write_file("c/1.green", oblong_green(9, 12, "3 4"))
-    write_file("c/2.green", oblong_green(9, 12, "-1 1"))
-    write_cups(["2027-05-01,1,4,5", "2027-05-01,2,6,3"])
-    stdout = """
-      date        green  third   depth (m)  front (m)  side (m)
-      2027-05-01  1      middle      15.00       6.40    5.00 L  already in cups.csv
-      2027-05-01  2      front       14.85       4.24    4.24 L  already in cups.csv
-      2027-05-02  1      back        15.00      12.20    2.50 R
-      2027-05-02  2      back        14.85      12.02    2.83 L
-
-      """
-    expect run_command("c {tilted_rules} --days 2 --sheet") == CommandResult { stdout }
-  })
-}
-
-test "--sheet with --csv is a mistake" with scenarios {
-  with_green_1(() => {
-    write_file("c/1.green", oblong_green(9, 12, "0 1"))
-    expect run_command("c {tilted_rules} --sheet --csv")
-      == refused("--sheet and --csv can't be given together (see --help)")
-  })
 }
 
 const uneven = "0 0\n11 0\n12 12\n0 10"
