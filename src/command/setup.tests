@@ -62,3 +62,7 @@ pub fn run_plan(flags: Flags, more: Str, folder: Str = "c") -> CommandResult {
 pub fn refused(message: Str) -> CommandResult {
   CommandResult { exit_code: 2, stderr: "cupplan: {message}\n" }
 }
+
+pub fn warnings_in(result: CommandResult) -> List<Text> {
+  result.stderr.lines().filter(line => line.starts_with("warning")).map(line => "{line}")
+}
