@@ -271,78 +271,69 @@ pub fn World.least_worn(self, open: [Point], day: Int) -> Point? {
   tied.min_by(spot => (spot.y, spot.x))
 }
 
-test "plans agree with a slow model" {
-  var cut_count = 0, blamed = Set<Rule>()
-  for seed in 0..400 {
-    var world = world_from(u64(seed))
-    ground = world.ground_verdicts()
-    green = Green { outline: Outline(world.corners), survey: world.survey }
-    for entry in plan(green, world.limits, world.cups, 0, 6) {
-      day = entry.day
-      verdicts = world.verdicts_on(ground, day)
-      open = open_spots(verdicts)
-      expect (entry.outcome is :already_recorded) == world.cups.any(cup => cup.day == day)
-      match entry.outcome {
-        :already_recorded => {}
-        :left(_) => panic("somebody cuts every day")
-        :cut(chosen) => {
-          expect world.least_worn(open, day) == chosen
-          world.cups.push(Cup { day, at: chosen })
-          cut_count += 1
+// How often each answer came up. The worlds have to be varied enough to try them all.
+data Tally {
+  due_cups: Int = 0,
+  days_with_no_spot: Int = 0,
+  blamed_for_days: List<Rule> = [],
+  blamed_for_thirds: List<Rule> = [],
+}
+
+// Expects a week's plan to be the slow model's. With no rotation, the whole green is due.
+fn check_plan(take world: World, rotation: Rotation?, edit tally: Tally) {
+  ground = world.ground_verdicts()
+  green = Green { outline: Outline(world.corners), survey: world.survey }
+  for entry in plan(green, world.limits, world.cups, 0, 6, rotation) {
+    day = entry.day
+    days_into_2027 = day - 57 * 365 - 14  // Day 0 is in 1970, and 14 leap days follow.
+    third = rotation.map(turn => due_third(turn.place, days_into_2027))
+    verdicts = world.verdicts_on(ground, day)
+    due = verdicts.filter(verdict => third is none or third == world.third_of(verdict.spot))
+    expect (entry.outcome is :already_recorded) == world.cups.any(cup => cup.day == day)
+    expect (entry.miss is not none) == (entry.outcome is :cut(_) and open_spots(due) == [])
+    match entry.outcome {
+      :already_recorded => {}
+      :left(_) => panic("somebody cuts every day")
+      :cut(chosen) => {
+        if entry.miss is some(miss) {
+          expect world.least_worn(open_spots(verdicts), day) == chosen
+          expect third == miss.due.name and counts_of(miss.obstacles) == least_broken(due)
+          for obstacle in miss.obstacles { tally.blamed_for_thirds.extend(obstacle.rules) }
+        } else {
+          expect world.least_worn(open_spots(due), day) == chosen
+          tally.due_cups += 1
         }
-        :no_spot(obstacles) => {
-          expect open.is_empty()
-          expect counts_of(obstacles) == least_broken(verdicts)
-          for obstacle in obstacles { blamed.extend(obstacle.rules) }
-        }
+
+        world.cups.push(Cup { day, at: chosen })
+      }
+      :no_spot(obstacles) => {
+        expect open_spots(verdicts).is_empty() and counts_of(obstacles) == least_broken(verdicts)
+        for obstacle in obstacles { tally.blamed_for_days.extend(obstacle.rules) }
+        tally.days_with_no_spot += 1
       }
     }
   }
+}
 
-  // The worlds have to be varied enough to try every answer.
-  expect cut_count > 500 and blamed.size == 4
+test "plans agree with a slow model" {
+  var tally = Tally {}
+  for seed in 0..400 { check_plan(world_from(u64(seed)), none, edit tally) }
+
+  expect tally.due_cups > 500
+  for rule in Rule.all { expect tally.blamed_for_days.has(rule) }
 }
 
 test "rotated plans agree with a slow model" {
-  var due_count = 0, no_spot_count = 0, blamed = List<Rule>()
+  var tally = Tally {}
   for seed in 0..400 {
-    var world = world_from(u64(seed))
-    ground = world.ground_verdicts()
-    green = Green { outline: Outline(world.corners), survey: world.survey }
-    rotation = Rotation { approach: world.approach, place: seed % 5 }
-    for entry in plan(green, world.limits, world.cups, 0, 6, rotation) {
-      day = entry.day
-      due = due_third(seed % 5, day - 57 * 365 - 14)  // Day 0 is in 1970, and 14 leap days follow.
-      verdicts = world.verdicts_on(ground, day)
-      in_third = verdicts.filter(verdict => world.third_of(verdict.spot) == due)
-      expect (entry.outcome is :already_recorded) == world.cups.any(cup => cup.day == day)
-      expect (entry.miss is not none) == (entry.outcome is :cut(_) and open_spots(in_third) == [])
-      match entry.outcome {
-        :already_recorded => {}
-        :left(_) => panic("somebody cuts every day")
-        :cut(chosen) => {
-          if entry.miss is some(miss) {
-            expect world.least_worn(open_spots(verdicts), day) == chosen
-            expect miss.due.name == due and counts_of(miss.obstacles) == least_broken(in_third)
-            for obstacle in miss.obstacles { blamed.extend(obstacle.rules) }
-          } else {
-            expect world.least_worn(open_spots(in_third), day) == chosen
-            due_count += 1
-          }
-
-          world.cups.push(Cup { day, at: chosen })
-        }
-        :no_spot(obstacles) => {
-          expect open_spots(verdicts).is_empty() and counts_of(obstacles) == least_broken(verdicts)
-          no_spot_count += 1
-        }
-      }
-    }
+    world = world_from(u64(seed))
+    check_plan(world, Rotation { approach: world.approach, place: seed % 5 }, edit tally)
   }
 
-  // The worlds have to be varied enough to try every answer.
-  expect due_count > 500 and no_spot_count > 100
-  for rule in Rule.all { expect blamed.count(named => named == rule) >= 20 }
+  expect tally.due_cups > 500 and tally.days_with_no_spot > 100
+  for rule in Rule.all {
+    expect tally.blamed_for_thirds.count(blamed => blamed == rule) >= 20
+  }
 }
 
 fn counts_of(obstacles: [Obstacle]) -> Map<List<Rule>, Int> {

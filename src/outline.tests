@@ -1,6 +1,5 @@
 import ./geometry { max_coordinate }
-
-fn at(x: Int, y: Int) -> Point { Point { x, y } }
+import ./samples { at }
 
 fn outline_of(metres: [(Int, Int)]) -> Outline {
   Outline(metres.map(((x, y)) => at(x * 1000, y * 1000)))

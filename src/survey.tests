@@ -1,6 +1,5 @@
+import ./samples { at }
 import ./terrain { Terrain }
-
-fn at(x: Int, y: Int) -> Point { Point { x, y } }
 
 // A survey of the ground from (0, 0) to (10 m, 10 m), with a height for each metre.
 fn survey_of(height: fn(Int, Int) -> Height?) -> Survey {
