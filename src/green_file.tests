@@ -1,7 +1,7 @@
 import random
-import ./survey { PositiveDistance }
 import ./samples { at, green_text, spots_of }
 import ./spots { Limits }
+import ./survey { PositiveDistance }
 
 const sample = """
   # The practice green

@@ -1,7 +1,7 @@
 // Compares all that the command prints for made-up courses with what a slow model says.
 import server/scenarios { CommandResult, run_command, write_file }
-import ../main { with_course }
 import ../course_model { Course, course_from, course_with_days_off }
+import ../main { with_course }
 import ../obstacles { Rule }
 import ./setup { warnings_in }
 

@@ -2,12 +2,11 @@
 import server/scenarios { CommandResult }
 import ../main { with_course }
 import ./setup {
-  Flags, green, grid, oblong, one_spot_green, plane, run_plan, usual, write_cups, write_green,
+  Flags, gentle, green, grid, oblong, one_spot_green, plane, run_plan, uneven, usual, write_cups,
+  write_green,
 }
 
-const uneven = "0 0, 11 0, 12 12, 0 10"
 const narrow = "1 0, 9 1, 10 9, 0 12"
-const gentle = plane(12, spacing: 4, x_percent: 0.25, y_percent: 1.0)
 const from_sunday = Flags { ..usual, from: "2027-05-02" }
 
 test "--leave takes only a list of different weekdays" with scenarios {
@@ -157,6 +156,22 @@ test "a cup that's left between two of its saved rows makes them one cup" with s
   })
 }
 
+test "a cup between the spots is left until its next saved row" with scenarios {
+  with_course(() => {
+    write_green("1", green(uneven, gentle))
+    write_cups(["2027-05-01,1,5.25,4.001", "2027-05-04,1,5.25,4.001"])
+    stdout = """
+      date        green  x (m)  y (m)  slope
+      2027-05-01  1          -      -      -  already in cups.csv
+      2027-05-02  1       5.25  4.001  1.03%  left in play
+      2027-05-03  1       5.25  4.001  1.03%  left in play
+      2027-05-04  1          -      -      -  already in cups.csv
+
+      """
+    expect run_plan(usual, "--days 4 --leave sun,mon") == CommandResult { stdout }
+  })
+}
+
 // Cups that have to be cut on a day off.
 
 fn cut_on_sunday(green: Str, old_cup_breaks: Str = "") -> Text {
@@ -268,8 +283,16 @@ test "an old cup isn't blamed on a later row of its own that it would stay until
   with_course(() => {
     write_green("1", green(uneven, gentle))
     write_cups(["2027-05-01,1,1.95,4.2", "2027-05-04,1,1.95,4.2"])
-    (days_off, broken) = each(("sun,mon", "edge"), ("sun", "recovery + edge"))
-    expect run_plan(from_sunday, "--days 2 --leave {days_off}").stderr == cut_on_sunday("1", broken)
+    stdout = """
+      date        green  x (m)  y (m)  slope
+      2027-05-02  1        9.7    9.5  1.03%  cut on a day off
+      2027-05-03  1        9.7    9.5  1.03%  left in play
+
+      """
+    expect run_plan(from_sunday, "--days 2 --leave sun,mon")
+      == CommandResult { stdout, stderr: cut_on_sunday("1", "edge") }
+    expect run_plan(from_sunday, "--days 2 --leave sun").stderr
+      == cut_on_sunday("1", "recovery + edge")
   })
 }
 

@@ -2,8 +2,8 @@
 import server/scenarios { CommandResult, write_file }
 import ../main { with_course }
 import ./setup {
-  Flags, green, oblong, one_spot, one_spot_green, plane, refused, run_plan, usual, write_cups,
-  write_green,
+  Flags, gentle, green, oblong, one_spot, one_spot_green, plane, refused, run_plan, uneven, usual,
+  write_cups, write_green,
 }
 
 fn unread(file: Str) -> Text {
@@ -32,9 +32,8 @@ test "greens are planned in the order that they're played" with scenarios {
 
 test "a name comes before a longer one that begins with it, also in the rotation" with scenarios {
   with_course(() => {
-    survey = plane(12, spacing: 4, x_percent: 0.25, y_percent: 1.0)
     for name in ["9", "10", "Practice", "Practice 2", "Putting", "Putting-east"] {
-      write_green(name, green("0 0, 11 0, 12 12, 0 10", survey, approach: "0 1"))
+      write_green(name, green(uneven, gentle, approach: "0 1"))
     }
 
     stdout = """

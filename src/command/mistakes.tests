@@ -2,8 +2,8 @@
 import server/scenarios { CommandResult, write_file }
 import ../main { with_course }
 import ./setup {
-  green, grid, oblong, one_spot, one_spot_green, plane, refused, run_plan, usual, write_cups,
-  write_green,
+  gentle, green, grid, oblong, one_spot, one_spot_green, plane, refused, run_plan, uneven, usual,
+  write_cups, write_green,
 }
 
 test "a mistake in a file stops the whole plan" with scenarios {
@@ -60,6 +60,14 @@ test "a cup whose row was cut short isn't moved out of the way" with scenarios {
 
     write_file("c/cups.csv", "date,green,x,y\n2027-04-30,1,0.6,1")
     expect run_plan(one_spot, "--days 1") == refused_as_truncated("cups.csv")
+  })
+}
+
+test "a last row with no line break is refused, even if it looks whole" with scenarios {
+  with_course(() => {
+    write_green("1", green(uneven, gentle))
+    write_file("c/cups.csv", "date,green,x,y\n2027-04-30,1,3,3.2")
+    expect run_plan(usual, "--days 1") == refused_as_truncated("cups.csv")
   })
 }
 

@@ -2,8 +2,8 @@
 import server/scenarios { CommandResult }
 import ../main { with_course }
 import ./setup {
-  Flags, green, grid, oblong, one_spot, one_spot_green, plane, run_plan, usual, write_cups,
-  write_green,
+  Flags, gentle, green, grid, oblong, one_spot, one_spot_green, plane, run_plan, uneven, usual,
+  write_cups, write_green,
 }
 
 test "a green with no spot is explained, and the others are still planned" with scenarios {
@@ -57,6 +57,45 @@ test "the slope that's shown is the steepest within the slope radius" with scena
   })
 }
 
+test "a bank and a missing height each keep cups a slope radius away" with scenarios {
+  with_course(() => {
+    heights = """
+      40.2 40.21 40.22 40.23 40.24 40.25 40.26
+      40 40.01 40.02 40.03 40.04 40.05 40.06
+      40 40.01 40.02 40.03 40.04 40.05 40.06
+      40 40.01 40.02 40.03 40.04 40.05 40.06
+      40 40.01 40.02 40.03 40.04 40.05 40.06
+      40 40.01 40.02 40.03 40.04 40.05 40.06
+      40 40.01 40.02 40.03 40.04 40.05 ?
+      """
+    write_green("1", green(uneven, grid(spacing: "2", heights)))
+    stdout = """
+      date        green  x (m)  y (m)  slope
+      2027-05-01  1        2.0    3.5  0.50%
+      2027-05-02  1        9.7    8.5  0.50%
+      2027-05-03  1        9.2    3.5  0.50%
+
+      """
+    expect run_plan(usual, "--days 3 --slope-radius 1.5") == CommandResult { stdout }
+  })
+}
+
+test "a booked cup is avoided only within the recovery days, so not if its year is wrong"
+    with scenarios {
+  with_course(() => {
+    for name in ["1", "2", "3"] { write_green(name, green(uneven, gentle)) }
+    write_cups(["2027-05-15,1,2,2", "2027-05-16,2,2,2", "2028-04-30,3,2,2"])
+    stdout = """
+      date        green  x (m)  y (m)  slope
+      2027-05-01  1        4.0    2.0  1.03%
+      2027-05-01  2        2.0    2.0  1.03%
+      2027-05-01  3        2.0    2.0  1.03%
+
+      """
+    expect run_plan(usual, "--days 1") == CommandResult { stdout }
+  })
+}
+
 test "a long recovery reaches cups from long before the plan, and long after it" with scenarios {
   with_course(() => {
     write_green("1", one_spot_green)
@@ -87,6 +126,30 @@ test "a cup counts for its own green alone, however alike the names are" with sc
       expect run_plan(one_spot, "--days 1 --csv").stdout
         == names.filter(name => name != used).map(name => "2027-05-01,{name},2.0,2.0\n").join("")
     }
+  })
+}
+
+test "a repeated row wears the turf twice" with scenarios {
+  with_course(() => {
+    for name in ["1", "2"] { write_green(name, green(uneven, gentle)) }
+    write_cups([
+      "2027-04-30,1,3,3",
+      "2027-04-29,1,9,8.5",
+      "2027-04-28,1,3,7.5",
+      "2027-04-30,2,3,3",
+      "2027-04-29,2,9,8.5",
+      "2027-04-28,2,3,7.5",
+      "2027-04-30,2,3,3",
+    ])
+    stdout = """
+      date        green  x (m)  y (m)  slope
+      2027-05-01  1        9.1    2.0  1.03%
+      2027-05-01  2        9.1    2.0  1.03%
+      2027-05-02  1        6.7    5.2  1.03%
+      2027-05-02  2        7.0    5.4  1.03%
+
+      """
+    expect run_plan(usual, "--days 2") == CommandResult { stdout }
   })
 }
 

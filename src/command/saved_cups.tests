@@ -1,9 +1,9 @@
 // Saving a plan, and how the cups in cups.csv are checked afterward.
-import server/scenarios { CommandResult }
+import server/scenarios { CommandResult, write_file }
 import ../main { with_course }
 import ./setup {
-  Flags, green, grid, oblong, one_spot, one_spot_green, plane, run_plan, usual, write_cups,
-  write_green,
+  Flags, gentle, green, grid, oblong, one_spot, one_spot_green, plane, run_plan, uneven, usual,
+  warnings_in, write_cups, write_green,
 }
 
 test "rows from --csv can be added to the record, and the next plan honours them" with scenarios {
@@ -20,6 +20,35 @@ test "rows from --csv can be added to the record, and the next plan honours them
     expect later.exit_code == 1
       and later.stdout == "2027-05-04,1,2.0,2.0\n2027-05-04,\"a, b\",2.0,2.0\n"
     expect later.stderr.starts_with("green 1, 2027-05-02 to 2027-05-03: no spot qualifies\n")
+  })
+}
+
+test "a record is read as a spreadsheet saves it" with scenarios {
+  with_course(() => {
+    write_green("practice, upper", green(uneven, gentle))
+    record = "\u{feff}Date,Green,X,Y\r\n2027-04-30,\"practice, upper\",3,3\r\n,,,\r\n"
+    write_file("c/cups.csv", record)
+    stdout = """
+      2027-05-01,"practice, upper",9.7,9.5
+      2027-05-02,"practice, upper",9.1,2.0
+
+      """
+    expect run_plan(usual, "--days 2 --csv") == CommandResult { stdout }
+  })
+}
+
+test "a cup that's just off its green can leave it with no spot" with scenarios {
+  with_course(() => {
+    write_green("1", green(oblong(4, 4), gentle))
+    write_cups(["2027-04-30,1,4.1,2"])
+    result = run_plan(Flags { ..usual, recovery_distance: "2.2" }, "--days 1")
+    expect result.exit_code == 1 and result.stdout == """
+      date        green  x (m)  y (m)  slope
+      2027-05-01  1          -      -      -  no spot qualifies: recovery, edge
+
+      """
+    expect warnings_in(result)
+      == ["warning: cups.csv, line 2: this cup isn't inside green 1's outline"]
   })
 }
 

@@ -30,6 +30,10 @@ pub fn plane(size: Size, spacing: Size, x_percent: F64 = 0.0, y_percent: F64 = 0
   grid("{spacing}", rows.join("\n"))
 }
 
+// Corners with no symmetry, so that spots seldom tie, and ground under them that climbs by 1.03%.
+pub const uneven = "0 0, 11 0, 12 12, 0 10"
+pub const gentle = plane(12, spacing: 4, x_percent: 0.25, y_percent: 1.0)
+
 // For tests that aren't about the ground. Only its middle, at (2, 2), is 2 m from the edge.
 pub const one_spot_green = green(oblong(4, 4), plane(4, spacing: 4, x_percent: 2.0))
 
