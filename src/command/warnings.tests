@@ -1,10 +1,34 @@
-// The warnings that a cup may have stayed in play, and that a fine survey may read as steep.
-import server/scenarios { CommandResult }
+// The order of all warnings, and the two that are about what the files can't show: a cup that may
+// have stayed in play, and a fine survey that may read as steep.
+import server/scenarios { CommandResult, write_file }
 import ../main { with_course }
 import ../samples { metres }
 import ./setup {
   Flags, green, grid, oblong, one_spot, one_spot_green, plane, run_plan, usual, warnings_in,
   write_cups, write_green,
+}
+
+test "warnings are about the folder, then the record, and then each green's plan" with scenarios {
+  with_course(() => {
+    fine_and_steep = green("0 0, 0.4 0, 0 0.4", grid(spacing: "0.5", "0 0.1\n0 0.1"))
+    write_green("1", fine_and_steep)
+    write_green("2", one_spot_green)
+    write_file("c/3.GREEN", one_spot_green)
+    write_cups(["2027-04-01,2,2,2", "2027-04-30,2,9,9", "2027-05-02,1,9,9"])
+    expect run_plan(usual, "--days 2 --leave sat,sun").stderr == """
+      warning: 3.GREEN isn't read, since its name doesn't end in .green
+      warning: cups.csv, line 4: this cup isn't inside green 1's outline
+      warning: cups.csv, line 3: this cup isn't inside green 2's outline
+      warning: cups.csv, line 4: this cup breaks unsurveyed (ground of unknown height within 1 m) and edge (under 2 m from the outline)
+      green 1, 2027-05-01: no spot qualifies
+        3 spots fail only on slope (over 3% within 1 m) and unsurveyed (ground of unknown height within 1 m) and edge (under 2 m from the outline)
+      warning: green 1 is surveyed every 0.5 m, so rounded or noisy heights may read as slope
+      warning: green 1, 2027-05-02: cut on a day off
+      warning: green 2, 2027-05-01: cut on a day off, since the old cup would break unsurveyed + edge
+      warning: green 2, 2027-05-01: too near the cup of 2027-04-01, if that stayed in play
+
+      """
+  })
 }
 
 // Only the middle 2 m of a 10 m square are usable, so a cup at its centre leaves no spot.
