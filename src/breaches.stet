@@ -1,7 +1,8 @@
-// Checks the cups that are already saved for the days of a plan. Since they were chosen, a hole may
-// have been cut beside one, or the survey or a limit may have changed.
+// Finds the rules that a cup breaks where it already is. That's asked of each saved cup on the days
+// of a plan, and of a cup that might be left in play. Since it was chosen, a hole may have been cut
+// beside it, or the survey or a limit may have changed.
 import ./cups_file { Row }
-import ./obstacles { Faults, Rule, named }
+import ./obstacles { Faults, Rule, as_faults }
 import ./outline { encloses, keeps_clear }
 import ./recovery { Cup, avoids_other_cups, is_far_from_other_cups }
 import ./spots { Green, Limits, inspect }
@@ -11,9 +12,10 @@ import ./terrain { Terrain }
 // A row of cups.csv, and the rules that its cup breaks.
 pub data Breach { row: Row, rules: List<Rule> }
 
-spec fn faults_of_saved(cup: Cup, green: Green, limits: Limits, recorded: [Cup]) -> Faults {
+// The rules that a cup breaks, when `cups` has the green's saved ones and any that are planned.
+spec fn faults_among(cup: Cup, green: Green, limits: Limits, cups: [Cup]) -> Faults {
   Faults {
-    recovery: not avoids_other_cups(cup, recorded, limits),
+    recovery: not avoids_other_cups(cup, cups, limits),
     slope: not is_gentle(green.survey, cup.at, limits.slope_radius, limits.max_slope),
     unsurveyed: not is_surveyed(green.survey, cup.at, limits.slope_radius),
     edge: not (encloses(green.outline, cup.at) and keeps_clear(green.outline, cup.at, limits.edge)),
@@ -31,17 +33,17 @@ pub spec fn are_the_breaches(
   first: Int,
   last: Int,
 ) -> Bool {
-  recorded = rows.map(row => row.cup) + left
+  cups = rows.map(row => row.cup) + left
   each_is_real = every breach in breaches {
     rows.has(breach.row)
       and first <= breach.row.cup.day <= last
       and not breach.rules.is_empty()
-      and named(breach.rules) == faults_of_saved(breach.row.cup, green, limits, recorded)
+      and as_faults(breach.rules) == faults_among(breach.row.cup, green, limits, cups)
   }
 
   each_is_real and every row in rows {
     if first <= row.cup.day <= last
-        and faults_of_saved(row.cup, green, limits, recorded) != named([]) {
+        and faults_among(row.cup, green, limits, cups) != as_faults([]) {
       any breach in breaches { breach.row == row }
     }
   }
@@ -60,13 +62,13 @@ pub fn find_breaches(
 ) -> List<Breach> {
   claim are_the_breaches(result, green, limits, rows, left, first, last)
 
-  due = rows.filter(row => first <= row.cup.day <= last)
-  if due.is_empty() { return [] }  // This saves going through the survey.
+  in_plan = rows.filter(row => first <= row.cup.day <= last)
+  if in_plan.is_empty() { return [] }  // This saves going through the survey.
 
   terrain = Terrain(green.survey, limits.max_slope)
-  recorded = rows.map(row => row.cup) + left
-  due
-    .map(row => Breach { row, rules: rules_broken(row.cup, green, terrain, limits, recorded) })
+  cups = rows.map(row => row.cup) + left
+  in_plan
+    .map(row => Breach { row, rules: rules_broken(row.cup, green, terrain, limits, cups) })
     .filter(breach => not breach.rules.is_empty())
 }
 
@@ -75,14 +77,14 @@ pub fn rules_broken(
   green: Green,
   terrain: Terrain,
   limits: Limits,
-  recorded: [Cup],
+  cups: [Cup],
 ) -> List<Rule> {
   proved require terrain.survey == green.survey and terrain.limit == limits.max_slope
-  claim named(result) == faults_of_saved(cup, green, limits, recorded)
+  claim as_faults(result) == faults_among(cup, green, limits, cups)
 
   ground = inspect(green, terrain, limits, cup.at)
   Rule.all.filter(rule => match rule {
-    :recovery => not is_far_from_other_cups(cup, recorded, limits)
+    :recovery => not is_far_from_other_cups(cup, cups, limits)
     :slope => ground.is_steep
     :unsurveyed => ground.is_unsurveyed
     :edge => ground.is_near_edge or not green.outline.contains(cup.at)

@@ -82,7 +82,7 @@ fn read_whole(folder: Path, file: Str) -> Text {
 
 // Warns of cups from `since` on that aren't on their green. Such a cup is still avoided, since an
 // outline can shrink. But it's more likely a slip, which leaves the real hole unprotected.
-pub fn NamedGreen.warnings(self, since: Int) -> List<Text> {
+pub fn NamedGreen.off_green_warnings(self, since: Int) -> List<Text> {
   @rows
     .filter(row => row.cup.day >= since and not @green.outline.contains(row.cup.at))
     .map(row => "warning: cups.csv, line {row.line}: this cup isn't inside green {@name}'s outline")

@@ -306,10 +306,10 @@ fn Course.already_saved(self, name: Str, day: Int, world: World) -> Answer {
 }
 
 fn saved_note(broken: [Rule]) -> Text {
-  named = ["recovery", "slope", "unsurveyed", "edge"].filter(
+  words = ["recovery", "slope", "unsurveyed", "edge"].filter(
     word => broken.any(rule => rule.name == word)
   )
-  but = if named.is_empty() { "" } else { ", but breaks {named.join(" + ")}" }
+  but = if words.is_empty() { "" } else { ", but breaks {words.join(" + ")}" }
   "already in cups.csv{but}"
 }
 

@@ -44,15 +44,15 @@ pub fn reasons_for_cuts(
   days_off: Weekdays,
   green: Green,
   limits: Limits,
-  recorded: [Cup],
+  saved: [Cup],
 ) -> Map<DayNumber, List<Rule>> {
   var reasons = Map<DayNumber, List<Rule>>()
-  due = entries.filter(entry => entry.outcome is :cut(_) and days_off.include(entry.day))
-  if due.is_empty() { return reasons }  // This saves going through the survey.
+  new_cups = entries.filter(entry => entry.outcome is :cut(_) and days_off.include(entry.day))
+  if new_cups.is_empty() { return reasons }  // This saves going through the survey.
 
   terrain = Terrain(green.survey, limits.max_slope)
-  for Entry { day, .. } in due {
-    cups = with_planned(recorded, entries.filter(entry => entry.day < day))
+  for Entry { day, .. } in new_cups {
+    cups = with_planned(saved, entries.filter(entry => entry.day < day))
     rules = rules_against_staying(day, last, days_off, green, terrain, limits, cups)
     if not rules.is_empty() { reasons[day] = rules }
   }

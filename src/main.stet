@@ -94,7 +94,7 @@ fn today() -> Date {
 }
 
 // Whether the plan has the days that were asked for, and each is right for the limits that were
-// given and for all of the green's recorded cups, whatever their dates. The saved cups on those
+// given and for all of the green's saved cups, whatever their dates. The saved cups on those
 // days are judged by the same. It's rotated just if that was asked for, and cups are left in play
 // on the days that were given. Any cut on those days is found.
 spec fn is_plan_for(
@@ -104,7 +104,7 @@ spec fn is_plan_for(
   options: Options,
   first: Date,
 ) -> Bool {
-  recorded = named.rows.map(row => row.cup)
+  saved = named.rows.map(row => row.cup)
   entries = green_plan.entries
   (start, end) = (first.day_number(), first.day_number() + options.days - 1)
   rotation = options.rotation(named.green, place)
@@ -112,7 +112,7 @@ spec fn is_plan_for(
   green_plan.name == named.name
     and (rotation is not none) == options.rotate
     and green_plan.green == named.green
-    and green_plan.recorded == recorded
+    and green_plan.saved == saved
     and entries.size == options.days
     and are_the_breaches(
       green_plan.breaches,
@@ -126,21 +126,15 @@ spec fn is_plan_for(
     and are_the_cuts_on_days_off(
       green_plan.cuts_on_days_off,
       days_off,
-      once_saved(recorded, entries),
+      once_saved(saved, entries),
       start,
       end,
     )
-    and leaves_only_what_may_be(
-      entries,
-      days_off,
-      named.green,
-      limits,
-      once_saved(recorded, entries),
-    )
+    and leaves_only_what_may_be(entries, days_off, named.green, limits, once_saved(saved, entries))
     and every index, entry in entries {
       entry.day == start + index
-        and is_right(entry, named.green, limits, recorded, entries[..index], rotation)
-        and leaves_what_it_can(entry, days_off, named.green, limits, recorded, entries[..index])
+        and is_right(entry, named.green, limits, saved, entries[..index], rotation)
+        and leaves_what_it_can(entry, days_off, named.green, limits, saved, entries[..index])
     }
 }
 
@@ -156,10 +150,10 @@ pub proof fn sound_plan_meets_the_limits(
   require is_plan_for(green_plan, named, place, options, first), green_plan.is_sound()
 
   spec limits = options.limits()
-  spec recorded = named.rows.map(row => row.cup)
-  spec cups = once_saved(recorded, green_plan.entries)
+  spec saved = named.rows.map(row => row.cup)
+  spec cups = once_saved(saved, green_plan.entries)
   claim every entry in green_plan.entries {
-    entry.outcome is :cut(_) | :left(_) or any cup in recorded { cup.day == entry.day }
+    entry.outcome is :cut(_) | :left(_) or any cup in saved { cup.day == entry.day }
   }
 
   claim every cup in cups {
@@ -171,7 +165,7 @@ pub proof fn sound_plan_meets_the_limits(
   // A saved cup can only be one cup with its own rows and those that are left in play.
   claim every row in named.rows {
     if 0 <= row.cup.day - first.day_number() < options.days {
-      avoids_other_cups(row.cup, recorded + left_cups(green_plan.entries), limits)
+      avoids_other_cups(row.cup, saved + left_cups(green_plan.entries), limits)
         and every entry in green_plan.entries {
           if entry.outcome is :cut(at) { not clash(row.cup, Cup { day: entry.day, at }, limits) }
         }
@@ -180,17 +174,17 @@ pub proof fn sound_plan_meets_the_limits(
 
   spec entries = green_plan.entries
   spec rotation = options.rotation(named.green, place)
-  planned_cups_meet_the_limits(entries, options.days_off(), named.green, limits, recorded, rotation)
-  spec kept = recorded + left_cups(entries)
+  planned_cups_meet_the_limits(entries, options.days_off(), named.green, limits, saved, rotation)
+  spec kept = saved + left_cups(entries)
   prove every cup in kept { cups.has(cup) }
-  prove every cup in cups { kept.has(cup) or avoids(cup, recorded, limits) }
-  prove every cup in recorded {
+  prove every cup in cups { kept.has(cup) or avoids(cup, saved, limits) }
+  prove every cup in saved {
     if 0 <= cup.day - first.day_number() < options.days {
       is_good_ground(named.green, limits, cup.at) and avoids_other_cups(cup, kept, limits)
     }
   }
 
-  prove every cup in recorded {
+  prove every cup in saved {
     if avoids_other_cups(cup, kept, limits) { avoids_other_cups(cup, cups, limits) }
   } by {
     if avoids_other_cups(cup, kept, limits) { distant_cups_spoil_nothing(cup, kept, cups, limits) }
@@ -214,7 +208,7 @@ pub proof fn left_cup_is_the_one_from_the_day_before(
 
   spec day = entries[index].day
   claim options.leave is some(weekdays) and weekdays.include(day)
-  claim if index > 0 and entries[index - 1].outcome is not :already_recorded {
+  claim if index > 0 and entries[index - 1].outcome is not :already_saved {
     entries[index - 1].outcome is :cut(same) | :left(same) and same == at
   } else {
     any row in named.rows { row.cup.day == day - 1 and row.cup.at == at }
@@ -260,7 +254,7 @@ fn plan_course(options: Options) -> List<GreenPlan> {
     invariant plans.size == place
     invariant every index, done in plans { is_plan_for(done, course[index], index, options, first) }
 
-    for line in named.warnings(start - options.recovery_days) { io.print_error(line) }
+    for line in named.off_green_warnings(start - options.recovery_days) { io.print_error(line) }
 
     cups = named.rows.map(row => row.cup)
     rotation = options.rotation(named.green, place)
@@ -269,7 +263,7 @@ fn plan_course(options: Options) -> List<GreenPlan> {
     plans.push(GreenPlan {
       name: named.name,
       green: named.green,
-      recorded: cups,
+      saved: cups,
       entries,
       breaches,
       cuts_on_days_off: cuts_on_days_off(days_off, with_planned(cups, entries), start, end),

@@ -289,10 +289,10 @@ fn check_plan(take world: World, rotation: Rotation?, edit tally: Tally) {
     third = rotation.map(turn => due_third(turn.place, days_into_2027))
     verdicts = world.verdicts_on(ground, day)
     due = verdicts.filter(verdict => third is none or third == world.third_of(verdict.spot))
-    expect (entry.outcome is :already_recorded) == world.cups.any(cup => cup.day == day)
+    expect (entry.outcome is :already_saved) == world.cups.any(cup => cup.day == day)
     expect (entry.miss is not none) == (entry.outcome is :cut(_) and open_spots(due) == [])
     match entry.outcome {
-      :already_recorded => {}
+      :already_saved => {}
       :left(_) => panic("somebody cuts every day")
       :cut(chosen) => {
         if entry.miss is some(miss) {

@@ -28,7 +28,7 @@ pub spec fn is_less_than(part: Faults, whole: Faults) -> Bool {
   is_part_of(part, whole) and part != whole
 }
 
-pub spec fn named(rules: [Rule]) -> Faults {
+pub spec fn as_faults(rules: [Rule]) -> Faults {
   Faults {
     recovery: rules.has(:recovery),
     slope: rules.has(:slope),
@@ -56,13 +56,15 @@ pub spec fn explain(
 ) -> Bool {
   opaque
   each_stops_a_spot = every obstacle in obstacles {
-    any spot in spots { faults_of(spot, holes, distance) == named(obstacle.rules) }
+    any spot in spots {
+      faults_of(spot, holes, distance) == as_faults(obstacle.rules)
+    }
   }
 
   each_stops_a_spot and every spot in spots {
     faults = faults_of(spot, holes, distance)
-    (any obstacle in obstacles { is_part_of(named(obstacle.rules), faults) })
-      and every obstacle in obstacles { not is_less_than(faults, named(obstacle.rules)) }
+    (any obstacle in obstacles { is_part_of(as_faults(obstacle.rules), faults) })
+      and every obstacle in obstacles { not is_less_than(faults, as_faults(obstacle.rules)) }
   }
 }
 
@@ -72,12 +74,12 @@ type RuleSet = Int where 0 <= it < 16
 fn Rule.bit(self) -> RuleSet { 1 << Int(self) }
 
 fn rules_in(set: RuleSet) -> List<Rule> {
-  claim named(result) == faults_in(set)
+  claim as_faults(result) == faults_in(set)
 
   Rule.all.filter(rule => (set & rule.bit()) != 0)
 }
 
-fn rules_broken(spot: Spot, holes: [Cup], distance: Distance) -> RuleSet {
+fn rule_set_of(spot: Spot, holes: [Cup], distance: Distance) -> RuleSet {
   claim faults_in(result) == faults_of(spot, holes, distance)
 
   var broken = 0
@@ -92,24 +94,26 @@ fn rules_broken(spot: Spot, holes: [Cup], distance: Distance) -> RuleSet {
 pub fn obstacles_to(spots: [Spot], holes: [Cup], distance: Distance) -> List<Obstacle> {
   claim every obstacle in result {
     obstacle.spot_count
-      == spots.count(spot => faults_of(spot, holes, distance) == named(obstacle.rules))
+      == spots.count(spot => faults_of(spot, holes, distance) == as_faults(obstacle.rules))
   }
 
   // Easing an obstacle's rules would free a spot, and easing only some of them wouldn't.
   claim every obstacle in result {
-    any spot in spots { faults_of(spot, holes, distance) == named(obstacle.rules) }
+    any spot in spots {
+      faults_of(spot, holes, distance) == as_faults(obstacle.rules)
+    }
   }
 
   claim every obstacle in result {
     every spot in spots {
-      not is_less_than(faults_of(spot, holes, distance), named(obstacle.rules))
+      not is_less_than(faults_of(spot, holes, distance), as_faults(obstacle.rules))
     }
   }
 
   // No spot is left unexplained.
   claim every spot in spots {
     any obstacle in result {
-      is_part_of(named(obstacle.rules), faults_of(spot, holes, distance))
+      is_part_of(as_faults(obstacle.rules), faults_of(spot, holes, distance))
     }
   }
 
@@ -139,7 +143,7 @@ fn count_by_rules(spots: [Spot], holes: [Cup], distance: Distance) -> [Int; 16] 
         == spots[..index].count(earlier => faults_of(earlier, holes, distance) == faults_in(set))
     }
 
-    counts[rules_broken(spot, holes, distance)] += 1
+    counts[rule_set_of(spot, holes, distance)] += 1
   }
 
   counts

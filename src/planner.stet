@@ -2,7 +2,7 @@
 import time { DayNumber }
 import ./geometry { Distance, Point }
 import ./obstacles {
-  Faults, Obstacle, explain, faults_of, is_less_than, is_part_of, named, obstacles_to,
+  Faults, Obstacle, as_faults, explain, faults_of, is_less_than, is_part_of, obstacles_to,
 }
 import ./outline { keeps_clear }
 import ./recovery { Cup, avoids, avoids_other_cups, clash, is_far_from, recovering }
@@ -16,7 +16,7 @@ import ./weekdays { Weekdays }
 
 part proofs/planner
 
-pub type Outcome = cut(Point) | left(Point) | already_recorded | no_spot(List<Obstacle>)
+pub type Outcome = cut(Point) | left(Point) | already_saved | no_spot(List<Obstacle>)
 
 // The third that was due, and the rules that left it with no spot.
 pub data Miss { due: Third, obstacles: List<Obstacle> }
@@ -38,19 +38,19 @@ pub fn left_cups(entries: [Entry]) -> List<Cup> {
 }
 
 // What the record would hold if these entries were saved.
-pub spec fn once_saved(recorded: [Cup], planned: [Entry]) -> [Cup] {
-  recorded + planned.filter_map(entry => entry.cup())
+pub spec fn once_saved(saved: [Cup], planned: [Entry]) -> [Cup] {
+  saved + planned.filter_map(entry => entry.cup())
 }
 
-pub fn with_planned(recorded: [Cup], planned: [Entry]) -> List<Cup> {
-  claim result == once_saved(recorded, planned)
+pub fn with_planned(saved: [Cup], planned: [Entry]) -> List<Cup> {
+  claim result == once_saved(saved, planned)
 
-  recorded + planned.filter_map(entry => entry.cup())
+  saved + planned.filter_map(entry => entry.cup())
 }
 
-// Whether a cup avoids the recorded cups, and those in some entries of a plan.
-pub spec fn is_free(cup: Cup, recorded: [Cup], planned: [Entry], limits: Limits) -> Bool {
-  avoids(cup, recorded, limits) and every entry in planned {
+// Whether a cup avoids the saved cups, and those in some entries of a plan.
+pub spec fn is_free(cup: Cup, saved: [Cup], planned: [Entry], limits: Limits) -> Bool {
+  avoids(cup, saved, limits) and every entry in planned {
     if entry.outcome is :cut(at) | :left(at) { not clash(cup, Cup { day: entry.day, at }, limits) }
   }
 }
@@ -60,11 +60,11 @@ spec fn faults_at(
   cup: Cup,
   green: Green,
   limits: Limits,
-  recorded: [Cup],
+  saved: [Cup],
   earlier: [Entry],
 ) -> Faults {
   Faults {
-    recovery: not is_free(cup, recorded, earlier, limits),
+    recovery: not is_free(cup, saved, earlier, limits),
     slope: not is_gentle(green.survey, cup.at, limits.slope_radius, limits.max_slope),
     unsurveyed: not is_surveyed(green.survey, cup.at, limits.slope_radius),
     edge: not keeps_clear(green.outline, cup.at, limits.edge),
@@ -85,7 +85,7 @@ spec fn are_responsible(
   day: DayNumber,
   green: Green,
   limits: Limits,
-  recorded: [Cup],
+  saved: [Cup],
   earlier: [Entry],
   rotation: Rotation?,
 ) -> Bool {
@@ -94,15 +94,15 @@ spec fn are_responsible(
     any at: Point {
       is_spot(green, at)
         and is_due(Cup { day, at }, green, rotation)
-        and faults_at(Cup { day, at }, green, limits, recorded, earlier) == named(obstacle.rules)
+        and faults_at(Cup { day, at }, green, limits, saved, earlier) == as_faults(obstacle.rules)
     }
   }
 
   each_stops_a_spot and every at: Point {
-    faults = faults_at(Cup { day, at }, green, limits, recorded, earlier)
+    faults = faults_at(Cup { day, at }, green, limits, saved, earlier)
     if is_spot(green, at) and is_due(Cup { day, at }, green, rotation) {
-      (any obstacle in obstacles { is_part_of(named(obstacle.rules), faults) })
-        and every obstacle in obstacles { not is_less_than(faults, named(obstacle.rules)) }
+      (any obstacle in obstacles { is_part_of(as_faults(obstacle.rules), faults) })
+        and every obstacle in obstacles { not is_less_than(faults, as_faults(obstacle.rules)) }
     }
   }
 }
@@ -112,7 +112,7 @@ spec fn follows_rotation(
   entry: Entry,
   green: Green,
   limits: Limits,
-  recorded: [Cup],
+  saved: [Cup],
   earlier: [Entry],
   rotation: Rotation?,
 ) -> Bool {
@@ -121,11 +121,11 @@ spec fn follows_rotation(
   some(miss) = entry.miss else return is_due(Cup { day, at: chosen }, green, rotation)
   some(turn) = rotation else return false
   miss.due == turn.due_on(day)
-    and are_responsible(miss.obstacles, day, green, limits, recorded, earlier, rotation)
+    and are_responsible(miss.obstacles, day, green, limits, saved, earlier, rotation)
     and every at: Point {
       not (is_due(Cup { day, at }, green, rotation)
         and suits(green, limits, at)
-        and is_free(Cup { day, at }, recorded, earlier, limits))
+        and is_free(Cup { day, at }, saved, earlier, limits))
     }
 }
 
@@ -134,22 +134,22 @@ pub spec fn is_right(
   entry: Entry,
   green: Green,
   limits: Limits,
-  recorded: [Cup],
+  saved: [Cup],
   earlier: [Entry],
   rotation: Rotation?,
 ) -> Bool {
-  has_cup = any cup in recorded { cup.day == entry.day }
-  follows_rotation(entry, green, limits, recorded, earlier, rotation) and match entry.outcome {
-    :already_recorded => has_cup
+  has_cup = any cup in saved { cup.day == entry.day }
+  follows_rotation(entry, green, limits, saved, earlier, rotation) and match entry.outcome {
+    :already_saved => has_cup
     :left(_) => not has_cup
     :cut(at) => not has_cup
       and suits(green, limits, at)
-      and is_free(Cup { day: entry.day, at }, recorded, earlier, limits)
+      and is_free(Cup { day: entry.day, at }, saved, earlier, limits)
     :no_spot(obstacles) => not has_cup
-      and are_responsible(obstacles, entry.day, green, limits, recorded, earlier, none)
+      and are_responsible(obstacles, entry.day, green, limits, saved, earlier, none)
       and every at: Point {
         not (suits(green, limits, at)
-          and is_free(Cup { day: entry.day, at }, recorded, earlier, limits))
+          and is_free(Cup { day: entry.day, at }, saved, earlier, limits))
       }
   }
 }
@@ -176,25 +176,19 @@ pub spec fn leaves_what_it_can(
   days_off: Weekdays,
   green: Green,
   limits: Limits,
-  recorded: [Cup],
+  saved: [Cup],
   earlier: [Entry],
 ) -> Bool {
-  entry.outcome is :left(_) | :already_recorded or every at: Point {
-    not may_be_left(
-      Cup { day: entry.day, at },
-      days_off,
-      green,
-      limits,
-      once_saved(recorded, earlier),
-    )
+  entry.outcome is :left(_) | :already_saved or every at: Point {
+    not may_be_left(Cup { day: entry.day, at }, days_off, green, limits, once_saved(saved, earlier))
   }
 }
 
-// Returns an entry for each day from `first` through `last`. `recorded` may be in any order.
+// Returns an entry for each day from `first` through `last`. `saved` may be in any order.
 pub fn plan(
   green: Green,
   limits: Limits,
-  recorded: [Cup],
+  saved: [Cup],
   first: DayNumber,
   last: DayNumber,
   rotation: Rotation? = none,
@@ -204,17 +198,17 @@ pub fn plan(
   claim result.size == last - first + 1
   claim every index, entry in result {
     entry.day == first + index
-      and is_right(entry, green, limits, recorded, result[..index], rotation)
-      and leaves_what_it_can(entry, days_off, green, limits, recorded, result[..index])
+      and is_right(entry, green, limits, saved, result[..index], rotation)
+      and leaves_what_it_can(entry, days_off, green, limits, saved, result[..index])
   }
 
-  claim leaves_only_what_may_be(result, days_off, green, limits, once_saved(recorded, result))
+  claim leaves_only_what_may_be(result, days_off, green, limits, once_saved(saved, result))
 
   terrain = Terrain(green.survey, limits.max_slope)
   spots = spots_on(green, terrain, limits)
   var entries = List<Entry>()
   var stay = List<Cup>()
-  var wear = Wear(usable_points(spots), recorded, first)
+  var wear = Wear(usable_points(spots), saved, first)
   for day in first..last + 1 {
     // Wear changes the scores, but never which points there are to choose from.
     invariant every at: Point { wear.points.has(at) == suits(green, limits, at) }
@@ -222,31 +216,31 @@ pub fn plan(
     // An entry depends only on those before it, so a later one can't spoil it.
     invariant every index, entry in entries {
       entry.day == first + index
-        and is_right(entry, green, limits, recorded, entries[..index], rotation)
-        and leaves_what_it_can(entry, days_off, green, limits, recorded, entries[..index])
+        and is_right(entry, green, limits, saved, entries[..index], rotation)
+        and leaves_what_it_can(entry, days_off, green, limits, saved, entries[..index])
     }
 
     // But a cup that's left may count on the rest of its stay, which is kept until it's used up.
-    invariant is_under_way(stay, day, last, days_off, green, limits, recorded, entries)
+    invariant is_under_way(stay, day, last, days_off, green, limits, saved, entries)
 
-    var in_play = recorded.filter(cup => cup.day == day).map(cup => cup.at)
+    var in_play = saved.filter(cup => cup.day == day).map(cup => cup.at)
     if in_play.is_empty() and stay.is_empty() and days_off.include(day) {
-      stay = stay_from(day, last, days_off, green, terrain, limits, with_planned(recorded, entries))
-      proof stay_begins(stay, day, last, days_off, green, limits, recorded, entries)
+      stay = stay_from(day, last, days_off, green, terrain, limits, with_planned(saved, entries))
+      proof stay_begins(stay, day, last, days_off, green, limits, saved, entries)
     }
 
     entry = if not in_play.is_empty() {
-      Entry { day, outcome: :already_recorded }
+      Entry { day, outcome: :already_saved }
     } else if stay.first() is some(cup) {
       Entry { day, outcome: :left(cup.at) }
     } else {
-      plan_day(day, green, limits, recorded, entries, rotation, spots, wear)
+      plan_day(day, green, limits, saved, entries, rotation, spots, wear)
     }
 
     spec (earlier, whole) = (entries, stay)
     entries.push(entry)
     stay.retain(cup => cup.day > day)
-    proof stay_goes_on(whole, stay, entry, last, days_off, green, limits, recorded, earlier)
+    proof stay_goes_on(whole, stay, entry, last, days_off, green, limits, saved, earlier)
     if entry.cup() is some(cup) { in_play.push(cup.at) }
     wear.pass_day(in_play)
   }
@@ -254,23 +248,23 @@ pub fn plan(
   entries
 }
 
-// Plans a day that has no recorded cup. It tries the third that's due, and then the whole green.
+// Plans a day that has no saved cup. It tries the third that's due, and then the whole green.
 fn plan_day(
   day: DayNumber,
   green: Green,
   limits: Limits,
-  recorded: [Cup],
+  saved: [Cup],
   earlier: [Entry],
   rotation: Rotation?,
   spots: [Spot],
   wear: Wear,
 ) -> Entry {
-  proved require every cup in recorded { cup.day != day }
+  proved require every cup in saved { cup.day != day }
   proved require are_the_due_spots(spots, day, green, limits, none)
   proved require every at: Point { wear.points.has(at) == suits(green, limits, at) }
-  claim result.day == day and is_right(result, green, limits, recorded, earlier, rotation)
+  claim result.day == day and is_right(result, green, limits, saved, earlier, rotation)
 
-  holes = holes_to_avoid(recorded, earlier, day, limits)
+  holes = holes_to_avoid(saved, earlier, day, limits)
   distance = limits.recovery_distance
   var miss: Miss? = none
   if rotation is some(turn) {
@@ -280,9 +274,7 @@ fn plan_day(
 
     in_third = spots.filter(spot => extent.third_at(spot.at) == due)
     obstacles = obstacles_to(in_third, holes, distance)
-    proof blame_is_right(
-      obstacles, in_third, holes, day, green, limits, recorded, earlier, rotation,
-    )
+    proof blame_is_right(obstacles, in_third, holes, day, green, limits, saved, earlier, rotation)
     miss = Miss { due, obstacles }
   }
 
@@ -290,7 +282,7 @@ fn plan_day(
   if best is some(at) { return Entry { day, outcome: :cut(at), miss } }
 
   obstacles = obstacles_to(spots, holes, distance)
-  proof blame_is_right(obstacles, spots, holes, day, green, limits, recorded, earlier, none)
+  proof blame_is_right(obstacles, spots, holes, day, green, limits, saved, earlier, none)
   Entry { day, outcome: :no_spot(obstacles) }
 }
 
@@ -302,13 +294,13 @@ fn usable_points(spots: [Spot]) -> List<Point> {
   spots.filter(spot => spot.is_usable()).map(spot => spot.at)
 }
 
-fn holes_to_avoid(recorded: [Cup], planned: [Entry], day: DayNumber, limits: Limits) -> List<Cup> {
+fn holes_to_avoid(saved: [Cup], planned: [Entry], day: DayNumber, limits: Limits) -> List<Cup> {
   claim every at: Point {
     is_far_from(at, result, limits.recovery_distance)
-      == is_free(Cup { day, at }, recorded, planned, limits)
+      == is_free(Cup { day, at }, saved, planned, limits)
   }
 
-  recovering(with_planned(recorded, planned), day, limits)
+  recovering(with_planned(saved, planned), day, limits)
 }
 
 // Picks the least worn point that's open, or the first of several that tie.

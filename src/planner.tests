@@ -12,8 +12,8 @@ const resting: Outcome = :no_spot([
   Obstacle { rules: [:edge], spot_count: 824 },
 ])
 
-fn outcomes(recorded: [Cup], days: Int, limits: Limits = usual) -> List<Outcome> {
-  plan(level_green(4), limits, recorded, 1, days).map(entry => entry.outcome)
+fn outcomes(saved: [Cup], days: Int, limits: Limits = usual) -> List<Outcome> {
+  plan(level_green(4), limits, saved, 1, days).map(entry => entry.outcome)
 }
 
 test "a spot that the plan chose rests for all the days of recovery" {
@@ -22,9 +22,9 @@ test "a spot that the plan chose rests for all the days of recovery" {
 }
 
 test "a recorded cup rests as long, in whatever order the cups are listed" {
-  recorded = [Cup { day: -6, at: middle }, Cup { day: -300, at: middle }]
-  expect outcomes(recorded, 2) == [resting, :cut(middle)]
-  expect outcomes(recorded.reversed(), 2) == [resting, :cut(middle)]
+  saved = [Cup { day: -6, at: middle }, Cup { day: -300, at: middle }]
+  expect outcomes(saved, 2) == [resting, :cut(middle)]
+  expect outcomes(saved.reversed(), 2) == [resting, :cut(middle)]
 }
 
 test "exactly the distance is enough" {
@@ -38,7 +38,7 @@ test "turf is left to recover in time for a booked cup" {
 }
 
 test "a day that has a cup gets no second one" {
-  expect outcomes([Cup { day: 1, at: at(0, 0) }], 2) == [:already_recorded, :cut(middle)]
+  expect outcomes([Cup { day: 1, at: at(0, 0) }], 2) == [:already_saved, :cut(middle)]
 }
 
 test "a cup goes far from the last one, even when no rule asks for that" {
@@ -51,8 +51,8 @@ test "of equally worn spots, the one with the least y wins, and then the least x
   expect plan(level_green(6), usual, [], 1, 1)[0].outcome == :cut(at(2000, 2000))
 
   // These leave two opposite corners tied.
-  recorded = [Cup { day: 0, at: at(2000, 2000) }, Cup { day: 0, at: at(4000, 4000) }]
-  expect plan(level_green(6), usual, recorded, 1, 1)[0].outcome == :cut(at(4000, 2000))
+  saved = [Cup { day: 0, at: at(2000, 2000) }, Cup { day: 0, at: at(4000, 4000) }]
+  expect plan(level_green(6), usual, saved, 1, 1)[0].outcome == :cut(at(4000, 2000))
 }
 
 // Each of these maps a green of 6 m onto itself.
@@ -70,7 +70,7 @@ fn Symmetry.image_of(self, point: Point) -> Point {
 const no_recovery = Limits { ..usual, recovery_distance: 0 }
 
 test "on a symmetric green the first of two twin spots wins, in any order of cups" (seed: u64) {
-  var rng = random.new(seed), recorded = List<Cup>()
+  var rng = random.new(seed), saved = List<Cup>()
   symmetry = each(Symmetry.all)
   for _ in 0..[2, 5, 200][rng.below(3)] {
     // Some are saved on the plan's first days. Two cups wear as much as one that's 30 days newer.
@@ -78,29 +78,29 @@ test "on a symmetric green the first of two twin spots wins, in any order of cup
     cup = Cup { day, at: at(rng.below(6001), rng.below(6001)) }
     twin = Cup { day, at: symmetry.image_of(cup.at) }
     older = Cup { ..twin, day: day - 30 }
-    recorded.extend(if day < 0 and rng.below(4) == 0 { [cup, older, older] } else { [cup, twin] })
+    saved.extend(if day < 0 and rng.below(4) == 0 { [cup, older, older] } else { [cup, twin] })
   }
 
-  entries = plan(level_green(6), no_recovery, recorded, 0, 5)
+  entries = plan(level_green(6), no_recovery, saved, 0, 5)
   chosen = entries.filter_map(entry => entry.cup())[0].at
   twin = symmetry.image_of(chosen)
   expect (chosen.y, chosen.x) <= (twin.y, twin.x)
 
-  rng.shuffle(edit recorded)
-  expect plan(level_green(6), no_recovery, recorded, 0, 5) == entries
+  rng.shuffle(edit saved)
+  expect plan(level_green(6), no_recovery, saved, 0, 5) == entries
 }
 
 test "a spot that's less worn by a hair doesn't tie" {
   // The old cup is a millimetre off the middle, and 50 m away.
   (x, farther) = each((2999, 4000), (3001, 2000))
-  recorded = [Cup { day: 0, at: at(3000, 2000) }, Cup { day: -200, at: at(x, -50_000) }]
-  expect plan(level_green(6), no_recovery, recorded, 1, 1)[0].outcome == :cut(at(farther, 4000))
+  saved = [Cup { day: 0, at: at(3000, 2000) }, Cup { day: -200, at: at(x, -50_000) }]
+  expect plan(level_green(6), no_recovery, saved, 1, 1)[0].outcome == :cut(at(farther, 4000))
 }
 
 test "a patch that was used heavily is passed over after it has recovered" {
-  recorded = List.filled_by(20, index => Cup { day: -30 - index, at: at(2000 + 100 * index, 2000) })
-  for entry in plan(level_green(10), usual, recorded, 1, 5) {
-    expect entry.outcome is :cut(cup) and is_far_from(cup, recorded, 3000)
+  saved = List.filled_by(20, index => Cup { day: -30 - index, at: at(2000 + 100 * index, 2000) })
+  for entry in plan(level_green(10), usual, saved, 1, 5) {
+    expect entry.outcome is :cut(cup) and is_far_from(cup, saved, 3000)
   }
 }
 

@@ -70,45 +70,45 @@ pub fn latest_too_near_if_stayed(new: Cup, cups: [Cup], limits: Limits) -> DayNu
 }
 
 // Whether two rows are one cup left in play: at one position, with a row for each day between them.
-spec fn is_one_cup(a: Cup, b: Cup, recorded: [Cup]) -> Bool {
+spec fn is_one_cup(a: Cup, b: Cup, cups: [Cup]) -> Bool {
   a.at == b.at and every day in min(a.day, b.day) + 1..max(a.day, b.day) {
-    any cup in recorded { cup.day == day and cup.at == a.at }
+    any other in cups { other.day == day and other.at == a.at }
   }
 }
 
-pub spec fn avoids_other_cups(saved: Cup, recorded: [Cup], limits: Limits) -> Bool {
-  every cup in recorded {
-    is_one_cup(saved, cup, recorded) or not clash(saved, cup, limits)
+pub spec fn avoids_other_cups(cup: Cup, cups: [Cup], limits: Limits) -> Bool {
+  every other in cups {
+    is_one_cup(cup, other, cups) or not clash(cup, other, limits)
   }
 }
 
 // More cups can only join a cup's rows together, so they matter only if they're too near it.
-pub proof fn distant_cups_spoil_nothing(saved: Cup, before: [Cup], after: [Cup], limits: Limits) {
-  require avoids_other_cups(saved, before, limits)
-  require every cup in before { after.has(cup) }
-  require every cup in after { before.has(cup) or not clash(cup, saved, limits) }
-  claim avoids_other_cups(saved, after, limits)
+pub proof fn distant_cups_spoil_nothing(cup: Cup, before: [Cup], after: [Cup], limits: Limits) {
+  require avoids_other_cups(cup, before, limits)
+  require every other in before { after.has(other) }
+  require every other in after { before.has(other) or not clash(other, cup, limits) }
+  claim avoids_other_cups(cup, after, limits)
 }
 
-// Judges a cup that's in the record, whose own rows don't count against it.
-pub fn is_far_from_other_cups(saved: Cup, recorded: [Cup], limits: Limits) -> Bool {
-  claim result == avoids_other_cups(saved, recorded, limits)
+// Judges a cup that's saved or left in play, whose own rows among `cups` don't count against it.
+pub fn is_far_from_other_cups(cup: Cup, cups: [Cup], limits: Limits) -> Bool {
+  claim result == avoids_other_cups(cup, cups, limits)
 
-  holes = recovering(recorded, saved.day, limits)
-  days_here = Set.of(holes.filter(hole => hole.at == saved.at).map(hole => Int(hole.day)))
-  (first, last) = run_around(saved.day, days_here)
+  holes = recovering(cups, cup.day, limits)
+  days_here = Set.of(holes.filter(hole => hole.at == cup.at).map(hole => Int(hole.day)))
+  (first, last) = run_around(cup.day, days_here)
   prove every day: Int {
-    if (day - saved.day).abs() <= limits.recovery_days {
-      days_here.has(day) == any cup in recorded { cup.day == day and cup.at == saved.at }
+    if (day - cup.day).abs() <= limits.recovery_days {
+      days_here.has(day) == any other in cups { other.day == day and other.at == cup.at }
     }
   }
 
   prove every hole in holes {
-    is_one_cup(saved, hole, recorded) == (hole.at == saved.at and first <= hole.day <= last)
+    is_one_cup(cup, hole, cups) == (hole.at == cup.at and first <= hole.day <= last)
   }
 
-  others = holes.filter(hole => not (hole.at == saved.at and first <= hole.day <= last))
-  is_far_from(saved.at, others, limits.recovery_distance)
+  others = holes.filter(hole => not (hole.at == cup.at and first <= hole.day <= last))
+  is_far_from(cup.at, others, limits.recovery_distance)
 }
 
 // The first and last of the unbroken run of `days` on either side of `day`.

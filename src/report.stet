@@ -21,7 +21,7 @@ pub type Percent = Decimal(2)
 pub data GreenPlan {
   name: Text,
   green: Green,
-  recorded: List<Cup>,  // in the order of cups.csv
+  saved: List<Cup>,  // in the order of cups.csv
   entries: List<Entry>,
   breaches: List<Breach>,
   cuts_on_days_off: List<Cup>,
@@ -49,7 +49,7 @@ pub fn position_table(plans: [GreenPlan], limits: Limits) -> Text {
         slope = plan.green.survey.percent_near(at, limits.slope_radius)
         [position(at.x), position(at.y), "{slope.to_fixed(2)}%"] + cup_note(plan, entry)
       }
-      :already_recorded => ["-", "-", "-", saved_note(plan, cup => cup.day == entry.day)]
+      :already_saved => ["-", "-", "-", saved_note(plan, cup => cup.day == entry.day)]
       :no_spot(obstacles) => ["-", "-", "-", no_spot_note(obstacles)]
     }
 
@@ -66,9 +66,9 @@ pub fn cutting_sheet(plans: [GreenPlan]) -> Text {
     start: List<Text> = [date(entry.day), plan.name]
     match entry.outcome {
       :cut(at) | :left(at) => rows.push(start + measured(plan.green, at) + cup_note(plan, entry))
-      :already_recorded => for saved in Set.of(plan.recorded.filter(cup => cup.day == entry.day)) {
-        note = saved_note(plan, cup => cup == saved)
-        rows.push(start + measured(plan.green, saved.at) + [note])
+      :already_saved => for shown in Set.of(plan.saved.filter(cup => cup.day == entry.day)) {
+        note = saved_note(plan, cup => cup == shown)
+        rows.push(start + measured(plan.green, shown.at) + [note])
       }
       :no_spot(obstacles) => rows.push(start + unmeasured + [no_spot_note(obstacles)])
     }
@@ -152,7 +152,7 @@ pub fn breach_warning(breach: Breach, limits: Limits) -> Text {
 
 // The warnings about a green's days that don't affect the exit code.
 pub fn day_warnings(plan: GreenPlan, limits: Limits) -> List<Text> {
-  cups = with_planned(plan.recorded, plan.entries)
+  cups = with_planned(plan.saved, plan.entries)
   var lines = List<Text>()
   for Entry { day, outcome, .. } in plan.entries {
     start = "warning: green {plan.name}, {date(day)}"

@@ -7,7 +7,7 @@ fn plan_of(name: Str, outcomes: [Outcome]) -> GreenPlan {
   GreenPlan {
     name,
     green: square_green(20, (x, _) => 125 * x),
-    recorded: [],
+    saved: [],
     entries,
     breaches: [],
     cuts_on_days_off: [],
@@ -23,7 +23,7 @@ const crowded: Outcome = :no_spot([
 test "the table lists each day's greens together" {
   plans = [
     plan_of("1", [:cut(at(12_300, 4000)), crowded]),
-    plan_of("2", [:already_recorded, :cut(at(-100, 0))]),
+    plan_of("2", [:already_saved, :cut(at(-100, 0))]),
   ]
   expect position_table(plans, usual) == """
     date        green  x (m)  y (m)  slope

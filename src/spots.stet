@@ -10,7 +10,7 @@ pub const spot_step = 100
 
 pub data Green { outline: Outline, survey: Survey, approach: Approach? = none }
 
-// What the greenkeeper asks of every new cup.
+// What the greenkeeper asks of each cup on the planned days: new, saved or left in play.
 pub data Limits {
   max_slope: Slope,
   slope_radius: PositiveDistance,

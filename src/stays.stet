@@ -69,7 +69,7 @@ pub fn stay_from(
     return []
   }
 
-  cut_short(longest_stay(at, first, last, days_off, cups), cups, limits)
+  end_before_any_clash(longest_stay(at, first, last, days_off, cups), cups, limits)
 }
 
 // The rules for which `stay_from` doesn't leave the cup of the day before `first`. There are none
@@ -87,7 +87,7 @@ pub fn rules_against_staying(
   require first <= last and every cup in cups { cup.day != first }
 
   at = only_position(cups, first - 1) else return []
-  stay = cut_short(longest_stay(at, first, last, days_off, cups), cups, limits)
+  stay = end_before_any_clash(longest_stay(at, first, last, days_off, cups), cups, limits)
   rules_broken(Cup { day: first, at }, green, terrain, limits, cups + stay)
 }
 
@@ -156,7 +156,7 @@ fn longest_stay(
 
 // Ends a stay before any day that breaks recovery. This goes backward, since ending it sooner can
 // part its earlier days from a saved row at the same position, and so make them break recovery too.
-fn cut_short(take stay: List<Cup>, cups: [Cup], limits: Limits) -> List<Cup> {
+fn end_before_any_clash(take stay: List<Cup>, cups: [Cup], limits: Limits) -> List<Cup> {
   claim result.size <= (old stay).size and result == (old stay)[..result.size]
   claim every cup in result { avoids_other_cups(cup, cups + result, limits) }
   claim if result.is_empty() and (old stay).size > 0 {

@@ -9,13 +9,13 @@ spec fn faults_in(set: Int) -> Faults {
 spec fn is_least(obstacle: Obstacle, counts: [Int; 16]) -> Bool {
   obstacle.spot_count > 0
     and (any set in 0..16 {
-      faults_in(set) == named(obstacle.rules) and counts[set] == obstacle.spot_count
+      faults_in(set) == as_faults(obstacle.rules) and counts[set] == obstacle.spot_count
     })
     and every set in 0..16 {
-      not (counts[set] > 0 and is_less_than(faults_in(set), named(obstacle.rules)))
+      not (counts[set] > 0 and is_less_than(faults_in(set), as_faults(obstacle.rules)))
     }
 }
 
 spec fn is_covered(faults: Faults, obstacles: [Obstacle]) -> Bool {
-  any obstacle in obstacles { is_part_of(named(obstacle.rules), faults) }
+  any obstacle in obstacles { is_part_of(as_faults(obstacle.rules), faults) }
 }

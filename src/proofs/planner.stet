@@ -30,7 +30,7 @@ proof fn blame_is_right(
   day: DayNumber,
   green: Green,
   limits: Limits,
-  recorded: [Cup],
+  saved: [Cup],
   earlier: [Entry],
   rotation: Rotation?,
 ) {
@@ -38,14 +38,14 @@ proof fn blame_is_right(
   require are_the_due_spots(spots, day, green, limits, rotation)
   require every at: Point {
     is_far_from(at, holes, limits.recovery_distance)
-      == is_free(Cup { day, at }, recorded, earlier, limits)
+      == is_free(Cup { day, at }, saved, earlier, limits)
   }
 
-  claim are_responsible(obstacles, day, green, limits, recorded, earlier, rotation)
+  claim are_responsible(obstacles, day, green, limits, saved, earlier, rotation)
 
   prove every spot in spots {
     faults_of(spot, holes, limits.recovery_distance)
-      == faults_at(Cup { day, at: spot.at }, green, limits, recorded, earlier)
+      == faults_at(Cup { day, at: spot.at }, green, limits, saved, earlier)
   }
 }
 
@@ -58,10 +58,10 @@ spec fn is_under_way(
   days_off: Weekdays,
   green: Green,
   limits: Limits,
-  recorded: [Cup],
+  saved: [Cup],
   entries: [Entry],
 ) -> Bool {
-  cups = once_saved(recorded, entries)
+  cups = once_saved(saved, entries)
   (every entry in entries { entry.day < day })
     and is_unbroken(stay, day, last, cups)
     and (every cup in stay { may_be_left(cup, days_off, green, limits, cups + stay) })
@@ -95,16 +95,16 @@ proof fn stay_begins(
   days_off: Weekdays,
   green: Green,
   limits: Limits,
-  recorded: [Cup],
+  saved: [Cup],
   entries: [Entry],
 ) {
-  spec cups = once_saved(recorded, entries)
+  spec cups = once_saved(saved, entries)
 
-  require is_under_way([], day, last, days_off, green, limits, recorded, entries)
+  require is_under_way([], day, last, days_off, green, limits, saved, entries)
   require is_unbroken(stay, day, last, cups)
   require every cup in stay { may_be_left(cup, days_off, green, limits, cups + stay) }
 
-  claim is_under_way(stay, day, last, days_off, green, limits, recorded, entries)
+  claim is_under_way(stay, day, last, days_off, green, limits, saved, entries)
 
   prove every entry in entries {
     if entry.outcome is :left(at) {
@@ -132,23 +132,22 @@ proof fn stay_goes_on(
   days_off: Weekdays,
   green: Green,
   limits: Limits,
-  recorded: [Cup],
+  saved: [Cup],
   entries: [Entry],
 ) {
-  require is_under_way(stay, next.day, last, days_off, green, limits, recorded, entries)
+  require is_under_way(stay, next.day, last, days_off, green, limits, saved, entries)
   require every cup: Cup { rest.has(cup) == (stay.has(cup) and cup.day > next.day) }
   require match next.outcome {
-    :already_recorded => any cup in recorded { cup.day == next.day }
-    :left(at) => (every cup in recorded { cup.day != next.day })
-      and any cup in stay { cup.at == at }
-    :cut(at) => stay.size == 0 and is_free(Cup { day: next.day, at }, recorded, entries, limits)
+    :already_saved => any cup in saved { cup.day == next.day }
+    :left(at) => (every cup in saved { cup.day != next.day }) and any cup in stay { cup.at == at }
+    :cut(at) => stay.size == 0 and is_free(Cup { day: next.day, at }, saved, entries, limits)
     :no_spot(_) => stay.size == 0
   }
 
-  claim is_under_way(rest, next.day + 1, last, days_off, green, limits, recorded, entries + [next])
+  claim is_under_way(rest, next.day + 1, last, days_off, green, limits, saved, entries + [next])
 
-  spec before = once_saved(recorded, entries) + stay
-  spec after = once_saved(recorded, entries + [next]) + rest
+  spec before = once_saved(saved, entries) + stay
+  spec after = once_saved(saved, entries + [next]) + rest
   prove if next.outcome is :left(at) { stay.has(Cup { day: next.day, at }) }
   prove every cup in before { after.has(cup) }
   prove every cup in after {
@@ -176,29 +175,29 @@ pub proof fn planned_cups_meet_the_limits(
   days_off: Weekdays,
   green: Green,
   limits: Limits,
-  recorded: [Cup],
+  saved: [Cup],
   rotation: Rotation?,
 ) {
-  spec cups = once_saved(recorded, entries)
+  spec cups = once_saved(saved, entries)
 
   require leaves_only_what_may_be(entries, days_off, green, limits, cups)
   require every index, entry in entries {
-    is_right(entry, green, limits, recorded, entries[..index], rotation)
+    is_right(entry, green, limits, saved, entries[..index], rotation)
   }
 
   claim every entry in entries {
-    if entry.outcome is :cut(at) { avoids(Cup { day: entry.day, at }, recorded, limits) }
+    if entry.outcome is :cut(at) { avoids(Cup { day: entry.day, at }, saved, limits) }
   }
 
   claim every cup in cups {
-    recorded.has(cup)
+    saved.has(cup)
       or (is_good_ground(green, limits, cup.at) and avoids_other_cups(cup, cups, limits))
   }
 
   prove every index, entry in entries {
     if entry.outcome is :cut(at) {
       is_good_ground(green, limits, at)
-        and is_free(Cup { day: entry.day, at }, recorded, entries[..index], limits)
+        and is_free(Cup { day: entry.day, at }, saved, entries[..index], limits)
     }
   }
 
