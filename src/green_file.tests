@@ -110,8 +110,8 @@ test "a survey is refused just if neighbours are too far apart, wherever they ar
 }
 
 test "a long outline keeps every corner, wherever it is" {
-  (left, front) = each((0, 0), (-100_000_000, 99_750_000))
-  corners = List.filled_by(500, index => at(left + index * 499, front + index * index))
+  (west, south) = each((0, 0), (-100_000_000, 99_750_000))
+  corners = List.filled_by(500, index => at(west + index * 499, south + index * index))
   expect read_green(green_text(corners, read_green(sample).survey)).outline.sides
       .map(side => side.start)
     == corners

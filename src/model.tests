@@ -103,8 +103,8 @@ pub fn World.slopes_near(self, spot: Point) -> List<F64?> {
   var slopes = List<F64?>()
   for row in -2..8 {
     for column in -2..8 {
-      (left, front) = (-700 + 250 * column, -800 + 250 * row)
-      nearest = at(spot.x.clamp(left, left + 250), spot.y.clamp(front, front + 250))
+      (west, south) = (-700 + 250 * column, -800 + 250 * row)
+      nearest = at(spot.x.clamp(west, west + 250), spot.y.clamp(south, south + 250))
       if is_under(apart(spot, nearest), F64(@limits.slope_radius)) {
         slopes.push(@slope_of(column, row))
       }

@@ -56,12 +56,12 @@ test "of equally worn spots, the one with the least y wins, and then the least x
 }
 
 // Each of these maps a green of 6 m onto itself.
-type Symmetry = left_right | front_back | diagonal | half_turn
+type Symmetry = mirror_x | mirror_y | diagonal | half_turn
 
 fn Symmetry.image_of(self, point: Point) -> Point {
   match self {
-    :left_right => at(6000 - point.x, point.y)
-    :front_back => at(point.x, 6000 - point.y)
+    :mirror_x => at(6000 - point.x, point.y)
+    :mirror_y => at(point.x, 6000 - point.y)
     :diagonal => at(point.y, point.x)
     :half_turn => at(6000 - point.x, 6000 - point.y)
   }

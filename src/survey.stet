@@ -17,8 +17,9 @@ pub type PositiveDistance = Distance where it > 0
 // `heights[row][column]` is at `origin` plus (column, row) times `spacing`.
 pub data Survey { origin: Point, spacing: PositiveDistance, heights: List<List<Height?>> }
 
-// The heights at a square's corners. Right is toward greater x, and back toward greater y.
-pub data Square { front_left: Height, front_right: Height, back_left: Height, back_right: Height }
+// The heights at a square's corners, named as on a map where x grows to the east and y to the
+// north.
+pub data Square { south_west: Height, south_east: Height, north_west: Height, north_east: Height }
 
 // The height that was measured at a point of the grid, if any was.
 pub spec fn measured(survey: Survey, column: Int, row: Int) -> Height? {
@@ -67,11 +68,11 @@ pub fn Survey.first_jump(self) -> Jump? {
     for column, cell in heights {
       height = cell else continue
       end = GridPoint { column, row }
-      if @height(column - 1, row) is some(left) and (height - left).abs() > limit {
+      if @height(column - 1, row) is some(west) and (height - west).abs() > limit {
         return Jump { start: GridPoint { column: column - 1, row }, end }
       }
 
-      if @height(column, row - 1) is some(front) and (height - front).abs() > limit {
+      if @height(column, row - 1) is some(south) and (height - south).abs() > limit {
         return Jump { start: GridPoint { column, row: row - 1 }, end }
       }
     }
@@ -91,30 +92,30 @@ pub spec fn is_measured(survey: Survey, column: Int, row: Int) -> Bool {
 pub fn Survey.square(self, column: Int, row: Int) -> Square? {
   claim (result is not none) == is_measured(self, column, row)
   claim if result is some(square) {
-    measured(self, column, row) == square.front_left
-      and measured(self, column + 1, row) == square.front_right
-      and measured(self, column, row + 1) == square.back_left
-      and measured(self, column + 1, row + 1) == square.back_right
+    measured(self, column, row) == square.south_west
+      and measured(self, column + 1, row) == square.south_east
+      and measured(self, column, row + 1) == square.north_west
+      and measured(self, column + 1, row + 1) == square.north_east
   }
 
   if row < 0 or row >= @heights.size - 1 { return none }
-  front = @heights[row]
-  back = @heights[row + 1]
-  if column < 0 or column >= min(front.size, back.size) - 1 { return none }
+  south = @heights[row]
+  north = @heights[row + 1]
+  if column < 0 or column >= min(south.size, north.size) - 1 { return none }
 
   Square {
-    front_left: try front[column],
-    front_right: try front[column + 1],
-    back_left: try back[column],
-    back_right: try back[column + 1],
+    south_west: try south[column],
+    south_east: try south[column + 1],
+    north_west: try north[column],
+    north_east: try north[column + 1],
   }
 }
 
 // The square of the most that the ground rises over one spacing, anywhere in the square. A bilinear
 // surface is steepest at a corner, where its steepest side along x meets its steepest along y.
 pub fn Square.rise_squared(self) -> Size {
-  along_x = max((@front_right - @front_left).abs(), (@back_right - @back_left).abs())
-  along_y = max((@back_left - @front_left).abs(), (@back_right - @front_right).abs())
+  along_x = max((@south_east - @south_west).abs(), (@north_east - @north_west).abs())
+  along_y = max((@north_west - @south_west).abs(), (@north_east - @south_east).abs())
   along_x * along_x + along_y * along_y
 }
 
@@ -133,10 +134,10 @@ pub spec fn is_near(survey: Survey, column: Int, row: Int, point: Point, radius:
 pub fn Survey.reaches(self, column: Int, row: Int, point: Point, radius: Distance) -> Bool {
   claim result == is_near(self, column, row, point, radius)
 
-  left = @origin.x + column * @spacing - point.x
-  front = @origin.y + row * @spacing - point.y
-  x = max(max(left, -left - @spacing), 0)
-  y = max(max(front, -front - @spacing), 0)
+  west = @origin.x + column * @spacing - point.x
+  south = @origin.y + row * @spacing - point.y
+  x = max(max(west, -west - @spacing), 0)
+  y = max(max(south, -south - @spacing), 0)
   x < radius and y < radius and x * x + y * y < radius * radius  // A far square's would overflow.
 }
 
@@ -212,10 +213,10 @@ pub fn Survey.percent_near(self, point: Point, radius: Distance) -> F64 {
   F64(@steepest_near(point, radius)).sqrt() * 10.0 / F64(@spacing)
 }
 
-// The estimated height at (x, y) from a square's front left corner, times the spacing squared.
+// The estimated height at (x, y) from a square's south-west corner, times the spacing squared.
 pub spec fn surface(square: Square, spacing: Int, x: Int, y: Int) -> Int {
-  (square.front_left * (spacing - x) + square.front_right * x) * (spacing - y)
-    + (square.back_left * (spacing - x) + square.back_right * x) * y
+  (square.south_west * (spacing - x) + square.south_east * x) * (spacing - y)
+    + (square.north_west * (spacing - x) + square.north_east * x) * y
 }
 
 // Whether the surface is within the limit at (x, y), going by a millimetre's step along each axis.
@@ -253,10 +254,10 @@ pub proof fn ball_lies_on_gentle_ground(
 
 // The estimate passes through every height that was measured.
 pub proof fn surface_meets_the_corners(square: Square, spacing: Int) {
-  claim surface(square, spacing, 0, 0) == square.front_left * spacing * spacing
-  claim surface(square, spacing, spacing, 0) == square.front_right * spacing * spacing
-  claim surface(square, spacing, 0, spacing) == square.back_left * spacing * spacing
-  claim surface(square, spacing, spacing, spacing) == square.back_right * spacing * spacing
+  claim surface(square, spacing, 0, 0) == square.south_west * spacing * spacing
+  claim surface(square, spacing, spacing, 0) == square.south_east * spacing * spacing
+  claim surface(square, spacing, 0, spacing) == square.north_west * spacing * spacing
+  claim surface(square, spacing, spacing, spacing) == square.north_east * spacing * spacing
 }
 
 // No slope is overstated: a square that's judged too steep is over the limit at one of its corners.
@@ -272,12 +273,12 @@ pub proof fn steep_square_has_a_steep_corner(
       and not is_gentle_at(square, spacing, x, y, limit)
   }
 
-  front = square.front_right - square.front_left
-  back = square.back_right - square.back_left
-  left = square.back_left - square.front_left
-  right = square.back_right - square.front_right
-  (y, along_x) = if front.abs() >= back.abs() { (0, front) } else { (spacing, back) }
-  (x, along_y) = if left.abs() >= right.abs() { (0, left) } else { (spacing, right) }
+  south = square.south_east - square.south_west
+  north = square.north_east - square.north_west
+  west = square.north_west - square.south_west
+  east = square.north_east - square.south_east
+  (y, along_x) = if south.abs() >= north.abs() { (0, south) } else { (spacing, north) }
+  (x, along_y) = if west.abs() >= east.abs() { (0, west) } else { (spacing, east) }
 
   // The steepest corner is where the steepest side along x meets the steepest along y.
   prove square.rise_squared() == length_squared(along_x, along_y)

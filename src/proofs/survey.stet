@@ -23,16 +23,16 @@ proof fn corners_are_steepest(square: Square, spacing: Int, x: Int, y: Int, limi
   require square.rise_squared() * 1_000_000 <= (limit * spacing) * (limit * spacing)
   claim is_gentle_at(square, spacing, x, y, limit)
 
-  front = square.front_right - square.front_left
-  back = square.back_right - square.back_left
-  left = square.back_left - square.front_left
-  right = square.back_right - square.front_right
+  south = square.south_east - square.south_west
+  north = square.north_east - square.north_west
+  west = square.north_west - square.south_west
+  east = square.north_east - square.south_east
   step_x = surface(square, spacing, x + 1, y) - surface(square, spacing, x, y)
   step_y = surface(square, spacing, x, y + 1) - surface(square, spacing, x, y)
-  along_x = max(front.abs(), back.abs())
-  along_y = max(left.abs(), right.abs())
-  blend_is_bounded(step_x, front, back, y, spacing, along_x)
-  blend_is_bounded(step_y, left, right, x, spacing, along_y)
+  along_x = max(south.abs(), north.abs())
+  along_y = max(west.abs(), east.abs())
+  blend_is_bounded(step_x, south, north, y, spacing, along_x)
+  blend_is_bounded(step_y, west, east, x, spacing, along_y)
   steps_are_bounded(
     step_x,
     step_y,
