@@ -269,7 +269,7 @@ fn plan_day(
   var miss: Miss? = none
   if rotation is some(turn) {
     (extent, due) = (Extent(green.outline, turn.approach), turn.due_on(day))
-    best = least_worn(wear, at => extent.third_at(at) == due and is_far_from(at, holes, distance))
+    best = wear.least_worn(at => extent.third_at(at) == due and is_far_from(at, holes, distance))
     if best is some(at) { return Entry { day, outcome: :cut(at) } }
 
     in_third = spots.filter(spot => extent.third_at(spot.at) == due)
@@ -278,7 +278,7 @@ fn plan_day(
     miss = Miss { due, obstacles }
   }
 
-  best = least_worn(wear, at => is_far_from(at, holes, distance))
+  best = wear.least_worn(at => is_far_from(at, holes, distance))
   if best is some(at) { return Entry { day, outcome: :cut(at), miss } }
 
   obstacles = obstacles_to(spots, holes, distance)
@@ -301,24 +301,4 @@ fn holes_to_avoid(saved: [Cup], planned: [Entry], day: DayNumber, limits: Limits
   }
 
   recovering(with_planned(saved, planned), day, limits)
-}
-
-// Picks the least worn point that's open, or the first of several that tie.
-fn least_worn(wear: Wear, is_open: fn(Point) -> Bool) -> Point? {
-  claim match result {
-    some(at) => wear.points.has(at) and is_open(at)
-    none => every at in wear.points { not is_open(at) }
-  }
-
-  // This goes backward, so that a point that ties with the least worn so far takes its place.
-  var best: Point? = none, limit = F64.infinity()
-  for index, at in reverse wear.points {
-    score = wear.scores[index]
-    if (best is none or score <= limit) and is_open(at) {
-      best = at
-      limit = min(limit, wear.greatest_tie(score))
-    }
-  }
-
-  best
 }

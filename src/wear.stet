@@ -1,5 +1,5 @@
-// Scores how worn the turf is. Wear only ranks the spots that meet every rule, so unlike the rules,
-// it can use floats.
+// Scores how worn the turf is, and picks the least worn spot. Wear only ranks the spots that meet
+// every rule, so unlike the rules, it can use floats.
 import time { DayNumber }
 import ./geometry { Point, distance_squared }
 import ./recovery { Cup }
@@ -20,7 +20,7 @@ const roundings_in_a_term = 20
 // the order of the record can't change how a score is rounded.
 pub type Wear {
   pub readonly points: List<Point>,
-  pub readonly scores: List<F64>,
+  scores: List<F64>,
   roundings: Size = roundings_in_a_term,  // the most that any score has been through
 }
 
@@ -44,11 +44,29 @@ pub fn Wear.pass_day(edit self, cups: [Point]) {
   @roundings += 3  // The share may be off by two, and the product by one.
 }
 
+// Picks the least worn point that's open, or the first of several that tie.
+pub fn Wear.least_worn(self, is_open: fn(Point) -> Bool) -> Point? {
+  claim match result {
+    some(at) => @points.has(at) and is_open(at)
+    none => every at in @points { not is_open(at) }
+  }
+
+  // This goes backward, so that a point that ties with the least worn so far takes its place.
+  var best: Point? = none, limit = F64.infinity()
+  for index, at in reverse @points {
+    score = @scores[index]
+    if (best is none or score <= limit) and is_open(at) {
+      best = at
+      limit = min(limit, @greatest_tie(score))
+    }
+  }
+
+  best
+}
+
 // The greatest score that may stand for the same wear as this one. Equally worn points add up their
 // terms in different orders, and each rounding can move either score by half an epsilon.
-pub fn Wear.greatest_tie(self, score: F64) -> F64 {
-  score * (1.0 + F64(@roundings) * F64.epsilon())
-}
+fn Wear.greatest_tie(self, score: F64) -> F64 { score * (1.0 + F64(@roundings) * F64.epsilon()) }
 
 fn Wear.add(edit self, cup: Point, weight: F64) {
   for index, point in @points {
