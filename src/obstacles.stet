@@ -97,26 +97,8 @@ pub fn obstacles_to(spots: [Spot], holes: [Cup], distance: Distance) -> List<Obs
       == spots.count(spot => faults_of(spot, holes, distance) == as_faults(obstacle.rules))
   }
 
-  // Easing an obstacle's rules would free a spot, and easing only some of them wouldn't.
-  claim every obstacle in result {
-    any spot in spots {
-      faults_of(spot, holes, distance) == as_faults(obstacle.rules)
-    }
-  }
-
-  claim every obstacle in result {
-    every spot in spots {
-      not is_less_than(faults_of(spot, holes, distance), as_faults(obstacle.rules))
-    }
-  }
-
-  // No spot is left unexplained.
-  claim every spot in spots {
-    any obstacle in result {
-      is_part_of(as_faults(obstacle.rules), faults_of(spot, holes, distance))
-    }
-  }
-
+  // Easing an obstacle's rules would free a spot, easing only some of them wouldn't, and no spot is
+  // left unexplained.
   claim explain(result, spots, holes, distance)
 
   counts = count_by_rules(spots, holes, distance)
