@@ -5,6 +5,7 @@ import ./cups_file { Row }
 import ./obstacles { Faults, Rule, as_faults }
 import ./outline { encloses, keeps_clear }
 import ./recovery { Cup, avoids_other_cups, is_far_from_other_cups }
+import ./request { Request }
 import ./spots { Green, Limits, inspect }
 import ./survey { is_gentle, is_surveyed }
 import ./terrain { Terrain }
@@ -22,17 +23,15 @@ spec fn faults_among(cup: Cup, green: Green, limits: Limits, cups: [Cup]) -> Fau
   }
 }
 
-// Whether these are just the rows from `first` through `last` that break a rule, each with just the
+// Whether these are just the rows on the planned days that break a rule, each with just the
 // rules that it breaks.
 pub spec fn are_the_breaches(
   breaches: [Breach],
-  green: Green,
-  limits: Limits,
+  request: Request,
   rows: [Row],
   left: [Cup],
-  first: Int,
-  last: Int,
 ) -> Bool {
+  Request { green, limits, first, last, .. } = request
   cups = rows.map(row => row.cup) + left
   each_is_real = every breach in breaches {
     rows.has(breach.row)
@@ -52,16 +51,10 @@ pub spec fn are_the_breaches(
 // `rows` has all of the green's cups, whatever their dates. The result keeps their order. The cups
 // that the plan has `left` in play count as if they were saved, so they can join two rows into one
 // cup.
-pub fn find_breaches(
-  green: Green,
-  limits: Limits,
-  rows: [Row],
-  left: [Cup],
-  first: Int,
-  last: Int,
-) -> List<Breach> {
-  claim are_the_breaches(result, green, limits, rows, left, first, last)
+pub fn find_breaches(request: Request, rows: [Row], left: [Cup]) -> List<Breach> {
+  claim are_the_breaches(result, request, rows, left)
 
+  Request { green, limits, first, last, .. } = request
   in_plan = rows.filter(row => first <= row.cup.day <= last)
   if in_plan.is_empty() { return [] }  // This saves going through the survey.
 

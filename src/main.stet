@@ -18,6 +18,7 @@ import ./report {
   GreenPlan, Percent, breach_warning, cutting_sheet, day_warnings, explanations, position_table,
   record_rows, survey_warning,
 }
+import ./request { Request }
 import ./spots { Green, Limits, is_good_ground }
 import ./thirds { Rotation }
 import ./weekdays { Weekdays }
@@ -93,10 +94,27 @@ fn today() -> Date {
   local.to_local(Clock.now()).date
 }
 
-// Whether the plan has the days that were asked for, and each is right for the limits that were
-// given and for all of the green's saved cups, whatever their dates. The saved cups on those
-// days are judged by the same. It's rotated just if that was asked for, and cups are left in play
-// on the days that were given. Any cut on those days is found.
+// Whether the request has the days, the limits and the days off that were given, and all of the
+// green's saved cups, whatever their dates. It's rotated just if that was asked for.
+spec fn is_what_was_asked(
+  request: Request,
+  named: NamedGreen,
+  place: Size,
+  options: Options,
+  first: Date,
+) -> Bool {
+  request.green == named.green
+    and request.limits == options.limits()
+    and request.saved == named.rows.map(row => row.cup)
+    and request.first == first.day_number()
+    and request.last == first.day_number() + options.days - 1
+    and request.days_off == options.days_off()
+    and request.rotation == options.rotation(named.green, place)
+    and (request.rotation is not none) == options.rotate
+}
+
+// Whether the plan is for what was asked, and each of its days is right. The saved cups on those
+// days are judged by the same limits, and any cut on a day off is found.
 spec fn is_plan_for(
   green_plan: GreenPlan,
   named: NamedGreen,
@@ -104,37 +122,18 @@ spec fn is_plan_for(
   options: Options,
   first: Date,
 ) -> Bool {
-  saved = named.rows.map(row => row.cup)
-  entries = green_plan.entries
-  (start, end) = (first.day_number(), first.day_number() + options.days - 1)
-  rotation = options.rotation(named.green, place)
-  (limits, days_off) = (options.limits(), options.days_off())
+  GreenPlan { request, entries, .. } = green_plan
+  cups = once_saved(request.saved, entries)
   green_plan.name == named.name
-    and (rotation is not none) == options.rotate
-    and green_plan.green == named.green
-    and green_plan.saved == saved
+    and is_what_was_asked(request, named, place, options, first)
     and entries.size == options.days
-    and are_the_breaches(
-      green_plan.breaches,
-      named.green,
-      limits,
-      named.rows,
-      left_cups(entries),
-      start,
-      end,
-    )
-    and are_the_cuts_on_days_off(
-      green_plan.cuts_on_days_off,
-      days_off,
-      once_saved(saved, entries),
-      start,
-      end,
-    )
-    and leaves_only_what_may_be(entries, days_off, named.green, limits, once_saved(saved, entries))
+    and are_the_breaches(green_plan.breaches, request, named.rows, left_cups(entries))
+    and are_the_cuts_on_days_off(green_plan.cuts_on_days_off, request, cups)
+    and leaves_only_what_may_be(entries, request, cups)
     and every index, entry in entries {
-      entry.day == start + index
-        and is_right(entry, named.green, limits, saved, entries[..index], rotation)
-        and leaves_what_it_can(entry, days_off, named.green, limits, saved, entries[..index])
+      entry.day == request.first + index
+        and is_right(entry, request, entries[..index])
+        and leaves_what_it_can(entry, request, entries[..index])
     }
 }
 
@@ -173,8 +172,7 @@ pub proof fn sound_plan_meets_the_limits(
   }
 
   spec entries = green_plan.entries
-  spec rotation = options.rotation(named.green, place)
-  planned_cups_meet_the_limits(entries, options.days_off(), named.green, limits, saved, rotation)
+  planned_cups_meet_the_limits(entries, green_plan.request)
   spec kept = saved + left_cups(entries)
   prove every cup in kept { cups.has(cup) }
   prove every cup in cups { kept.has(cup) or avoids(cup, saved, limits) }
@@ -247,27 +245,33 @@ fn plan_course(options: Options) -> List<GreenPlan> {
   if options.rotate { check_approaches(course, "--rotate") }
   if options.sheet { check_approaches(course, "--sheet") }
 
-  (start, end) = (first.day_number(), last.day_number())
-  (limits, days_off) = (options.limits(), options.days_off())
   var plans = List<GreenPlan>()
   for place, named in course {
     invariant plans.size == place
     invariant every index, done in plans { is_plan_for(done, course[index], index, options, first) }
 
-    for line in named.off_green_warnings(start - options.recovery_days) { io.print_error(line) }
+    for line in named.off_green_warnings(first.day_number() - options.recovery_days) {
+      io.print_error(line)
+    }
 
-    cups = named.rows.map(row => row.cup)
-    rotation = options.rotation(named.green, place)
-    entries = plan(named.green, limits, cups, start, end, rotation, days_off)
-    breaches = find_breaches(named.green, limits, named.rows, left_cups(entries), start, end)
+    request = Request {
+      green: named.green,
+      limits: options.limits(),
+      saved: named.rows.map(row => row.cup),
+      first: first.day_number(),
+      last: last.day_number(),
+      days_off: options.days_off(),
+      rotation: options.rotation(named.green, place),
+    }
+
+    entries = plan(request)
     plans.push(GreenPlan {
       name: named.name,
-      green: named.green,
-      saved: cups,
+      breaches: find_breaches(request, named.rows, left_cups(entries)),
+      cuts_on_days_off: cuts_on_days_off(request, with_planned(request.saved, entries)),
+      reasons_for_cuts: reasons_for_cuts(entries, request),
+      request,
       entries,
-      breaches,
-      cuts_on_days_off: cuts_on_days_off(days_off, with_planned(cups, entries), start, end),
-      reasons_for_cuts: reasons_for_cuts(entries, end, days_off, named.green, limits, cups),
     })
   }
 

@@ -7,6 +7,7 @@ import ./obstacles { Obstacle, Rule }
 import ./outline { Outline }
 import ./planner { plan }
 import ./recovery { Cup }
+import ./request { Request }
 import ./samples { at }
 import ./spots { Green, Limits }
 import ./survey { Height, Survey }
@@ -283,7 +284,8 @@ data Tally {
 fn check_plan(take world: World, rotation: Rotation?, edit tally: Tally) {
   ground = world.ground_verdicts()
   green = Green { outline: Outline(world.corners), survey: world.survey }
-  for entry in plan(green, world.limits, world.cups, 0, 6, rotation) {
+  request = Request { green, limits: world.limits, saved: world.cups, first: 0, last: 6, rotation }
+  for entry in plan(request) {
     day = entry.day
     days_into_2027 = day - 57 * 365 - 14  // Day 0 is in 1970, and 14 leap days follow.
     third = rotation.map(turn => due_third(turn.place, days_into_2027))

@@ -6,13 +6,13 @@ import ./obstacles {
 }
 import ./outline { keeps_clear }
 import ./recovery { Cup, avoids, avoids_other_cups, clash, is_far_from, recovering }
+import ./request { Request }
 import ./spots { Green, Limits, Spot, is_good_ground, is_judged_right, is_spot, spots_on, suits }
 import ./stays { is_unbroken, may_be_left, stay_from }
 import ./survey { is_gentle, is_surveyed }
 import ./terrain { Terrain }
 import ./thirds { Extent, Rotation, Third, extent_of }
 import ./wear { Wear }
-import ./weekdays { Weekdays }
 
 part proofs/planner
 
@@ -49,22 +49,18 @@ pub fn with_planned(saved: [Cup], planned: [Entry]) -> List<Cup> {
 }
 
 // Whether a cup avoids the saved cups, and those in some entries of a plan.
-pub spec fn is_free(cup: Cup, saved: [Cup], planned: [Entry], limits: Limits) -> Bool {
-  avoids(cup, saved, limits) and every entry in planned {
+pub spec fn is_free(cup: Cup, request: Request, planned: [Entry]) -> Bool {
+  limits = request.limits
+  avoids(cup, request.saved, limits) and every entry in planned {
     if entry.outcome is :cut(at) | :left(at) { not clash(cup, Cup { day: entry.day, at }, limits) }
   }
 }
 
 // The rules that a cup would break, after the `earlier` entries of a plan.
-spec fn faults_at(
-  cup: Cup,
-  green: Green,
-  limits: Limits,
-  saved: [Cup],
-  earlier: [Entry],
-) -> Faults {
+spec fn faults_at(cup: Cup, request: Request, earlier: [Entry]) -> Faults {
+  Request { green, limits, .. } = request
   Faults {
-    recovery: not is_free(cup, saved, earlier, limits),
+    recovery: not is_free(cup, request, earlier),
     slope: not is_gentle(green.survey, cup.at, limits.slope_radius, limits.max_slope),
     unsurveyed: not is_surveyed(green.survey, cup.at, limits.slope_radius),
     edge: not keeps_clear(green.outline, cup.at, limits.edge),
@@ -79,27 +75,26 @@ spec fn is_due(cup: Cup, green: Green, rotation: Rotation?) -> Bool {
 
 // Whether the obstacles are the sets of rules that are responsible for a day with no spot that's
 // due. Each is all that stops one of those spots, no smaller part of it is, and every one of those
-// spots is stopped by one of them.
+// spots is stopped by one of them. `rotation` is the request's for a third, or none for the green.
 spec fn are_responsible(
   obstacles: [Obstacle],
   day: DayNumber,
-  green: Green,
-  limits: Limits,
-  saved: [Cup],
+  request: Request,
   earlier: [Entry],
   rotation: Rotation?,
 ) -> Bool {
   opaque
+  green = request.green
   each_stops_a_spot = every obstacle in obstacles {
     any at: Point {
       is_spot(green, at)
         and is_due(Cup { day, at }, green, rotation)
-        and faults_at(Cup { day, at }, green, limits, saved, earlier) == as_faults(obstacle.rules)
+        and faults_at(Cup { day, at }, request, earlier) == as_faults(obstacle.rules)
     }
   }
 
   each_stops_a_spot and every at: Point {
-    faults = faults_at(Cup { day, at }, green, limits, saved, earlier)
+    faults = faults_at(Cup { day, at }, request, earlier)
     if is_spot(green, at) and is_due(Cup { day, at }, green, rotation) {
       (any obstacle in obstacles { is_part_of(as_faults(obstacle.rules), faults) })
         and every obstacle in obstacles { not is_less_than(faults, as_faults(obstacle.rules)) }
@@ -108,102 +103,66 @@ spec fn are_responsible(
 }
 
 // Whether a new cup is in its due third, or else no spot there qualifies and the entry says why.
-spec fn follows_rotation(
-  entry: Entry,
-  green: Green,
-  limits: Limits,
-  saved: [Cup],
-  earlier: [Entry],
-  rotation: Rotation?,
-) -> Bool {
+spec fn follows_rotation(entry: Entry, request: Request, earlier: [Entry]) -> Bool {
+  Request { green, limits, rotation, .. } = request
   day = entry.day
   :cut(chosen) = entry.outcome else return entry.miss is none
   some(miss) = entry.miss else return is_due(Cup { day, at: chosen }, green, rotation)
   some(turn) = rotation else return false
   miss.due == turn.due_on(day)
-    and are_responsible(miss.obstacles, day, green, limits, saved, earlier, rotation)
+    and are_responsible(miss.obstacles, day, request, earlier, rotation)
     and every at: Point {
       not (is_due(Cup { day, at }, green, rotation)
         and suits(green, limits, at)
-        and is_free(Cup { day, at }, saved, earlier, limits))
+        and is_free(Cup { day, at }, request, earlier))
     }
 }
 
 // Whether an entry says what the greenkeeper's rules call for, after the `earlier` ones.
-pub spec fn is_right(
-  entry: Entry,
-  green: Green,
-  limits: Limits,
-  saved: [Cup],
-  earlier: [Entry],
-  rotation: Rotation?,
-) -> Bool {
+pub spec fn is_right(entry: Entry, request: Request, earlier: [Entry]) -> Bool {
+  Request { green, limits, saved, .. } = request
   has_cup = any cup in saved { cup.day == entry.day }
-  follows_rotation(entry, green, limits, saved, earlier, rotation) and match entry.outcome {
+  follows_rotation(entry, request, earlier) and match entry.outcome {
     :already_saved => has_cup
     :left(_) => not has_cup
     :cut(at) => not has_cup
       and suits(green, limits, at)
-      and is_free(Cup { day: entry.day, at }, saved, earlier, limits)
+      and is_free(Cup { day: entry.day, at }, request, earlier)
     :no_spot(obstacles) => not has_cup
-      and are_responsible(obstacles, entry.day, green, limits, saved, earlier, none)
+      and are_responsible(obstacles, entry.day, request, earlier, none)
       and every at: Point {
-        not (suits(green, limits, at)
-          and is_free(Cup { day: entry.day, at }, saved, earlier, limits))
+        not (suits(green, limits, at) and is_free(Cup { day: entry.day, at }, request, earlier))
       }
   }
 }
 
 // Whether each cup that's left in play may be, given all of the green's `cups`.
-pub spec fn leaves_only_what_may_be(
-  entries: [Entry],
-  days_off: Weekdays,
-  green: Green,
-  limits: Limits,
-  cups: [Cup],
-) -> Bool {
+pub spec fn leaves_only_what_may_be(entries: [Entry], request: Request, cups: [Cup]) -> Bool {
   every entry in entries {
-    if entry.outcome is :left(at) {
-      may_be_left(Cup { day: entry.day, at }, days_off, green, limits, cups)
-    }
+    if entry.outcome is :left(at) { may_be_left(Cup { day: entry.day, at }, request, cups) }
   }
 }
 
 // Whether a day is planned afresh only if it has no cup that may be left, after the `earlier`
 // entries.
-pub spec fn leaves_what_it_can(
-  entry: Entry,
-  days_off: Weekdays,
-  green: Green,
-  limits: Limits,
-  saved: [Cup],
-  earlier: [Entry],
-) -> Bool {
+pub spec fn leaves_what_it_can(entry: Entry, request: Request, earlier: [Entry]) -> Bool {
   entry.outcome is :left(_) | :already_saved or every at: Point {
-    not may_be_left(Cup { day: entry.day, at }, days_off, green, limits, once_saved(saved, earlier))
+    not may_be_left(Cup { day: entry.day, at }, request, once_saved(request.saved, earlier))
   }
 }
 
-// Returns an entry for each day from `first` through `last`. `saved` may be in any order.
-pub fn plan(
-  green: Green,
-  limits: Limits,
-  saved: [Cup],
-  first: DayNumber,
-  last: DayNumber,
-  rotation: Rotation? = none,
-  days_off: Weekdays = Weekdays {},
-) -> List<Entry> {
-  require first <= last
-  claim result.size == last - first + 1
+// Returns an entry for each day of the request.
+pub fn plan(request: Request) -> List<Entry> {
+  claim result.size == request.last - request.first + 1
   claim every index, entry in result {
-    entry.day == first + index
-      and is_right(entry, green, limits, saved, result[..index], rotation)
-      and leaves_what_it_can(entry, days_off, green, limits, saved, result[..index])
+    entry.day == request.first + index
+      and is_right(entry, request, result[..index])
+      and leaves_what_it_can(entry, request, result[..index])
   }
 
-  claim leaves_only_what_may_be(result, days_off, green, limits, once_saved(saved, result))
+  claim leaves_only_what_may_be(result, request, once_saved(request.saved, result))
 
+  Request { green, limits, saved, first, last, days_off, .. } = request
   terrain = Terrain(green.survey, limits.max_slope)
   spots = spots_on(green, terrain, limits)
   var entries = List<Entry>()
@@ -216,17 +175,17 @@ pub fn plan(
     // An entry depends only on those before it, so a later one can't spoil it.
     invariant every index, entry in entries {
       entry.day == first + index
-        and is_right(entry, green, limits, saved, entries[..index], rotation)
-        and leaves_what_it_can(entry, days_off, green, limits, saved, entries[..index])
+        and is_right(entry, request, entries[..index])
+        and leaves_what_it_can(entry, request, entries[..index])
     }
 
     // But a cup that's left may count on the rest of its stay, which is kept until it's used up.
-    invariant is_under_way(stay, day, last, days_off, green, limits, saved, entries)
+    invariant is_under_way(stay, day, request, entries)
 
     var in_play = saved.filter(cup => cup.day == day).map(cup => cup.at)
     if in_play.is_empty() and stay.is_empty() and days_off.include(day) {
-      stay = stay_from(day, last, days_off, green, terrain, limits, with_planned(saved, entries))
-      proof stay_begins(stay, day, last, days_off, green, limits, saved, entries)
+      stay = stay_from(day, request, terrain, with_planned(saved, entries))
+      proof stay_begins(stay, day, request, entries)
     }
 
     entry = if not in_play.is_empty() {
@@ -234,13 +193,13 @@ pub fn plan(
     } else if stay.first() is some(cup) {
       Entry { day, outcome: :left(cup.at) }
     } else {
-      plan_day(day, green, limits, saved, entries, rotation, spots, wear)
+      plan_day(day, request, entries, spots, wear)
     }
 
     spec (earlier, whole) = (entries, stay)
     entries.push(entry)
     stay.retain(cup => cup.day > day)
-    proof stay_goes_on(whole, stay, entry, last, days_off, green, limits, saved, earlier)
+    proof stay_goes_on(whole, stay, entry, request, earlier)
     if entry.cup() is some(cup) { in_play.push(cup.at) }
     wear.pass_day(in_play)
   }
@@ -251,20 +210,21 @@ pub fn plan(
 // Plans a day that has no saved cup. It tries the third that's due, and then the whole green.
 fn plan_day(
   day: DayNumber,
-  green: Green,
-  limits: Limits,
-  saved: [Cup],
+  request: Request,
   earlier: [Entry],
-  rotation: Rotation?,
   spots: [Spot],
   wear: Wear,
 ) -> Entry {
-  proved require every cup in saved { cup.day != day }
-  proved require are_the_due_spots(spots, day, green, limits, none)
-  proved require every at: Point { wear.points.has(at) == suits(green, limits, at) }
-  claim result.day == day and is_right(result, green, limits, saved, earlier, rotation)
+  proved require every cup in request.saved { cup.day != day }
+  proved require are_the_due_spots(spots, day, request, none)
+  proved require every at: Point {
+    wear.points.has(at) == suits(request.green, request.limits, at)
+  }
 
-  holes = holes_to_avoid(saved, earlier, day, limits)
+  claim result.day == day and is_right(result, request, earlier)
+
+  Request { green, limits, rotation, .. } = request
+  holes = holes_to_avoid(day, request, earlier)
   distance = limits.recovery_distance
   var miss: Miss? = none
   if rotation is some(turn) {
@@ -274,7 +234,7 @@ fn plan_day(
 
     in_third = spots.filter(spot => extent.third_at(spot.at) == due)
     obstacles = obstacles_to(in_third, holes, distance)
-    proof blame_is_right(obstacles, in_third, holes, day, green, limits, saved, earlier, rotation)
+    proof blame_is_right(obstacles, in_third, holes, day, request, earlier, rotation)
     miss = Miss { due, obstacles }
   }
 
@@ -282,7 +242,7 @@ fn plan_day(
   if best is some(at) { return Entry { day, outcome: :cut(at), miss } }
 
   obstacles = obstacles_to(spots, holes, distance)
-  proof blame_is_right(obstacles, spots, holes, day, green, limits, saved, earlier, none)
+  proof blame_is_right(obstacles, spots, holes, day, request, earlier, none)
   Entry { day, outcome: :no_spot(obstacles) }
 }
 
@@ -294,11 +254,11 @@ fn usable_points(spots: [Spot]) -> List<Point> {
   spots.filter(spot => spot.is_usable()).map(spot => spot.at)
 }
 
-fn holes_to_avoid(saved: [Cup], planned: [Entry], day: DayNumber, limits: Limits) -> List<Cup> {
+fn holes_to_avoid(day: DayNumber, request: Request, planned: [Entry]) -> List<Cup> {
   claim every at: Point {
-    is_far_from(at, result, limits.recovery_distance)
-      == is_free(Cup { day, at }, saved, planned, limits)
+    is_far_from(at, result, request.limits.recovery_distance)
+      == is_free(Cup { day, at }, request, planned)
   }
 
-  recovering(with_planned(saved, planned), day, limits)
+  recovering(with_planned(request.saved, planned), day, request.limits)
 }

@@ -11,6 +11,7 @@ import ./measurements { measure }
 import ./obstacles { Obstacle, Rule }
 import ./planner { Entry, with_planned }
 import ./recovery { Cup, latest_too_near_if_stayed }
+import ./request { Request }
 import ./spots { Green, Limits }
 import ./survey { Survey }
 
@@ -20,8 +21,7 @@ pub type Percent = Decimal(2)
 // All of a course's plans cover the same days.
 pub data GreenPlan {
   name: Text,
-  green: Green,
-  saved: List<Cup>,  // in the order of cups.csv
+  request: Request,
   entries: List<Entry>,
   breaches: List<Breach>,
   cuts_on_days_off: List<Cup>,
@@ -46,7 +46,7 @@ pub fn position_table(plans: [GreenPlan], limits: Limits) -> Text {
   each_by_day(plans, (plan, entry) => {
     cells: List<Text> = match entry.outcome {
       :cut(at) | :left(at) => {
-        slope = plan.green.survey.percent_near(at, limits.slope_radius)
+        slope = plan.request.green.survey.percent_near(at, limits.slope_radius)
         [position(at.x), position(at.y), "{slope.to_fixed(2)}%"] + cup_note(plan, entry)
       }
       :already_saved => ["-", "-", "-", saved_note(plan, cup => cup.day == entry.day)]
@@ -65,10 +65,13 @@ pub fn cutting_sheet(plans: [GreenPlan]) -> Text {
   each_by_day(plans, (plan, entry) => {
     start: List<Text> = [date(entry.day), plan.name]
     match entry.outcome {
-      :cut(at) | :left(at) => rows.push(start + measured(plan.green, at) + cup_note(plan, entry))
-      :already_saved => for shown in Set.of(plan.saved.filter(cup => cup.day == entry.day)) {
+      :cut(at) | :left(at) =>
+        rows.push(start + measured(plan.request.green, at) + cup_note(plan, entry))
+      :already_saved => for shown in Set.of(
+        plan.request.saved.filter(cup => cup.day == entry.day)
+      ) {
         note = saved_note(plan, cup => cup == shown)
-        rows.push(start + measured(plan.green, shown.at) + [note])
+        rows.push(start + measured(plan.request.green, shown.at) + [note])
       }
       :no_spot(obstacles) => rows.push(start + unmeasured + [no_spot_note(obstacles)])
     }
@@ -152,7 +155,7 @@ pub fn breach_warning(breach: Breach, limits: Limits) -> Text {
 
 // The warnings about a green's days that don't affect the exit code.
 pub fn day_warnings(plan: GreenPlan, limits: Limits) -> List<Text> {
-  cups = with_planned(plan.saved, plan.entries)
+  cups = with_planned(plan.request.saved, plan.entries)
   var lines = List<Text>()
   for Entry { day, outcome, .. } in plan.entries {
     start = "warning: green {plan.name}, {date(day)}"
@@ -196,7 +199,7 @@ const fine_spacing = 1000
 
 // A hint that the survey may be why some day has no spot.
 pub fn survey_warning(plan: GreenPlan) -> Text? {
-  spacing = plan.green.survey.spacing
+  spacing = plan.request.green.survey.spacing
   is_slope_blamed = plan.entries.any(
     entry => entry.outcome is :no_spot(obstacles)
       and obstacles.any(obstacle => obstacle.rules.has(:slope))

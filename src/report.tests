@@ -4,10 +4,10 @@ import ./samples { at, square_green, usual }
 
 fn plan_of(name: Str, outcomes: [Outcome]) -> GreenPlan {
   entries = List.filled_by(outcomes.size, day => Entry { day, outcome: outcomes[day] })
+  green = square_green(20, (x, _) => 125 * x)
   GreenPlan {
     name,
-    green: square_green(20, (x, _) => 125 * x),
-    saved: [],
+    request: Request { green, limits: usual, saved: [], first: 0, last: outcomes.size - 1 },
     entries,
     breaches: [],
     cuts_on_days_off: [],

@@ -4,9 +4,9 @@ import ./breaches { rules_broken }
 import ./geometry { Point }
 import ./obstacles { Rule }
 import ./recovery { Cup, avoids_other_cups, is_far_from_other_cups }
-import ./spots { Green, Limits, inspect, is_good_ground }
+import ./request { Request }
+import ./spots { Limits, inspect, is_good_ground }
 import ./terrain { Terrain }
-import ./weekdays { Weekdays }
 
 // Whether the day before had a cup at this very position, and no other.
 pub spec fn is_yesterdays(cup: Cup, cups: [Cup]) -> Bool {
@@ -15,14 +15,9 @@ pub spec fn is_yesterdays(cup: Cup, cups: [Cup]) -> Bool {
   }
 }
 
-pub spec fn may_be_left(
-  cup: Cup,
-  days_off: Weekdays,
-  green: Green,
-  limits: Limits,
-  cups: [Cup],
-) -> Bool {
-  days_off.include(cup.day)
+pub spec fn may_be_left(cup: Cup, request: Request, cups: [Cup]) -> Bool {
+  Request { green, limits, .. } = request
+  request.days_off.include(cup.day)
     and is_yesterdays(cup, cups)
     and is_good_ground(green, limits, cup.at)
     and avoids_other_cups(cup, cups, limits)
@@ -45,49 +40,40 @@ pub spec fn is_unbroken(stay: [Cup], first: Int, last: Int, cups: [Cup]) -> Bool
 //
 // The whole stay is judged at once. If the same position is saved for a later day, the two are one
 // cup only if it's in play on every day between, and otherwise they break recovery.
-pub fn stay_from(
-  first: DayNumber,
-  last: DayNumber,
-  days_off: Weekdays,
-  green: Green,
-  terrain: Terrain,
-  limits: Limits,
-  cups: [Cup],
-) -> List<Cup> {
-  proved require terrain.survey == green.survey and terrain.limit == limits.max_slope
-  proved require first <= last and every cup in cups { cup.day != first }
-  claim is_unbroken(result, first, last, cups)
-  claim every cup in result { may_be_left(cup, days_off, green, limits, cups + result) }
+pub fn stay_from(first: DayNumber, request: Request, terrain: Terrain, cups: [Cup]) -> List<Cup> {
+  proved require terrain.survey == request.green.survey
+    and terrain.limit == request.limits.max_slope
+  proved require first <= request.last and every cup in cups { cup.day != first }
+  claim is_unbroken(result, first, request.last, cups)
+  claim every cup in result { may_be_left(cup, request, cups + result) }
   claim if result.is_empty() {
-    every at: Point {
-      not may_be_left(Cup { day: first, at }, days_off, green, limits, cups)
-    }
+    every at: Point { not may_be_left(Cup { day: first, at }, request, cups) }
   }
 
+  Request { green, limits, .. } = request
   at = only_position(cups, first - 1) else return []
   if not (green.outline.contains(at) and inspect(green, terrain, limits, at).is_usable()) {
     return []
   }
 
-  end_before_any_clash(longest_stay(at, first, last, days_off, cups), cups, limits)
+  end_before_any_clash(longest_stay(at, first, request, cups), cups, limits)
 }
 
 // The rules for which `stay_from` doesn't leave the cup of the day before `first`. There are none
 // if that day has no cup, or several.
 pub fn rules_against_staying(
   first: DayNumber,
-  last: DayNumber,
-  days_off: Weekdays,
-  green: Green,
+  request: Request,
   terrain: Terrain,
-  limits: Limits,
   cups: [Cup],
 ) -> List<Rule> {
-  proved require terrain.survey == green.survey and terrain.limit == limits.max_slope
-  require first <= last and every cup in cups { cup.day != first }
+  proved require terrain.survey == request.green.survey
+    and terrain.limit == request.limits.max_slope
+  require first <= request.last and every cup in cups { cup.day != first }
 
+  Request { green, limits, .. } = request
   at = only_position(cups, first - 1) else return []
-  stay = end_before_any_clash(longest_stay(at, first, last, days_off, cups), cups, limits)
+  stay = end_before_any_clash(longest_stay(at, first, request, cups), cups, limits)
   rules_broken(Cup { day: first, at }, green, terrain, limits, cups + stay)
 }
 
@@ -111,30 +97,24 @@ spec fn is_in_order(stay: [Cup]) -> Bool {
 }
 
 // The stay as it would be with no rule on recovery. It goes on past days that have its cup saved.
-fn longest_stay(
-  at: Point,
-  first: DayNumber,
-  last: DayNumber,
-  days_off: Weekdays,
-  cups: [Cup],
-) -> List<Cup> {
-  proved require first <= last and every cup in cups { cup.day != first }
+fn longest_stay(at: Point, first: DayNumber, request: Request, cups: [Cup]) -> List<Cup> {
+  proved require first <= request.last and every cup in cups { cup.day != first }
   proved require is_yesterdays(Cup { day: first, at }, cups)
-  claim is_unbroken(result, first, last, cups) and is_in_order(result)
+  claim is_unbroken(result, first, request.last, cups) and is_in_order(result)
   claim every cup in result {
-    cup.at == at and days_off.include(cup.day) and every other in cups {
+    cup.at == at and request.days_off.include(cup.day) and every other in cups {
       if other.day == cup.day - 1 { other.at == at }
     }
   }
 
-  claim if days_off.include(first) { result.first() == Cup { day: first, at } }
+  claim if request.days_off.include(first) { result.first() == Cup { day: first, at } }
 
   var stay = List<Cup>()
-  for day in first..last + 1 {
+  for day in first..request.last + 1 {
     invariant every cup in stay {
       first <= cup.day < day
         and cup.at == at
-        and days_off.include(cup.day)
+        and request.days_off.include(cup.day)
         and every other in cups {
           other.day != cup.day and if other.day == cup.day - 1 { other.at == at }
         }
@@ -147,7 +127,7 @@ fn longest_stay(
     if cups.has(Cup { day, at }) { continue }
 
     has_other_cup = cups.any(cup => day - 1 <= cup.day <= day and cup.at != at)
-    if has_other_cup or not days_off.include(day) { break }
+    if has_other_cup or not request.days_off.include(day) { break }
     stay.push(Cup { day, at })
   }
 

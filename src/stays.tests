@@ -1,5 +1,6 @@
 import ./samples { at, level_green, square_green, usual }
-import ./weekdays { Weekday }
+import ./spots { Green }
+import ./weekdays { Weekday, Weekdays }
 
 const here = at(5000, 5000)
 const beside = at(5000, 6499)  // It's a millimetre too near, by the usual limits.
@@ -15,8 +16,16 @@ fn days_left(
   green: Green = level_green(10),
 ) -> List<Int> {
   terrain = Terrain(green.survey, usual.max_slope)
-  stay_from(3, last, Weekdays { list: days_off }, green, terrain, usual, cups)
-    .map(cup => Int(cup.day))
+  request = Request {
+    green,
+    limits: usual,
+    saved: cups,
+    first: 3,
+    last,
+    days_off: Weekdays { list: days_off },
+  }
+
+  stay_from(3, request, terrain, cups).map(cup => Int(cup.day))
 }
 
 test "a cup stays until somebody cuts, or the plan ends" {
