@@ -4,8 +4,8 @@ import ./obstacles { Rule }
 import ./planner { Entry, with_planned }
 import ./recovery { Cup }
 import ./request { Request }
+import ./site { Site }
 import ./stays { rules_against_staying }
-import ./terrain { Terrain }
 
 // Whether these are just the cups on the days off in the plan that are where the
 // green had no cup the day before.
@@ -31,16 +31,14 @@ pub fn cuts_on_days_off(request: Request, cups: [Cup]) -> List<Cup> {
 }
 
 // For each day off that gets a new cup, the rules that the old one would break by staying.
-pub fn reasons_for_cuts(entries: [Entry], request: Request) -> Map<DayNumber, List<Rule>> {
+pub fn reasons_for_cuts(entries: [Entry], site: Site) -> Map<DayNumber, List<Rule>> {
+  request = site.request
   var reasons = Map<DayNumber, List<Rule>>()
   new_cups =
     entries.filter(entry => entry.outcome is :cut(_) and request.days_off.include(entry.day))
-  if new_cups.is_empty() { return reasons }  // This saves going through the survey.
-
-  terrain = Terrain(request.green.survey, request.limits.max_slope)
   for Entry { day, .. } in new_cups {
     cups = with_planned(request.saved, entries.filter(entry => entry.day < day))
-    rules = rules_against_staying(day, request, terrain, cups)
+    rules = rules_against_staying(day, site, cups)
     if not rules.is_empty() { reasons[day] = rules }
   }
 

@@ -19,6 +19,7 @@ import ./report {
   record_rows, survey_warning,
 }
 import ./request { Request }
+import ./site { Site }
 import ./spots { Green, Limits, is_good_ground }
 import ./thirds { Rotation }
 import ./weekdays { Weekdays }
@@ -264,12 +265,13 @@ fn plan_course(options: Options) -> List<GreenPlan> {
       rotation: options.rotation(named.green, place),
     }
 
-    entries = plan(request)
+    site = Site(request)
+    entries = plan(site)
     plans.push(GreenPlan {
       name: named.name,
-      breaches: find_breaches(request, named.rows, left_cups(entries)),
+      breaches: find_breaches(site, named.rows, left_cups(entries)),
       cuts_on_days_off: cuts_on_days_off(request, with_planned(request.saved, entries)),
-      reasons_for_cuts: reasons_for_cuts(entries, request),
+      reasons_for_cuts: reasons_for_cuts(entries, site),
       request,
       entries,
     })

@@ -9,6 +9,7 @@ import ./planner { plan }
 import ./recovery { Cup }
 import ./request { Request }
 import ./samples { at }
+import ./site { Site }
 import ./spots { Green, Limits }
 import ./survey { Height, Survey }
 import ./thirds { Rotation }
@@ -285,7 +286,7 @@ fn check_plan(take world: World, rotation: Rotation?, edit tally: Tally) {
   ground = world.ground_verdicts()
   green = Green { outline: Outline(world.corners), survey: world.survey }
   request = Request { green, limits: world.limits, saved: world.cups, first: 0, last: 6, rotation }
-  for entry in plan(request) {
+  for entry in plan(Site(request)) {
     day = entry.day
     days_into_2027 = day - 57 * 365 - 14  // Day 0 is in 1970, and 14 leap days follow.
     third = rotation.map(turn => due_third(turn.place, days_into_2027))

@@ -7,10 +7,10 @@ import ./obstacles {
 import ./outline { keeps_clear }
 import ./recovery { Cup, avoids, avoids_other_cups, clash, is_far_from, recovering }
 import ./request { Request }
-import ./spots { Green, Limits, Spot, is_good_ground, is_judged_right, is_spot, spots_on, suits }
+import ./site { Site }
+import ./spots { Green, Limits, Spot, is_good_ground, is_judged_right, is_spot, suits }
 import ./stays { is_unbroken, may_be_left, stay_from }
 import ./survey { is_gentle, is_surveyed }
-import ./terrain { Terrain }
 import ./thirds { Extent, Rotation, Third, extent_of }
 import ./wear { Wear }
 
@@ -151,20 +151,20 @@ pub spec fn leaves_what_it_can(entry: Entry, request: Request, earlier: [Entry])
   }
 }
 
-// Returns an entry for each day of the request.
-pub fn plan(request: Request) -> List<Entry> {
-  claim result.size == request.last - request.first + 1
+// Returns an entry for each day of the site's request.
+pub fn plan(site: Site) -> List<Entry> {
+  claim result.size == site.request.last - site.request.first + 1
   claim every index, entry in result {
-    entry.day == request.first + index
-      and is_right(entry, request, result[..index])
-      and leaves_what_it_can(entry, request, result[..index])
+    entry.day == site.request.first + index
+      and is_right(entry, site.request, result[..index])
+      and leaves_what_it_can(entry, site.request, result[..index])
   }
 
-  claim leaves_only_what_may_be(result, request, once_saved(request.saved, result))
+  claim leaves_only_what_may_be(result, site.request, once_saved(site.request.saved, result))
 
+  request = site.request
   Request { green, limits, saved, first, last, days_off, .. } = request
-  terrain = Terrain(green.survey, limits.max_slope)
-  spots = spots_on(green, terrain, limits)
+  spots = site.spots()
   var entries = List<Entry>()
   var stay = List<Cup>()
   var wear = Wear(usable_points(spots), saved, first)
@@ -184,7 +184,7 @@ pub fn plan(request: Request) -> List<Entry> {
 
     var in_play = saved.filter(cup => cup.day == day).map(cup => cup.at)
     if in_play.is_empty() and stay.is_empty() and days_off.include(day) {
-      stay = stay_from(day, request, terrain, with_planned(saved, entries))
+      stay = stay_from(day, site, with_planned(saved, entries))
       proof stay_begins(stay, day, request, entries)
     }
 

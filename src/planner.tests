@@ -12,7 +12,8 @@ fn plan_level(
   last: DayNumber,
   rotation: Rotation? = none,
 ) -> List<Entry> {
-  plan(Request { green: level_green(size), limits, saved, first, last, rotation })
+  request = Request { green: level_green(size), limits, saved, first, last, rotation }
+  plan(Site(request))
 }
 
 // With the usual limits, a 4 m green's only usable spot is its middle.

@@ -2,9 +2,10 @@
 import ./approach { Approach }
 import ./geometry { Point }
 import ./outline { Outline }
-import ./spots { Green, Limits, Spot, spots_on }
+import ./request { Request }
+import ./site { Site }
+import ./spots { Green, Limits, Spot }
 import ./survey { Height, Survey }
-import ./terrain { Terrain }
 
 pub fn at(x: Int, y: Int) -> Point { Point { x, y } }
 
@@ -29,7 +30,8 @@ pub const usual = Limits {
 }
 
 pub fn spots_of(green: Green, limits: Limits) -> List<Spot> {
-  spots_on(green, Terrain(green.survey, limits.max_slope), limits)
+  request = Request { green, limits, saved: [], first: 0, last: 0 }
+  Site(request).spots()
 }
 
 pub fn metres(millimetres: Int) -> Text { "{F64(millimetres) / 1000.0}" }

@@ -3,7 +3,6 @@ import ./approach { Approach }
 import ./geometry { Coordinate, Distance, Point }
 import ./outline { Outline, encloses, inside_is_in_the_box, keeps_clear }
 import ./survey { PositiveDistance, Slope, Survey, is_gentle, is_surveyed }
-import ./terrain { Terrain }
 
 // Spots are 10 cm apart, which is about a cup's width, and as fine as a tape is read on a green.
 pub const spot_step = 100
@@ -47,22 +46,8 @@ pub spec fn is_judged_right(spot: Spot, green: Green, limits: Limits) -> Bool {
     and spot.is_steep == not is_gentle(green.survey, spot.at, limits.slope_radius, limits.max_slope)
 }
 
-// Judges the ground at any point, but doesn't ask whether it's inside the outline.
-pub fn inspect(green: Green, terrain: Terrain, limits: Limits, at: Point) -> Spot {
-  proved require terrain.survey == green.survey and terrain.limit == limits.max_slope
-  claim result.at == at
-  claim is_judged_right(result, green, limits)
-  claim if is_spot(green, at) { result.is_usable() == suits(green, limits, at) }
-
-  Spot {
-    at,
-    is_near_edge: not green.outline.is_clear_of(at, limits.edge),
-    is_unsurveyed: not terrain.covers(at, limits.slope_radius),
-    is_steep: terrain.is_too_steep(at, limits.slope_radius),
-  }
-}
-
-fn points_inside(green: Green) -> List<Point> {
+// Every spot, from the least y to the greatest, and then by x.
+pub fn points_inside(green: Green) -> List<Point> {
   claim every point: Point { result.has(point) == is_spot(green, point) }
 
   low = green.outline.low
@@ -88,21 +73,4 @@ fn points_inside(green: Green) -> List<Point> {
   }
 
   points
-}
-
-// Every spot inside the outline, from the least y to the greatest, and then by x.
-pub fn spots_on(green: Green, terrain: Terrain, limits: Limits) -> List<Spot> {
-  proved require terrain.survey == green.survey and terrain.limit == limits.max_slope
-  claim every spot in result {
-    is_spot(green, spot.at) and is_judged_right(spot, green, limits)
-  }
-
-  claim every spot in result { spot.is_usable() == suits(green, limits, spot.at) }
-  claim every point: Point {
-    if is_spot(green, point) {
-      any spot in result { spot.at == point }
-    }
-  }
-
-  points_inside(green).map(at => inspect(green, terrain, limits, at))
 }

@@ -1,12 +1,11 @@
 // Works out for how long a cup is left in play, on the days when nobody cuts.
 import time { DayNumber }
-import ./breaches { rules_broken }
 import ./geometry { Point }
 import ./obstacles { Rule }
 import ./recovery { Cup, avoids_other_cups, is_far_from_other_cups }
 import ./request { Request }
-import ./spots { Limits, inspect, is_good_ground }
-import ./terrain { Terrain }
+import ./site { Site }
+import ./spots { Limits, is_good_ground }
 
 // Whether the day before had a cup at this very position, and no other.
 pub spec fn is_yesterdays(cup: Cup, cups: [Cup]) -> Bool {
@@ -40,41 +39,30 @@ pub spec fn is_unbroken(stay: [Cup], first: Int, last: Int, cups: [Cup]) -> Bool
 //
 // The whole stay is judged at once. If the same position is saved for a later day, the two are one
 // cup only if it's in play on every day between, and otherwise they break recovery.
-pub fn stay_from(first: DayNumber, request: Request, terrain: Terrain, cups: [Cup]) -> List<Cup> {
-  proved require terrain.survey == request.green.survey
-    and terrain.limit == request.limits.max_slope
-  proved require first <= request.last and every cup in cups { cup.day != first }
-  claim is_unbroken(result, first, request.last, cups)
-  claim every cup in result { may_be_left(cup, request, cups + result) }
+pub fn stay_from(first: DayNumber, site: Site, cups: [Cup]) -> List<Cup> {
+  proved require first <= site.request.last and every cup in cups { cup.day != first }
+  claim is_unbroken(result, first, site.request.last, cups)
+  claim every cup in result { may_be_left(cup, site.request, cups + result) }
   claim if result.is_empty() {
-    every at: Point { not may_be_left(Cup { day: first, at }, request, cups) }
+    every at: Point { not may_be_left(Cup { day: first, at }, site.request, cups) }
   }
 
-  Request { green, limits, .. } = request
+  Request { green, limits, .. } = site.request
   at = only_position(cups, first - 1) else return []
-  if not (green.outline.contains(at) and inspect(green, terrain, limits, at).is_usable()) {
-    return []
-  }
+  if not (green.outline.contains(at) and site.inspect(at).is_usable()) { return [] }
 
-  end_before_any_clash(longest_stay(at, first, request, cups), cups, limits)
+  end_before_any_clash(longest_stay(at, first, site.request, cups), cups, limits)
 }
 
 // The rules for which `stay_from` doesn't leave the cup of the day before `first`. There are none
 // if that day has no cup, or several.
-pub fn rules_against_staying(
-  first: DayNumber,
-  request: Request,
-  terrain: Terrain,
-  cups: [Cup],
-) -> List<Rule> {
-  proved require terrain.survey == request.green.survey
-    and terrain.limit == request.limits.max_slope
-  require first <= request.last and every cup in cups { cup.day != first }
+pub fn rules_against_staying(first: DayNumber, site: Site, cups: [Cup]) -> List<Rule> {
+  require first <= site.request.last and every cup in cups { cup.day != first }
 
-  Request { green, limits, .. } = request
+  Request { limits, .. } = site.request
   at = only_position(cups, first - 1) else return []
-  stay = end_before_any_clash(longest_stay(at, first, request, cups), cups, limits)
-  rules_broken(Cup { day: first, at }, green, terrain, limits, cups + stay)
+  stay = end_before_any_clash(longest_stay(at, first, site.request, cups), cups, limits)
+  site.rules_broken(Cup { day: first, at }, cups + stay)
 }
 
 // Where a day's cup is, unless it has none or several.

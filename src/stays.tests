@@ -15,7 +15,6 @@ fn days_left(
   last: DayNumber = 30,
   green: Green = level_green(10),
 ) -> List<Int> {
-  terrain = Terrain(green.survey, usual.max_slope)
   request = Request {
     green,
     limits: usual,
@@ -25,7 +24,7 @@ fn days_left(
     days_off: Weekdays { list: days_off },
   }
 
-  stay_from(3, request, terrain, cups).map(cup => Int(cup.day))
+  stay_from(3, Site(request), cups).map(cup => Int(cup.day))
 }
 
 test "a cup stays until somebody cuts, or the plan ends" {
