@@ -6,12 +6,11 @@ import time { Date }
 import zone
 import ./breaches { are_the_breaches, find_breaches }
 import ./course { NamedGreen, Refusal, read_course }
-import ./cuts { are_the_cuts_on_days_off, cuts_on_days_off, reasons_for_cuts }
 import ./fields { Metres }
 import ./geometry { Point }
 import ./planner {
-  is_right, leaves_only_what_may_be, leaves_what_it_can, left_cups, once_saved, plan,
-  planned_cups_meet_the_limits, with_planned,
+  is_right, leaves_only_what_may_be, leaves_what_it_can, left_cups, marks_its_cuts, once_saved,
+  plan, planned_cups_meet_the_limits,
 }
 import ./recovery { Cup, avoids, avoids_other_cups, clash, distant_cups_spoil_nothing }
 import ./report {
@@ -124,17 +123,16 @@ spec fn is_plan_for(
   first: Date,
 ) -> Bool {
   GreenPlan { request, entries, .. } = green_plan
-  cups = once_saved(request.saved, entries)
   green_plan.name == named.name
     and is_what_was_asked(request, named, place, options, first)
     and entries.size == options.days
     and are_the_breaches(green_plan.breaches, request, named.rows, left_cups(entries))
-    and are_the_cuts_on_days_off(green_plan.cuts_on_days_off, request, cups)
-    and leaves_only_what_may_be(entries, request, cups)
+    and leaves_only_what_may_be(entries, request, once_saved(request.saved, entries))
     and every index, entry in entries {
       entry.day == request.first + index
         and is_right(entry, request, entries[..index])
         and leaves_what_it_can(entry, request, entries[..index])
+        and marks_its_cuts(entry, request, entries[..index])
     }
 }
 
@@ -270,8 +268,6 @@ fn plan_course(options: Options) -> List<GreenPlan> {
     plans.push(GreenPlan {
       name: named.name,
       breaches: find_breaches(site, named.rows, left_cups(entries)),
-      cuts_on_days_off: cuts_on_days_off(request, with_planned(request.saved, entries)),
-      reasons_for_cuts: reasons_for_cuts(entries, site),
       request,
       entries,
     })

@@ -1,15 +1,16 @@
 // Chooses a green's cups, one day after another.
 import time { DayNumber }
+import ./cuts { DayOffCut, cut_between, is_marked }
 import ./geometry { Distance, Point }
 import ./obstacles {
-  Faults, Obstacle, as_faults, explain, faults_of, is_less_than, is_part_of, obstacles_to,
+  Faults, Obstacle, Rule, as_faults, explain, faults_of, is_less_than, is_part_of, obstacles_to,
 }
 import ./outline { keeps_clear }
 import ./recovery { Cup, avoids, avoids_other_cups, clash, is_far_from, recovering }
 import ./request { Request }
 import ./site { Site }
 import ./spots { Green, Limits, Spot, is_good_ground, is_judged_right, is_spot, suits }
-import ./stays { is_unbroken, may_be_left, stay_from }
+import ./stays { Stay, is_unbroken, may_be_left, stay_from }
 import ./survey { is_gentle, is_surveyed }
 import ./thirds { Extent, Rotation, Third, extent_of }
 import ./wear { Wear }
@@ -21,8 +22,13 @@ pub type Outcome = cut(Point) | left(Point) | already_saved | no_spot(List<Obsta
 // The third that was due, and the rules that left it with no spot.
 pub data Miss { due: Third, obstacles: List<Obstacle> }
 
-// It has a `miss` if its new cup is outside the third that was due.
-pub data Entry { day: DayNumber, outcome: Outcome, miss: Miss? = none }
+// A green's day.
+pub data Entry {
+  day: DayNumber,
+  outcome: Outcome,
+  miss: Miss? = none,  // if its new cup is outside the third that was due
+  day_off_cut: DayOffCut? = none,
+}
 
 pub fn Entry.cup(self) -> Cup? {
   if @outcome is :cut(at) | :left(at) { Cup { day: @day, at } } else { none }
@@ -151,6 +157,22 @@ pub spec fn leaves_what_it_can(entry: Entry, request: Request, earlier: [Entry])
   }
 }
 
+// Whether the entry marks just those of a day off's cups, saved or planned, that are where the
+// green had no cup the day before.
+pub spec fn marks_its_cuts(entry: Entry, request: Request, earlier: [Entry]) -> Bool {
+  every at: Point {
+    cup = Cup { day: entry.day, at }
+    is_marked(entry.day_off_cut, at)
+      == (request.days_off.include(cup.day)
+        and (request.saved.has(cup) or entry.cup() == cup)
+        and not has_cup_at(at, cup.day - 1, once_saved(request.saved, earlier)))
+  }
+}
+
+spec fn has_cup_at(at: Point, day: Int, cups: [Cup]) -> Bool {
+  any cup in cups { cup.day == day and cup.at == at }
+}
+
 // Returns an entry for each day of the site's request.
 pub fn plan(site: Site) -> List<Entry> {
   claim result.size == site.request.last - site.request.first + 1
@@ -158,6 +180,7 @@ pub fn plan(site: Site) -> List<Entry> {
     entry.day == site.request.first + index
       and is_right(entry, site.request, result[..index])
       and leaves_what_it_can(entry, site.request, result[..index])
+      and marks_its_cuts(entry, site.request, result[..index])
   }
 
   claim leaves_only_what_may_be(result, site.request, once_saved(site.request.saved, result))
@@ -167,6 +190,7 @@ pub fn plan(site: Site) -> List<Entry> {
   spots = site.spots()
   var entries = List<Entry>()
   var stay = List<Cup>()
+  var yesterday = positions_on(first - 1, saved)
   var wear = Wear(usable_points(spots), saved, first)
   for day in first..last + 1 {
     // Wear changes the scores, but never which points there are to choose from.
@@ -177,18 +201,24 @@ pub fn plan(site: Site) -> List<Entry> {
       entry.day == first + index
         and is_right(entry, request, entries[..index])
         and leaves_what_it_can(entry, request, entries[..index])
+        and marks_its_cuts(entry, request, entries[..index])
     }
 
     // But a cup that's left may count on the rest of its stay, which is kept until it's used up.
     invariant is_under_way(stay, day, request, entries)
+    invariant every at: Point {
+      yesterday.has(at) == has_cup_at(at, day - 1, once_saved(saved, entries))
+    }
 
-    var in_play = saved.filter(cup => cup.day == day).map(cup => cup.at)
-    if in_play.is_empty() and stay.is_empty() and days_off.include(day) {
-      stay = stay_from(day, site, with_planned(saved, entries))
+    var today = positions_on(day, saved), old_cup_breaks = List<Rule>()
+    if today.is_empty() and stay.is_empty() and days_off.include(day) {
+      Stay { rows, broken } = stay_from(day, site, with_planned(saved, entries))
+      stay = rows
+      old_cup_breaks = broken
       proof stay_begins(stay, day, request, entries)
     }
 
-    entry = if not in_play.is_empty() {
+    var entry = if not today.is_empty() {
       Entry { day, outcome: :already_saved }
     } else if stay.first() is some(cup) {
       Entry { day, outcome: :left(cup.at) }
@@ -196,15 +226,27 @@ pub fn plan(site: Site) -> List<Entry> {
       plan_day(day, request, entries, spots, wear)
     }
 
-    spec (earlier, whole) = (entries, stay)
+    if entry.cup() is some(cup) { today.push(cup.at) }
+    if days_off.include(day) {
+      entry.day_off_cut = cut_between(yesterday, today, old_cup_breaks)
+    }
+
+    spec (earlier, whole, next) = (entries, stay, entry)
     entries.push(entry)
     stay.retain(cup => cup.day > day)
-    proof stay_goes_on(whole, stay, entry, request, earlier)
-    if entry.cup() is some(cup) { in_play.push(cup.at) }
-    wear.pass_day(in_play)
+    proof stay_goes_on(whole, stay, next, request, earlier)
+    wear.pass_day(today)
+    yesterday = today
   }
 
   entries
+}
+
+fn positions_on(day: Int, cups: [Cup]) -> List<Point> {
+  claim every at: Point { result.has(at) == has_cup_at(at, day, cups) }
+  claim result.is_empty() == every cup in cups { cup.day != day }
+
+  cups.filter(cup => cup.day == day).map(cup => cup.at)
 }
 
 // Plans a day that has no saved cup. It tries the third that's due, and then the whole green.
@@ -222,6 +264,7 @@ fn plan_day(
   }
 
   claim result.day == day and is_right(result, request, earlier)
+  claim result.day_off_cut is none
 
   Request { green, limits, rotation, .. } = request
   holes = holes_to_avoid(day, request, earlier)

@@ -19,22 +19,11 @@ import ./survey { Survey }
 pub type Percent = Decimal(2)
 
 // All of a course's plans cover the same days.
-pub data GreenPlan {
-  name: Text,
-  request: Request,
-  entries: List<Entry>,
-  breaches: List<Breach>,
-  cuts_on_days_off: List<Cup>,
-  reasons_for_cuts: Map<DayNumber, List<Rule>>,
-}
+pub data GreenPlan { name: Text, request: Request, entries: List<Entry>, breaches: List<Breach> }
 
 // Whether every day has a cup, and no saved cup breaks a rule.
 pub fn GreenPlan.is_sound(self) -> Bool {
   @breaches.is_empty() and @entries.all(entry => entry.outcome is not :no_spot(_))
-}
-
-fn GreenPlan.has_cut_on_day_off(self, day: DayNumber) -> Bool {
-  @cuts_on_days_off.any(cup => cup.day == day)
 }
 
 // A table with a row for each green on each day.
@@ -47,9 +36,9 @@ pub fn position_table(plans: [GreenPlan], limits: Limits) -> Text {
     cells: List<Text> = match entry.outcome {
       :cut(at) | :left(at) => {
         slope = plan.request.green.survey.percent_near(at, limits.slope_radius)
-        [position(at.x), position(at.y), "{slope.to_fixed(2)}%"] + cup_note(plan, entry)
+        [position(at.x), position(at.y), "{slope.to_fixed(2)}%"] + cup_note(entry)
       }
-      :already_saved => ["-", "-", "-", saved_note(plan, cup => cup.day == entry.day)]
+      :already_saved => ["-", "-", "-", saved_note(plan, entry, _ => true)]
       :no_spot(obstacles) => ["-", "-", "-", no_spot_note(obstacles)]
     }
 
@@ -65,12 +54,11 @@ pub fn cutting_sheet(plans: [GreenPlan]) -> Text {
   each_by_day(plans, (plan, entry) => {
     start: List<Text> = [date(entry.day), plan.name]
     match entry.outcome {
-      :cut(at) | :left(at) =>
-        rows.push(start + measured(plan.request.green, at) + cup_note(plan, entry))
+      :cut(at) | :left(at) => rows.push(start + measured(plan.request.green, at) + cup_note(entry))
       :already_saved => for shown in Set.of(
         plan.request.saved.filter(cup => cup.day == entry.day)
       ) {
-        note = saved_note(plan, cup => cup == shown)
+        note = saved_note(plan, entry, at => at == shown.at)
         rows.push(start + measured(plan.request.green, shown.at) + [note])
       }
       :no_spot(obstacles) => rows.push(start + unmeasured + [no_spot_note(obstacles)])
@@ -116,28 +104,31 @@ fn each_by_day(plans: [GreenPlan], visit: fn(GreenPlan, Entry)) {
 
 const cut_on_day_off = "cut on a day off"
 
-// The note for a row that stands for some saved cups.
-fn saved_note(plan: GreenPlan, is_shown: fn(Cup) -> Bool) -> Text {
-  broken = Rule.all.filter(
-    rule => plan.breaches.any(breach => is_shown(breach.row.cup) and breach.rules.has(rule))
-  )
+// The note for a row that stands for some of a day's saved cups.
+fn saved_note(plan: GreenPlan, entry: Entry, is_shown: fn(Point) -> Bool) -> Text {
+  breaches =
+    plan.breaches.filter(breach => breach.row.cup.day == entry.day and is_shown(breach.row.cup.at))
+  broken = Rule.all.filter(rule => breaches.any(breach => breach.rules.has(rule)))
   var note = "already in cups.csv"
   if not broken.is_empty() { note.add(", but breaks {name_all(broken)}") }
-  if plan.cuts_on_days_off.any(is_shown) { note.add("; {cut_on_day_off}") }
+  if entry.day_off_cut is some(cut) and cut.positions.any(is_shown) {
+    note.add("; {cut_on_day_off}")
+  }
+
   note
 }
 
 fn no_spot_note(obstacles: [Obstacle]) -> Text { "no spot qualifies: {names_of(obstacles)}" }
 
 // A cell if there's anything to say of the entry's cup, and otherwise none.
-fn cup_note(plan: GreenPlan, entry: Entry) -> List<Text> {
+fn cup_note(entry: Entry) -> List<Text> {
   var notes = List<Text>()
   if entry.outcome is :left(_) { notes.push("left in play") }
   if entry.miss is some(miss) {
     notes.push("{miss.due.name} is due, but has no spot: {names_of(miss.obstacles)}")
   }
 
-  if plan.has_cut_on_day_off(entry.day) { notes.push(cut_on_day_off) }
+  if entry.day_off_cut is not none { notes.push(cut_on_day_off) }
   if notes.is_empty() { [] } else { [notes.join("; ")] }
 }
 
@@ -157,12 +148,17 @@ pub fn breach_warning(breach: Breach, limits: Limits) -> Text {
 pub fn day_warnings(plan: GreenPlan, limits: Limits) -> List<Text> {
   cups = with_planned(plan.request.saved, plan.entries)
   var lines = List<Text>()
-  for Entry { day, outcome, .. } in plan.entries {
+  for Entry { day, outcome, day_off_cut, .. } in plan.entries {
     start = "warning: green {plan.name}, {date(day)}"
-    if plan.has_cut_on_day_off(day) {
-      reason = plan.reasons_for_cuts.get(day)
-        .map(rules => ", since the old cup would break {name_all(rules)}")
-      lines.push("{start}: {cut_on_day_off}{reason else ""}")
+    if day_off_cut is some(cut) {
+      rules = cut.old_cup_breaks
+      reason = if rules.is_empty() {
+        ""
+      } else {
+        ", since the old cup would break {name_all(rules)}"
+      }
+
+      lines.push("{start}: {cut_on_day_off}{reason}")
     }
 
     :cut(at) = outcome else continue

@@ -10,8 +10,6 @@ fn plan_of(name: Str, outcomes: [Outcome]) -> GreenPlan {
     request: Request { green, limits: usual, saved: [], first: 0, last: outcomes.size - 1 },
     entries,
     breaches: [],
-    cuts_on_days_off: [],
-    reasons_for_cuts: Map(),
   }
 }
 

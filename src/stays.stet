@@ -34,35 +34,31 @@ pub spec fn is_unbroken(stay: [Cup], first: Int, last: Int, cups: [Cup]) -> Bool
   }
 }
 
-// A row for each day on which the cup of the day before `first` is left in play. There are none if
-// it can't be left on `first`, which has no cup yet. `cups` has the saved ones and those planned.
+// A row for each day on which a cup is left in play. If there are none, `broken` has the rules that
+// it would break by staying, unless there's no one cup to leave.
+pub data Stay { rows: List<Cup> = [], broken: List<Rule> = [] }
+
+// The stay of the cup of the day before `first`, which has no cup yet. `cups` has the saved ones
+// and those planned.
 //
 // The whole stay is judged at once. If the same position is saved for a later day, the two are one
 // cup only if it's in play on every day between, and otherwise they break recovery.
-pub fn stay_from(first: DayNumber, site: Site, cups: [Cup]) -> List<Cup> {
+pub fn stay_from(first: DayNumber, site: Site, cups: [Cup]) -> Stay {
   proved require first <= site.request.last and every cup in cups { cup.day != first }
-  claim is_unbroken(result, first, site.request.last, cups)
-  claim every cup in result { may_be_left(cup, site.request, cups + result) }
-  claim if result.is_empty() {
+  claim is_unbroken(result.rows, first, site.request.last, cups)
+  claim every cup in result.rows { may_be_left(cup, site.request, cups + result.rows) }
+  claim if result.rows.is_empty() {
     every at: Point { not may_be_left(Cup { day: first, at }, site.request, cups) }
   }
 
   Request { green, limits, .. } = site.request
-  at = only_position(cups, first - 1) else return []
-  if not (green.outline.contains(at) and site.inspect(at).is_usable()) { return [] }
+  at = only_position(cups, first - 1) else return Stay {}
+  rows = end_before_any_clash(longest_stay(at, first, site.request, cups), cups, limits)
+  if not rows.is_empty() and green.outline.contains(at) and site.inspect(at).is_usable() {
+    return Stay { rows }
+  }
 
-  end_before_any_clash(longest_stay(at, first, site.request, cups), cups, limits)
-}
-
-// The rules for which `stay_from` doesn't leave the cup of the day before `first`. There are none
-// if that day has no cup, or several.
-pub fn rules_against_staying(first: DayNumber, site: Site, cups: [Cup]) -> List<Rule> {
-  require first <= site.request.last and every cup in cups { cup.day != first }
-
-  Request { limits, .. } = site.request
-  at = only_position(cups, first - 1) else return []
-  stay = end_before_any_clash(longest_stay(at, first, site.request, cups), cups, limits)
-  site.rules_broken(Cup { day: first, at }, cups + stay)
+  Stay { broken: site.rules_broken(Cup { day: first, at }, cups + rows) }
 }
 
 // Where a day's cup is, unless it has none or several.

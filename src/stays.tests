@@ -24,7 +24,7 @@ fn days_left(
     days_off: Weekdays { list: days_off },
   }
 
-  stay_from(3, Site(request), cups).map(cup => Int(cup.day))
+  stay_from(3, Site(request), cups).rows.map(cup => Int(cup.day))
 }
 
 test "a cup stays until somebody cuts, or the plan ends" {
