@@ -80,6 +80,16 @@ fn read_whole(folder: Path, file: Str) -> Text {
   text
 }
 
+// Refuses a course in which a green lacks the approach that `option` needs.
+pub fn check_approaches(course: [NamedGreen], option: Str) {
+  claim succeeds == every named in course { named.green.approach is not none }
+
+  named = course.first_where(named => named.green.approach is none) else return
+  fail Refusal {
+    message: "{named.name}.green: {option} needs a line \"approach X Y\" before the origin",
+  }
+}
+
 // Warns of cups from `since` on that aren't on their green. Such a cup is still avoided, since an
 // outline can shrink. But it's more likely a slip, which leaves the real hole unprotected.
 pub fn NamedGreen.off_green_warnings(self, since: Int) -> List<Text> {

@@ -8,6 +8,9 @@ pub data Mistake { line: Int? = none, message: Text }
 
 // Its units are the millimetres that the planner works in.
 pub type Metres = Decimal(3)
+
+// Its units are those of a Slope.
+pub type Percent = Decimal(2)
 type FineMetres = Decimal(4)
 type Thousandths = Decimal(3)
 

@@ -4,27 +4,16 @@ import time { Date, DayNumber }
 import unicode
 import ./approach { Approach }
 import ./breaches { Breach }
-import ./fields { Metres }
+import ./fields { Metres, Percent }
 import ./geometry { Point }
+import ./green_plan { GreenPlan }
 import ./lengths { Length }
 import ./measurements { measure }
 import ./obstacles { Obstacle, Rule }
 import ./planner { Entry, with_planned }
 import ./recovery { Cup, latest_too_near_if_stayed }
-import ./request { Request }
 import ./spots { Green, Limits }
 import ./survey { Survey }
-
-// Its units are those of a Slope.
-pub type Percent = Decimal(2)
-
-// All of a course's plans cover the same days.
-pub data GreenPlan { name: Text, request: Request, entries: List<Entry>, breaches: List<Breach> }
-
-// Whether every day has a cup, and no saved cup breaks a rule.
-pub fn GreenPlan.is_sound(self) -> Bool {
-  @breaches.is_empty() and @entries.all(entry => entry.outcome is not :no_spot(_))
-}
 
 // A table with a row for each green on each day.
 pub fn position_table(plans: [GreenPlan], limits: Limits) -> Text {

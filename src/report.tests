@@ -1,5 +1,6 @@
 import ./fields { read_point }
 import ./planner { Outcome }
+import ./request { Request }
 import ./samples { at, square_green, usual }
 
 fn plan_of(name: Str, outcomes: [Outcome]) -> GreenPlan {
