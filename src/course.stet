@@ -18,30 +18,20 @@ spec fn shares_out(rows: [Row], course: [NamedGreen]) -> Bool {
     }
 }
 
-// Returns the numbered greens in order, and then the others by name. Warns of misnamed ones.
-pub fn read_course(folder: Path) -> List<NamedGreen> {
+// Returns the numbered greens in order, and then the others by name. `files` lists the folder.
+pub fn read_course(folder: Path, files: [Text]) -> List<NamedGreen> {
   claim if succeeds {
     any read_cups(_, _) returned rows { shares_out(rows, result) }
   }
 
-  claim if succeeds {
-    any io.list_names(listed) returned files {
-      listed == folder and result.map(named => named.name) == greens_among(files)
-    }
-  }
+  claim if succeeds { result.map(named => named.name) == greens_among(files) }
 
   // A file that can't be read or used stops the plan.
   claim if succeeds { io.read_text never failed and read_whole never failed }
 
   claim if succeeds { read_cups never failed and read_green never failed }
 
-  // These come first, since a misnamed green may be why the course is refused.
-  listing = io.list_names(folder)
-  for file in listing.filter(file => is_misnamed(file)) {
-    io.print_error("warning: {file} isn't read, since its name doesn't end in .green")
-  }
-
-  names = greens_among(listing)
+  names = greens_among(files)
   if names.is_empty() {
     fail Refusal { message: "the course's folder has no .green files" }
   }
@@ -90,14 +80,6 @@ pub fn check_approaches(course: [NamedGreen], option: Str) {
   }
 }
 
-// Warns of cups from `since` on that aren't on their green. Such a cup is still avoided, since an
-// outline can shrink. But it's more likely a slip, which leaves the real hole unprotected.
-pub fn NamedGreen.off_green_warnings(self, since: Int) -> List<Text> {
-  @rows
-    .filter(row => row.cup.day >= since and not @green.outline.contains(row.cup.at))
-    .map(row => "warning: cups.csv, line {row.line}: this cup isn't inside green {@name}'s outline")
-}
-
 spec fn is_file_of(file: Str, name: Str) -> Bool {
   file == name + ".green" and not file.starts_with(".")
 }
@@ -130,7 +112,7 @@ fn greens_among(files: [Text]) -> List<Text> {
 }
 
 // Whether a file looks meant for a green, but isn't taken for one.
-fn is_misnamed(file: Str) -> Bool {
+pub fn is_misnamed(file: Str) -> Bool {
   file.lower_ascii().contains(".green")
     and not file.starts_with(".")
     and not file.ends_with(".green")

@@ -22,7 +22,7 @@ fn row_for(cup: Cup) -> Text {
 fn green_in(green_file: Str, record: Str) -> NamedGreen? {
   Fs.files["c/1.green"] = copy green_file.bytes
   Fs.files["c/cups.csv"] = copy record.bytes
-  course = read_course("c") catch Refusal(_) { return none }
+  course = read_course("c", io.list_names("c")) catch Refusal(_) { return none }
   course[0]
 }
 

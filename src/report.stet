@@ -1,19 +1,19 @@
-// Words a plan for the greenkeeper.
+// Words a plan and its warnings for the greenkeeper.
 import csv
 import time { Date, DayNumber }
 import unicode
 import ./approach { Approach }
-import ./breaches { Breach }
+import ./cups_file { Row }
 import ./fields { Metres, Percent }
 import ./geometry { Point }
 import ./green_plan { GreenPlan }
 import ./lengths { Length }
 import ./measurements { measure }
 import ./obstacles { Obstacle, Rule }
-import ./planner { Entry, with_planned }
-import ./recovery { Cup, latest_too_near_if_stayed }
+import ./planner { Entry }
 import ./spots { Green, Limits }
 import ./survey { Survey }
+import ./warnings { Warning }
 
 // A table with a row for each green on each day.
 pub fn position_table(plans: [GreenPlan], limits: Limits) -> Text {
@@ -129,70 +129,41 @@ fn names_of(obstacles: [Obstacle]) -> Text {
 
 fn name_all(rules: [Rule]) -> Text { rules.map(rule => rule.name).join(" + ") }
 
-pub fn breach_warning(breach: Breach, limits: Limits) -> Text {
-  "warning: cups.csv, line {breach.row.line}: this cup breaks {describe_all(breach.rules, limits)}"
-}
-
-// The warnings about a green's days that don't affect the exit code.
-pub fn day_warnings(plan: GreenPlan, limits: Limits) -> List<Text> {
-  cups = with_planned(plan.request.saved, plan.entries)
-  var lines = List<Text>()
-  for Entry { day, outcome, day_off_cut, .. } in plan.entries {
-    start = "warning: green {plan.name}, {date(day)}"
-    if day_off_cut is some(cut) {
-      rules = cut.old_cup_breaks
-      reason = if rules.is_empty() {
-        ""
-      } else {
-        ", since the old cup would break {name_all(rules)}"
-      }
-
-      lines.push("{start}: {cut_on_day_off}{reason}")
+pub fn warning_text(warning: Warning, limits: Limits) -> Text {
+  match warning {
+    :misnamed(file) => "warning: {file} isn't read, since its name doesn't end in .green"
+    :off_green(row) => "{at_line(row)}: this cup isn't inside green {row.green}'s outline"
+    :breach(breach) => "{at_line(breach.row)}: this cup breaks {describe_all(breach.rules, limits)}"
+    :no_spot(name, first, last, obstacles) => {
+      through = if last > first { " to {date(last)}" } else { "" }
+      "green {name}, {date(first)}{through}: no spot qualifies\n{explanation(obstacles, limits)}"
     }
-
-    :cut(at) = outcome else continue
-    if latest_too_near_if_stayed(Cup { day, at }, cups, limits) is some(older) {
-      lines.push("{start}: too near the cup of {date(older)}, if that stayed in play")
+    :fine_survey(name, spacing) => {
+      hint = "so rounded or noisy heights may read as slope"
+      "warning: green {name} is surveyed every {distance(spacing)}, {hint}"
     }
+    :cut_on_day_off(name, day, []) => "{on_day(name, day)}: {cut_on_day_off}"
+    :cut_on_day_off(name, day, rules) =>
+      "{on_day(name, day)}: {cut_on_day_off}, since the old cup would break {name_all(rules)}"
+    :too_near_if_stayed(name, day, older) =>
+      "{on_day(name, day)}: too near the cup of {date(older)}, if that stayed in play"
   }
-
-  lines
 }
 
-// The lines that say why some days have no spot. Days in a row with the same reasons share theirs.
-pub fn explanations(plan: GreenPlan, limits: Limits) -> List<Text> {
-  var lines = List<Text>()
-  for run in plan.entries.chunks_by(entry => entry.outcome) {
-    :no_spot(obstacles) = run[0].outcome else continue
-    through = if run.size > 1 { " to {date(run[run.size - 1].day)}" } else { "" }
-    lines.push("green {plan.name}, {date(run[0].day)}{through}: no spot qualifies")
-    if obstacles.is_empty() {
-      lines.push("  edge: the outline is too small to hold any spot")
-    }
+fn at_line(row: Row) -> Text { "warning: cups.csv, line {row.line}" }
 
-    for obstacle in obstacles {
-      rules = describe_all(obstacle.rules, limits)
-      lines.push("  {obstacle.spot_count.with_noun("spot fails", "spots fail")} only on {rules}")
-    }
-  }
+fn on_day(name: Str, day: DayNumber) -> Text { "warning: green {name}, {date(day)}" }
 
-  lines
-}
+// The lines that say why a day has no spot.
+fn explanation(obstacles: [Obstacle], limits: Limits) -> Text {
+  if obstacles.is_empty() { return "  edge: the outline is too small to hold any spot" }
 
-// Below this many millimetres of spacing, a centimetre of rounding reads as a slope of over 1%.
-const fine_spacing = 1000
+  lines = obstacles.map(obstacle => {
+    spots = obstacle.spot_count.with_noun("spot fails", "spots fail")
+    "  {spots} only on {describe_all(obstacle.rules, limits)}"
+  })
 
-// A hint that the survey may be why some day has no spot.
-pub fn survey_warning(plan: GreenPlan) -> Text? {
-  spacing = plan.request.green.survey.spacing
-  is_slope_blamed = plan.entries.any(
-    entry => entry.outcome is :no_spot(obstacles)
-      and obstacles.any(obstacle => obstacle.rules.has(:slope))
-  )
-  if spacing >= fine_spacing or not is_slope_blamed { return none }
-
-  hint = "so rounded or noisy heights may read as slope"
-  "warning: green {plan.name} is surveyed every {distance(spacing)}, {hint}"
+  lines.join("\n")
 }
 
 fn describe_all(rules: [Rule], limits: Limits) -> Text {

@@ -2,6 +2,7 @@ import ./fields { read_point }
 import ./planner { Outcome }
 import ./request { Request }
 import ./samples { at, square_green, usual }
+import ./warnings { about_plan }
 
 fn plan_of(name: Str, outcomes: [Outcome]) -> GreenPlan {
   entries = List.filled_by(outcomes.size, day => Entry { day, outcome: outcomes[day] })
@@ -37,7 +38,7 @@ test "the table lists each day's greens together" {
 test "an explanation gives each rule's limit, once for a run of days" {
   unsurveyed: Outcome = :no_spot([Obstacle { rules: [:unsurveyed], spot_count: 2 }])
   plan = plan_of("7", [crowded, crowded, :cut(at(0, 0)), unsurveyed, :no_spot([])])
-  expect explanations(plan, usual).join("\n") == """
+  expect about_plan(plan).map(warning => warning_text(warning, usual)).join("\n") == """
     green 7, 1970-01-01 to 1970-01-02: no spot qualifies
       1 spot fails only on recovery (under 1.5 m from another cup within 7 days)
       1,200 spots fail only on slope (over 3% within 1 m) and edge (under 2 m from the outline)
