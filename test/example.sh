@@ -1,5 +1,5 @@
 #!/bin/sh
-# Runs the built program on the example course, as README.md does.
+# Runs the built program on the example course.
 set -eu
 
 cp -R "$(dirname "$0")/../example" course
