@@ -63,7 +63,7 @@ pub fn latest_too_near_if_stayed(new: Cup, cups: [Cup], limits: Limits) -> DayNu
 
   // It's too near on the first of the recovery days on which it would be in play.
   spec day: DayNumber = max(latest.day, first)
-  prove every cup in cups { not latest.day < cup.day <= day }
+  prove every cup in cups { not latest.day < cup.day <= day }  // No cup has taken its place.
   prove clash(new, Cup { day, at: latest.at }, limits)
   prove clashes_if_stayed(new, latest, cups, limits)  // That day is the one that the claim needs.
   latest.day

@@ -112,7 +112,7 @@ proof fn stay_goes_on(stay: [Cup], rest: [Cup], next: Entry, request: Request, e
   }
 
   prove every cup in stay { may_be_left(cup, request, after) } by {
-    later_cups_spoil_nothing(cup, request, before, after)
+    later_cups_spoil_nothing(cup, request, before, after)  // A stay's day adds no other cup.
   }
 
   prove every entry in entries {
